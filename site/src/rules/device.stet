@@ -1,0 +1,58 @@
+// A breaker or a fuse, with the section of line that runs from it to the next devices.
+import json { Json }
+import ./curve { Curve }
+import ./units { Amps, Customers, Millis }
+
+// How long a breaker waits on top of its curve. It can only be set to one of its steps.
+pub data Delay is Json { steps: List<Millis>, chosen: Millis, is_locked: Bool = false }
+  where steps.has(chosen)
+
+pub type Kind = fuse | breaker(Delay)
+pub Kind is Json { tag = :member("type") }
+
+pub data Device is Json {
+  key id: Int,
+  name: Text,
+  kind: Kind,
+  curve: Curve,
+  customers: Customers = 0,
+  faults: List<Amps> = [],
+}
+
+pub fn Device.delay(self) -> Millis {
+  match @kind {
+    :fuse => 0
+    :breaker(delay) => delay.chosen
+  }
+}
+
+pub fn Device.is_locked(self) -> Bool { @kind is :breaker(delay) and delay.is_locked }
+
+// The delays that a proposal may give this device.
+pub fn Device.choices(self) -> List<Millis> {
+  claim result.has(@delay())
+
+  match @kind {
+    :breaker(delay) if not delay.is_locked => delay.steps
+    else => [@delay()]
+  }
+}
+
+pub fn Device.with_delay(self, chosen: Millis) -> Device {
+  require @choices().has(chosen)
+  claim result.delay() == chosen
+
+  :breaker(delay) = @kind else return self
+  Device { ..self, kind: :breaker(Delay { ..delay, chosen }) }
+}
+
+// Returns none if the current is beyond the device's curve.
+pub fn Device.trip_time(self, amps: Amps) -> Int? { Int(try @curve.time_at(amps)) + @delay() }
+
+// Returns the delay with other steps, set to the one nearest its old setting.
+pub fn Delay.with_steps(self, steps: [Millis]) -> Delay {
+  require not steps.is_empty()
+
+  chosen = steps.min_by(step => (step - @chosen).abs()) else panic("there's at least one step")
+  Delay { ..self, steps, chosen }
+}
