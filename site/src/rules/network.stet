@@ -1,0 +1,79 @@
+// A radial network, kept as an outline. Each device is followed by all that it feeds, which are
+// deeper than it. So a branch is a run of positions, and no loop can be written down.
+import json { Json }
+import ./device { Device }
+
+// A device at depth 0 is fed straight from the supply.
+pub type Network { pub readonly devices: List<Device>, pub readonly depths: List<Size> }
+  where devices.size == depths.size and is_outline(depths) and has_unique_ids(devices)
+
+pub Network is Json
+
+fn is_outline(depths: [Size]) -> Bool {
+  for at, depth in depths {
+    if depth > (if at == 0 { 0 } else { depths[at - 1] + 1 }) { return false }
+  }
+
+  true
+}
+
+fn has_unique_ids(devices: [Device]) -> Bool {
+  Set.of(devices.map(device => device.id)).size == devices.size
+}
+
+// Takes the rows of an outline, each with its depth.
+pub fn Network.new(rows: [(Size, Device)]) -> Network {
+  Network { devices: rows.map(row => row.1), depths: rows.map(row => row.0) }
+}
+
+pub fn Network.size(self) -> Size { @devices.size }
+
+pub fn Network.position(self, id: Int) -> Size? { @devices.find_where(device => device.id == id) }
+
+// Whether power to the section at `section` passes through the device at `top`.
+pub spec fn Network.feeds(self, top: Int, section: Int) -> Bool {
+  0 <= top <= section < @depths.size
+    and every at in top + 1..=section { @depths[at] > @depths[top] }
+}
+
+// Returns the position just past the branch that begins at `top`.
+pub fn Network.branch_end(self, top: Size) -> Size {
+  require top < @size()
+  claim top < result <= @size()
+  claim every section in 0..@size() { @feeds(top, section) == (top <= section < result) }
+
+  for at in top + 1..@size() {
+    if @depths[at] <= @depths[top] { return at }
+  }
+
+  @size()
+}
+
+// Returns the devices that carry a fault in this section, from the supply down to its own.
+pub fn Network.path(self, section: Size) -> List<Size> {
+  require section < @size()
+  claim every top in result { @feeds(top, section) }
+  claim every top in 0..@size() {
+    if @feeds(top, section) { result.has(top) }
+  }
+
+  var path = List<Size>()
+  for top in 0..=section {
+    if section < @branch_end(top) { path.push(top) }
+  }
+
+  path
+}
+
+pub fn Network.parent(self, at: Size) -> Size? {
+  @depths[..at].find_last_where(depth => depth < @depths[at])
+}
+
+// Returns how many customers lose power when the device at `top` opens.
+pub fn Network.customers_behind(self, top: Size) -> Int {
+  require top < @size()
+
+  @devices[top..@branch_end(top)].sum(device => device.customers)
+}
+
+pub fn Network.customers(self) -> Int { @devices.sum(device => device.customers) }
