@@ -42,7 +42,7 @@ pub fn Curve.time_at(self, amps: Amps) -> TripTime? {
 fn time_between(left: Point, right: Point, amps: Amps) -> TripTime {
   share = (F64(amps) / F64(left.amps)).ln() / (F64(right.amps) / F64(left.amps)).ln()
   time = F64(left.time) * (F64(right.time) / F64(left.time)).pow(share)
-  time.round().to_int(right.time, left.time) else panic("the line stays between its two points")
+  time.round().to_int_clamped(right.time, left.time)
 }
 
 // Builds a curve from pairs of amperes and milliseconds that are written in the source.

@@ -1,0 +1,150 @@
+// Checks that each device acts far enough ahead of every device above it, at each entered fault.
+import json { Json }
+import ./device { Device }
+import ./network { Network }
+import ./units { Amps, Millis }
+
+// A margin of nothing would let two devices open together.
+pub type Margin = Millis where it >= 1
+
+// How much later a backup has to act. A fuse has no contacts to part, so it usually needs less.
+pub data Margins is Json { after_breaker: Margin = 300, after_fuse: Margin = 150 }
+
+pub fn Margins.after(self, lower: Device) -> Margin {
+  if lower.kind is :fuse { @after_fuse } else { @after_breaker }
+}
+
+// Two devices that both carry a fault of `amps` in `section`. All three are positions.
+pub data Pair { section: Size, amps: Amps, lower: Size, upper: Size }
+
+pub spec fn is_upstream_pair(network: Network, pair: Pair) -> Bool {
+  pair.upper < pair.lower
+    and network.feeds(pair.lower, pair.section)
+    and network.feeds(pair.upper, pair.section)
+    and network.devices[pair.section].faults.has(pair.amps)
+}
+
+// Lists every pair above every fault, and not only neighbors, since curves can cross.
+pub fn pairs(network: Network) -> List<Pair> {
+  claim every pair in result { is_upstream_pair(network, pair) }
+  claim every pair: Pair {
+    if is_upstream_pair(network, pair) { result.has(pair) }
+  }
+
+  var found = List<Pair>()
+  for section, device in network.devices {
+    invariant every pair: Pair {
+      if is_upstream_pair(network, pair) and pair.section < section { found.has(pair) }
+    }
+
+    couples = ordered_couples(network.path(section))
+    spec earlier = found
+    for at, amps in device.faults {
+      invariant every pair in earlier { found.has(pair) }
+      invariant every done in device.faults[..at] {
+        every (lower, upper) in couples { found.has(Pair { section, amps: done, lower, upper }) }
+      }
+
+      found.append(couples.map(((lower, upper)) => Pair { section, amps, lower, upper }))
+    }
+  }
+
+  found
+}
+
+// Returns each two positions of a path, with the one farther from the supply first.
+fn ordered_couples(path: [Size]) -> List<(Size, Size)> {
+  claim every (lower, upper) in result { upper < lower and path.has(lower) and path.has(upper) }
+  claim every lower in path {
+    every upper in path {
+      if upper < lower { result.has((lower, upper)) }
+    }
+  }
+
+  var couples = List<(Size, Size)>()
+  for lower in path {
+    for upper in path {
+      if upper < lower { couples.push((lower, upper)) }
+    }
+  }
+
+  couples
+}
+
+// The worst comes first. A tie is out of order, since the upper device opens too.
+pub table Verdict | label: Str     | is_flagged: Bool {
+  out_of_order    | "Out of order" | true
+  too_close       | "Too close"    | true
+  unchecked       | "Unchecked"    | false
+  clear           | "Clear"        | false
+}
+
+// `margin` is how long after the lower device the upper one would act.
+pub data Check { pair: Pair, margin: Int?, needed: Margin, verdict: Verdict }
+
+pub fn check(network: Network, margins: Margins, pair: Pair) -> Check {
+  require pair.upper < pair.lower < network.size()
+
+  needed = margins.after(network.devices[pair.lower])
+  margin = margin_of(network, pair)
+  verdict: Verdict = match margin {
+    none => :unchecked
+    some(gap) if gap <= 0 => :out_of_order
+    some(gap) if gap < needed => :too_close
+    else => :clear
+  }
+
+  Check { pair, margin, needed, verdict }
+}
+
+fn margin_of(network: Network, pair: Pair) -> Int? {
+  upper_time = try network.devices[pair.upper].trip_time(pair.amps)
+  lower_time = try network.devices[pair.lower].trip_time(pair.amps)
+  upper_time - lower_time
+}
+
+pub fn check_all(network: Network, margins: Margins) -> List<Check> {
+  claim every pair: Pair {
+    if is_upstream_pair(network, pair) { result.has(check(network, margins, pair)) }
+  }
+
+  claim every found in result {
+    is_upstream_pair(network, found.pair) and found == check(network, margins, found.pair)
+  }
+
+  pairs(network).map(pair => check(network, margins, pair))
+}
+
+spec fn is_beyond(device: Device, amps: Amps) -> Bool {
+  amps < device.curve.least_amps() or amps > device.curve.most_amps()
+}
+
+pub proof fn verdicts_are_right(network: Network, margins: Margins, pair: Pair) {
+  require is_upstream_pair(network, pair)
+
+  spec lower = network.devices[pair.lower]
+  spec upper = network.devices[pair.upper]
+  spec verdict = check(network, margins, pair).verdict
+
+  claim (verdict == :unchecked) == (is_beyond(lower, pair.amps) or is_beyond(upper, pair.amps))
+  claim if lower.trip_time(pair.amps) is some(first) and upper.trip_time(pair.amps) is some(next) {
+    verdict.is_flagged == (next - first < margins.after(lower))
+  }
+
+  // The harm: a pair is never called clear if the upper device might open with the lower or sooner.
+  claim if verdict == :clear {
+    lower.trip_time(pair.amps) is some(first)
+      and upper.trip_time(pair.amps) is some(next)
+      and first < next
+  }
+}
+
+pub data Tally { flagged: Size, unchecked: Size, clear: Size }
+
+pub fn tally(checks: [Check]) -> Tally {
+  Tally {
+    flagged: checks.count(it => it.verdict.is_flagged),
+    unchecked: checks.count(it => it.verdict == :unchecked),
+    clear: checks.count(it => it.verdict == :clear),
+  }
+}
