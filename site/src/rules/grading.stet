@@ -1,0 +1,175 @@
+// Picks a delay for each device from its choices. This is only the arithmetic, with no curves in
+// it. Devices are known by their positions, and an upstream device always has the lower position.
+//
+// Each device takes the shortest delay that keeps its distance from those below it, working from
+// the ends inward. Alone, that could push a breaker up against a locked one above it, and so trade
+// a small outage for a large one. A first pass outward therefore gives each device a ceiling.
+import ./units { Millis }
+
+pub type Gap = Int where -100_000_000 <= it <= 100_000_000
+
+// The delay at `upper` should be at least `gap` longer than the one at `lower`.
+pub data Need { lower: Size, upper: Size, gap: Gap } where upper < lower
+
+pub type Problem {
+  pub readonly present: List<Millis>,
+  pub readonly choices: List<List<Millis>>,
+  pub readonly needs: List<Need>,
+}
+  claim is_well_posed(@present, @choices, @needs)
+
+spec fn is_well_posed(present: [Millis], choices: [List<Millis>], needs: [Need]) -> Bool {
+  choices.size == present.size
+    and (every at in 0..present.size { choices[at].has(present[at]) })
+    and every need in needs { need.lower < present.size }
+}
+
+pub fn Problem.new(
+  take present: List<Millis>,
+  take choices: List<List<Millis>>,
+  take needs: List<Need>,
+) -> Problem {
+  proved require is_well_posed(present, choices, needs)
+
+  Problem { present, choices, needs }
+}
+
+pub spec fn is_met(need: Need, delays: [Millis]) -> Bool {
+  delays[need.upper] - delays[need.lower] >= need.gap
+}
+
+pub spec fn Problem.allows(self, delays: [Millis]) -> Bool {
+  delays.size == @present.size and every at in 0..delays.size { @choices[at].has(delays[at]) }
+}
+
+// What has to be left of a gap: all of it if it's there now, and otherwise as much as there is.
+pub fn Problem.gap_to_keep(self, need: Need) -> Int {
+  require need.lower < @present.size
+
+  min(Int(need.gap), Int(@present[need.upper]) - @present[need.lower])
+}
+
+pub spec fn Problem.is_harmless(self, delays: [Millis]) -> Bool {
+  @allows(delays) and every need in @needs {
+    delays[need.upper] - delays[need.lower] >= @gap_to_keep(need)
+  }
+}
+
+pub spec fn Problem.is_solved_by(self, delays: [Millis]) -> Bool {
+  @allows(delays) and every need in @needs { is_met(need, delays) }
+}
+
+// Returns the longest delays that do no harm.
+fn Problem.ceilings(self) -> List<Millis> {
+  claim @is_harmless(result)
+  claim every other: List<Millis> {
+    if @is_solved_by(other) {
+      every at in 0..other.size { other[at] <= result[at] }
+    }
+  }
+
+  var ceilings = @present
+  for at in 0..@present.size {
+    invariant @allows(ceilings)
+    invariant every i in 0..@present.size { @present[i] <= ceilings[i] }
+    invariant every need in @needs {
+      if need.lower < at {
+        ceilings[need.upper] - ceilings[need.lower] >= @gap_to_keep(need)
+      }
+    }
+
+    invariant every other: List<Millis> {
+      if @is_solved_by(other) {
+        every i in 0..at { other[i] <= ceilings[i] }
+      }
+    }
+
+    ceilings[at] = @longest_under(at, ceilings)
+  }
+
+  ceilings
+}
+
+fn Problem.fits_under(self, at: Size, step: Millis, ceilings: [Millis]) -> Bool {
+  require ceilings.size == @present.size
+
+  @needs.all(need => need.lower != at or Int(ceilings[need.upper]) - step >= @gap_to_keep(need))
+}
+
+fn Problem.longest_under(self, at: Size, ceilings: [Millis]) -> Millis {
+  require at < @present.size and ceilings.size == @present.size
+  proved require @fits_under(at, @present[at], ceilings)
+  claim @choices[at].has(result) and @fits_under(at, result, ceilings)
+  claim every step in @choices[at] {
+    if @fits_under(at, step, ceilings) { step <= result }
+  }
+
+  var longest = @present[at]
+  for step in @choices[at] {
+    if step > longest and @fits_under(at, step, ceilings) { longest = step }
+  }
+
+  longest
+}
+
+fn Problem.waits_enough(self, at: Size, step: Millis, delays: [Millis]) -> Bool {
+  require delays.size == @present.size
+
+  @needs.all(need => need.upper != at or Int(step) - delays[need.lower] >= need.gap)
+}
+
+// If no step up to the ceiling waits long enough, the ceiling comes closest.
+fn Problem.shortest_over(self, at: Size, delays: [Millis], ceiling: Millis) -> Millis {
+  require at < @present.size and delays.size == @present.size
+  claim result <= ceiling
+  claim result == ceiling or (@choices[at].has(result) and @waits_enough(at, result, delays))
+  claim every step in @choices[at] {
+    if @waits_enough(at, step, delays) { result <= step }
+  }
+
+  var shortest = ceiling
+  for step in @choices[at] {
+    if step < shortest and @waits_enough(at, step, delays) { shortest = step }
+  }
+
+  shortest
+}
+
+pub fn Problem.solve(self) -> List<Millis> {
+  claim @is_harmless(result)
+
+  // If any allowed delays meet every need, then so do these, and none of them is longer.
+  claim every other: List<Millis> {
+    if @is_solved_by(other) {
+      @is_solved_by(result) and every at in 0..other.size { result[at] <= other[at] }
+    }
+  }
+
+  ceilings = @ceilings()
+  var delays = ceilings
+  for at in reverse 0..@present.size {
+    invariant @allows(delays)
+    invariant every i in 0..@present.size { delays[i] <= ceilings[i] }
+    invariant every need in @needs {
+      if need.upper > at {
+        delays[need.upper] - delays[need.lower] >= @gap_to_keep(need)
+      }
+    }
+
+    invariant every other: List<Millis> {
+      if @is_solved_by(other) {
+        (every i in at + 1..other.size { delays[i] <= other[i] }) and every need in @needs {
+          if need.upper > at { is_met(need, delays) }
+        }
+      }
+    }
+
+    prove every other: List<Millis> {
+      if @is_solved_by(other) { @waits_enough(at, other[at], delays) }
+    }
+
+    delays[at] = @shortest_over(at, delays, ceilings[at])
+  }
+
+  delays
+}

@@ -1,0 +1,25 @@
+const tenths: List<Millis> = [0, 100, 200, 300, 400, 500, 600, 700, 800, 900]
+
+fn chain(upper_gap: Gap, lower_gap: Gap) -> List<Need> {
+  [Need { lower: 1, upper: 0, gap: upper_gap }, Need { lower: 2, upper: 1, gap: lower_gap }]
+}
+
+test "delays add up from the end, each rounded up to a step" {
+  problem = Problem([0, 900, 500], [tenths, tenths, tenths], chain(250, 110))
+  expect problem.solve() == [500, 200, 0]
+}
+
+test "steps can be in any order" {
+  problem = Problem([0, 0, 0], [[900, 0, 400, 700], [300, 0, 150], [0]], chain(250, 110))
+  expect problem.solve() == [400, 150, 0]
+}
+
+test "a device stops short rather than crowd a locked one above it" {
+  problem = Problem([600, 0, 0], [[600], tenths, [0]], chain(300, 550))
+  expect problem.solve() == [600, 300, 0]
+}
+
+test "a device whose steps run out takes its longest" {
+  problem = Problem([0, 0, 0], [tenths, [0, 100], [0]], chain(300, 550))
+  expect problem.solve() == [400, 100, 0]
+}
