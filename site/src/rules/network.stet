@@ -2,6 +2,7 @@
 // deeper than it. So a branch is a run of positions, and no loop can be written down.
 import json { Json }
 import ./device { Device }
+import ./units { Millis }
 
 // A device at depth 0 is fed straight from the supply.
 pub type Network { pub readonly devices: List<Device>, pub readonly depths: List<Size> }
@@ -77,3 +78,13 @@ pub fn Network.customers_behind(self, top: Size) -> Int {
 }
 
 pub fn Network.customers(self) -> Int { @devices.sum(device => device.customers) }
+
+pub fn Network.with_delays(self, delays: [Millis]) -> Network {
+  proved require delays.size == @size()
+  proved require every at in 0..@size() { @devices[at].choices().has(delays[at]) }
+  claim result.depths == @depths
+  claim every at in 0..@size() { result.devices[at] == @devices[at].with_delay(delays[at]) }
+
+  devices = List.filled_by(@size(), at => @devices[at].with_delay(delays[at]))
+  Network { devices, depths: @depths }
+}

@@ -1,0 +1,123 @@
+// Proposes delays for a network, by turning its pairs into needs for grading.stet.
+import ./device { Delay, Device }
+import ./grading { Need, Problem, is_met }
+import ./margins { Margins, Pair, check, is_upstream_pair, pairs }
+import ./network { Network }
+import ./units { Millis }
+
+// A fuse or a locked breaker stays as it is, and any other breaker may only move to one of its
+// steps.
+spec fn is_allowed_change(before: Device, after: Device) -> Bool {
+  if before.kind is :breaker(delay) and not delay.is_locked {
+    delay.steps.has(after.delay())
+      and after == Device { ..before, kind: :breaker(Delay { ..delay, chosen: after.delay() }) }
+  } else {
+    after == before
+  }
+}
+
+spec fn is_regrading(before: Network, after: Network) -> Bool {
+  after.depths == before.depths
+    and every at in 0..before.size() { is_allowed_change(before.devices[at], after.devices[at]) }
+}
+
+spec fn has_no_flags(network: Network, margins: Margins) -> Bool {
+  every pair: Pair {
+    if is_upstream_pair(network, pair) { not check(network, margins, pair).verdict.is_flagged }
+  }
+}
+
+pub fn propose(network: Network, margins: Margins) -> Network {
+  claim is_regrading(network, result)
+
+  // The harm: no margin that was enough becomes too small, and none that was too small shrinks.
+  claim every pair: Pair {
+    if is_upstream_pair(network, pair) and check(network, margins, pair).margin is some(before) {
+      check(result, margins, pair).margin is some(after)
+        and (after >= before or after >= margins.after(network.devices[pair.lower]))
+    }
+  }
+
+  // If any allowed settings clear every flag, then so does the proposal, with no delay longer.
+  claim every other: Network {
+    if is_regrading(network, other) and has_no_flags(other, margins) {
+      has_no_flags(result, margins) and every at in 0..network.size() {
+        result.devices[at].delay() <= other.devices[at].delay()
+      }
+    }
+  }
+
+  problem = problem_of(network, margins)
+  delays = problem.solve()
+  proposed = network.with_delays(delays)
+  prove is_regrading(network, proposed) and delays_of(proposed) == delays
+  prove every other: Network {
+    if is_regrading(network, other) {
+      has_no_flags(other, margins) == problem.is_solved_by(delays_of(other))
+    }
+  } by {
+    if is_regrading(network, other) { flags_are_unmet_needs(network, margins, problem, other) }
+  }
+
+  proposed
+}
+
+proof fn flags_are_unmet_needs(
+  network: Network,
+  margins: Margins,
+  problem: Problem,
+  other: Network,
+) {
+  require is_problem_of(problem, network, margins) and is_regrading(network, other)
+  claim has_no_flags(other, margins) == problem.is_solved_by(delays_of(other))
+
+  prove problem.allows(delays_of(other))
+  prove every pair: Pair {
+    is_upstream_pair(other, pair) == is_upstream_pair(network, pair)
+  }
+
+  prove every pair: Pair {
+    if is_upstream_pair(network, pair) {
+      check(other, margins, pair).verdict.is_flagged
+        == (need_of(network, margins, pair) is some(need) and not is_met(need, delays_of(other)))
+    }
+  }
+}
+
+fn delays_of(network: Network) -> List<Millis> { network.devices.map(device => device.delay()) }
+
+spec fn is_problem_of(problem: Problem, network: Network, margins: Margins) -> Bool {
+  problem.present == delays_of(network)
+    and (every at in 0..network.size() { problem.choices[at] == network.devices[at].choices() })
+    and (every pair: Pair {
+      if is_upstream_pair(network, pair) and need_of(network, margins, pair) is some(need) {
+        problem.needs.has(need)
+      }
+    })
+    and every need in problem.needs {
+      any pair: Pair {
+        is_upstream_pair(network, pair) and need_of(network, margins, pair) == need
+      }
+    }
+}
+
+fn problem_of(network: Network, margins: Margins) -> Problem {
+  claim is_problem_of(result, network, margins)
+
+  needs = pairs(network).filter_map(pair => need_of(network, margins, pair))
+  Problem(delays_of(network), network.devices.map(device => device.choices()), needs)
+}
+
+// A pair that can't be checked asks for nothing.
+fn need_of(network: Network, margins: Margins, pair: Pair) -> Need? {
+  require pair.upper < pair.lower < network.size()
+
+  lower = network.devices[pair.lower]
+  lower_time = try lower.curve.time_at(pair.amps)
+  upper_time = try network.devices[pair.upper].curve.time_at(pair.amps)
+  Need {
+    lower: pair.lower,
+    upper: pair.upper,
+    gap: Int(lower_time) + margins.after(lower) - upper_time,
+  }
+}

@@ -1,0 +1,26 @@
+import ./helpers { breaker, fuse, village }
+import ./margins { check_all, tally }
+
+test "the village's flags are cleared with the shortest steps" {
+  proposed = propose(village(), Margins {})
+  expect delays_of(proposed) == [800, 500, 0, 0, 200, 0]
+  expect tally(check_all(proposed, Margins {})).flagged == 0
+  expect propose(proposed, Margins {}) == proposed
+}
+
+test "a locked delay stays, and those above it wait for it" {
+  network =
+    Network([(0, breaker(0, 0)), (1, Device { ..breaker(1, 600, is_locked: true), faults: [500] })])
+  expect delays_of(propose(network, Margins {})) == [900, 600]
+}
+
+test "a feeder isn't slowed until a locked incomer would beat it" {
+  network = Network([
+    (0, breaker(0, 500, is_locked: true)),
+    (1, breaker(1, 0)),
+    (2, Device { ..fuse(2, 600), faults: [500] }),
+  ])
+  expect delays_of(propose(network, Margins {})) == [500, 200, 0]
+}
+
+expect propose(Network([]), Margins {}) == Network([])
