@@ -1,0 +1,61 @@
+// Adds, changes, removes and moves the branches of a network.
+import ./device { Device }
+import ./network { Network }
+
+fn rows_of(network: Network) -> List<(Size, Device)> {
+  List.filled_by(network.size(), at => (network.depths[at], network.devices[at]))
+}
+
+pub fn unused_id(network: Network) -> Int {
+  ids = Set.of(network.devices.map(device => device.id))
+  var id = 1
+  while ids.has(id) { id += 1 }
+
+  id
+}
+
+// Returns the position and the depth of a new last branch of `parent`, where none is the supply.
+fn last_place(network: Network, parent: Size?) -> (Size, Size) {
+  top = parent else return (network.size(), 0)
+  (network.branch_end(top), network.depths[top] + 1)
+}
+
+pub fn add(edit network: Network, parent: Size?, device: Device) {
+  (at, depth) = last_place(network, parent)
+  var rows = rows_of(network)
+  rows.insert(at, (depth, device))
+  network = Network(rows)
+}
+
+// Replaces the device that has the same id, if it's still there.
+pub fn update(edit network: Network, device: Device) {
+  at = network.position(device.id) else return
+  var rows = rows_of(network)
+  rows[at].1 = device
+  network = Network(rows)
+}
+
+pub fn remove_branch(edit network: Network, top: Size) {
+  var rows = rows_of(network)
+  rows.remove_range(top, network.branch_end(top))
+  network = Network(rows)
+}
+
+// Moves the branch at `top` under `parent`, ahead of that one's child `before` or else last.
+// Returns false, and changes nothing, if the branch would feed itself or `before` isn't such a
+// child.
+pub fn move_branch(edit network: Network, top: Size, parent: Size?, before: Size? = none) -> Bool {
+  end = network.branch_end(top)
+  if parent is some(feeder) and top <= feeder < end { return false }
+  if before is some(sibling) and network.parent(sibling) != parent { return false }
+
+  (last, new_depth) = last_place(network, parent)
+  target = before else last
+  var rows = rows_of(network)
+  branch: List<(Size, Device)> =
+    rows[top..end].map(((depth, device)) => (depth - network.depths[top] + new_depth, device))
+  rows.remove_range(top, end)
+  at = if target >= end { target - branch.size } else { target }
+  network = Network(rows[..at] + branch + rows[at..])
+  true
+}

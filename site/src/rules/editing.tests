@@ -1,0 +1,49 @@
+import ./helpers { fuse, village }
+
+fn sketch(network: Network) -> Text {
+  rows_of(network).map(((depth, device)) => "{".".repeat(depth)}{device.id}").join(" ")
+}
+
+fn parent_id(network: Network, id: Int) -> Int? {
+  network.devices[try network.parent(try network.position(id))].id
+}
+
+test "a device is added last under its parent" {
+  var network = village()
+  add(edit network, 1, fuse(unused_id(network), 10))
+  add(edit network, none, fuse(unused_id(network), 10))
+  expect sketch(network) == "0 .1 ..2 ..3 ..6 .4 ..5 7"
+}
+
+test "a branch is removed with all that it feeds" {
+  var network = village()
+  remove_branch(edit network, 1)
+  expect sketch(network) == "0 .4 ..5"
+  update(edit network, fuse(2, 10))
+  expect sketch(network) == "0 .4 ..5"
+}
+
+test "a branch moves with all that it feeds" {
+  var network = village()
+  expect move_branch(edit network, 1, 4, before: 5)
+  expect sketch(network) == "0 .4 ..1 ...2 ...3 ..5"
+  expect network.customers_behind(1) == 111_110
+}
+
+// A parent or a sibling of -1 stands for none.
+test "every possible move changes one parent, or is refused and changes nothing" {
+  top: Size = each(0..6)
+  (parent, before) = (Size.of(each(-1..6)), Size.of(each(-1..6)))
+  feeds_itself = parent is some(at) and village().path(at).has(top)
+  is_misplaced = before is some(at) and village().parent(at) != parent
+
+  var network = village()
+  has_moved = move_branch(edit network, top, parent, before)
+  expect has_moved == not (feeds_itself or is_misplaced)
+  expect has_moved or network == village()
+  expect network.devices.sorted_by(device => device.id) == village().devices
+  for id in 0..6 {
+    expected: Int? = if has_moved and id == top { parent } else { parent_id(village(), id) }
+    expect parent_id(network, id) == expected
+  }
+}
