@@ -1,0 +1,43 @@
+// Curves to start from, for someone who has no data sheet at hand.
+import ./curve { Curve, Point }
+
+// The inverse shapes are those of IEC 60255: t = dial × k / ((I / pickup)^power − 1). The fuse is a
+// teaching curve of the same form, and matches no maker's link.
+pub table Shape     | label: Str              | k: F64 | power: F64 {
+  standard_inverse  | "IEC standard inverse"  | 0.14   | 0.02
+  very_inverse      | "IEC very inverse"      | 13.5   | 1.0
+  extremely_inverse | "IEC extremely inverse" | 80.0   | 2.0
+  fuse              | "Typical fuse"          | 400.0  | 2.0
+}
+
+pub type Pickup = Int where 2 <= it <= 20_000, "Enter a current from 2 to 20,000 A."
+pub type Dial = Decimal(3) where 0.01 <= it <= 10, "Enter a time dial from 0.01 to 10."
+
+// Where the points go, in tenths of the pickup current.
+const relay_tenths: List<Int> = [15, 20, 30, 50, 70, 100, 150, 200, 300]
+const fuse_tenths: List<Int> = [20, 30, 50, 100, 200, 300, 500]
+
+pub fn standard_curve(shape: Shape, pickup: Pickup, dial: Dial = 0.1) -> Curve {
+  multiples = if shape == :fuse { fuse_tenths } else { relay_tenths }
+  points = multiples.map(tenths => {
+    // The dial's units are thousandths, so this comes out in milliseconds.
+    time = F64(dial.units) * shape.k / ((F64(tenths) / 10.0).pow(shape.power) - 1.0)
+    Point { amps: pickup * tenths / 10, time: time.round().to_int_clamped(1, 10_000_000) }
+  })
+
+  Curve { points }
+}
+
+test "at ten times pickup and a dial of 1, the shapes give their published times" {
+  expect standard_curve(:standard_inverse, 100, 1).time_at(1000) == 2971
+  expect standard_curve(:very_inverse, 100, 1).time_at(1000) == 1500
+  expect standard_curve(:extremely_inverse, 100, 1).time_at(1000) == 808
+}
+
+test "any settings give a curve that begins above the pickup" (
+  shape: Shape,
+  pickup: Pickup,
+  dial: Dial,
+) {
+  expect standard_curve(shape, pickup, dial).least_amps() > pickup
+}
