@@ -1,0 +1,20 @@
+// What the person is looking at. None of it is saved.
+import ../rules/race { Race }
+import ../rules/study { Fault }
+import ./workspace
+
+// The page opens on the example's most telling fault.
+var wanted_fault = Fault { device_id: 4, amps: 1100 }
+
+pub live faults = workspace.study.faults()
+
+// An edit or an undo can take away the fault that was chosen.
+pub live fault: Fault? = if @faults.has(@wanted_fault) { @wanted_fault } else { @faults.first() }
+pub live race: Race? = race_of(@fault)
+
+fn race_of(chosen: Fault?) -> Race? {
+  Fault { device_id, amps } = try chosen
+  Race(workspace.network, try workspace.network.position(device_id), amps)
+}
+
+pub fn choose_fault(chosen: Fault) { @wanted_fault = chosen }

@@ -1,0 +1,92 @@
+// The network as a one-line diagram at night, where a house's window shows whether it has power.
+import icons { Icon }
+import ../drawing/map_layout
+import ../rules/device { Device }
+import ../rules/study { Fault }
+import ../rules/units { amps_text }
+import ../state/selection
+import ../state/workspace
+import ./symbol { Symbol }
+
+live rows = map_layout.rows(workspace.network.depths)
+
+pub view NetworkMap() {
+  <section class="night dark" aria-label="One-line diagram">
+    <header>
+      <p>"Pick a fault to see who loses power."</p>
+      <PowerCount/>
+    </header>
+    <div class="scroller">
+      <div class="sections">
+        for at, device in workspace.network.devices { <Section at={at} device={device}/> }
+      </div>
+    </div>
+  </section>
+}
+
+view PowerCount() {
+  total = workspace.network.customers()
+  off = selection.race?.winner().map(it => workspace.network.customers_behind(it.at)) else 0
+
+  <p class="power-count">
+    <b>{(total - off).with_commas()}</b>" of {total.with_commas()} have power"
+  </p>
+}
+
+view Section(at: Size, device: Device) {
+  row = @rows.get(at) else return
+  rows_below_parent = row - @rows[workspace.network.parent(at) else 0]
+  is_open = selection.race is some(race) and race.opens(at)
+  is_off = selection.race is some(race) and race.is_dark(workspace.network, at)
+  is_fed = not is_off or selection.race?.winner()?.at == at
+
+  <div
+    class="section"
+    class.off={is_off}
+    class.fed={is_fed}
+    class.tripped={is_open}
+    style.grid-row="{row + 1}"
+    style.grid-column="{workspace.network.depths[at] + 1}"
+  >
+    <span class="lead" style.--rows="{rows_below_parent}"></span>
+    <div class="street">
+      <span class="place">{device.name}</span>
+      <Houses customers={device.customers}/>
+    </div>
+    <div class="line">
+      <span class="switch"><Symbol is_fuse={device.kind is :fuse} is_open={is_open}/></span>
+      <span class="wire"></span>
+      for i, amps in device.faults key i {
+        <FaultButton fault={Fault { device_id: device.id, amps }} place={device.name}/>
+        <span class="wire"></span>
+      }
+    </div>
+  </div>
+}
+
+view FaultButton(fault: Fault, place: Str) {
+  <button
+    class="plain fault"
+    aria-label="{amps_text(fault.amps)} fault on {place}"
+    aria-pressed={selection.fault == fault}
+    on.click={selection.choose_fault(fault)}
+  >
+    <Icon name={icons.zap}/>{amps_text(fault.amps)}
+  </button>
+}
+
+view Houses(customers: Int) {
+  <span class="houses">
+    for i in 0..map_layout.house_count(customers) {
+      <svg viewBox="0 0 14 16" width="14" height="16" aria-hidden="true" style.--order="{i}">
+        if i % 2 == 0 {
+          <path d="M0 16V7l7 -6l7 6v9z"/>
+        } else {
+          <path d="M1 16V5l3 -2h6l3 2v11z"/>
+        }
+        <rect x="4.5" y="8" width="5" height="5" rx="0.5"/>
+      </svg>
+    }
+    if customers > 0 { <small>{customers.with_commas()}</small> }
+  </span>
+}

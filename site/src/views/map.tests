@@ -1,0 +1,17 @@
+import test_tabs { css, open_tab }
+
+with test_tabs
+
+test "the page opens on a fault that darkens more than it should" {
+  tab = open_tab("/")
+  expect tab.texts(css(".tripped .place")) == ["Ridge Road"]
+  expect tab.texts(css(".off .place")) == ["Ridge Road", "Orchard Lane", "Hilltop Farms"]
+  expect tab.texts(css(".power-count")) == ["1,249 of 1,562 have power"]
+}
+
+test "picking another fault moves the outage" {
+  tab = open_tab("/")
+  tab.click("6,000 A fault on Harbor feeder")
+  expect tab.texts(css(".off .place")) == ["Harbor feeder", "Fish Market", "Lighthouse"]
+  expect tab.texts(css(".power-count")) == ["873 of 1,562 have power"]
+}
