@@ -10,7 +10,7 @@
   --bad: light-dark(#c22a2a, #ff8a80);
 }
 
-body { background: var(--desk) }
+html, body { background: var(--desk) }
 
 h2 { font-size: 1.05rem }
 h3 { font-size: 0.9rem }
@@ -24,3 +24,17 @@ h3 { font-size: 0.9rem }
 }
 
 .hint { color: var(--muted-foreground); font-size: 0.8rem; line-height: 1.4 }
+
+/* A device has its depth's color, both in its lane and on the chart. */
+.level-0 { --level: light-dark(#6d4fd1, #b3a0ff) }
+.level-1 { --level: light-dark(#1672c4, #6db8ff) }
+.level-2 { --level: light-dark(#0a8570, #45d1b5) }
+.level-3 { --level: light-dark(#b86a00, #f5b544) }
+.level-4 { --level: light-dark(#bb3a8c, #f78fcf) }
+.level-5 { --level: light-dark(#5f7a12, #b4d45a) }
+
+.verdict-icon { display: inline-flex; align-items: center; flex: none; height: 1lh }
+
+.findings { display: grid; gap: 0.35rem; margin: 0; padding: 0; list-style: none }
+.findings:empty { display: none }
+.findings li { display: flex; gap: 0.4rem; margin: 0 }

@@ -148,3 +148,7 @@ pub fn tally(checks: [Check]) -> Tally {
     clear: checks.count(it => it.verdict == :clear),
   }
 }
+
+pub fn checks_of(checks: [Check], section: Size, amps: Amps) -> List<Check> {
+  checks.filter(it => it.pair.section == section and it.pair.amps == amps)
+}

@@ -1,6 +1,7 @@
 // What the person is looking at. None of it is saved.
 import ../rules/race { Race }
 import ../rules/study { Fault }
+import ./playback
 import ./workspace
 
 // The page opens on the example's most telling fault.
@@ -17,4 +18,7 @@ fn race_of(chosen: Fault?) -> Race? {
   Race(workspace.network, try workspace.network.position(device_id), amps)
 }
 
-pub fn choose_fault(chosen: Fault) { @wanted_fault = chosen }
+pub fn choose_fault(chosen: Fault) {
+  @wanted_fault = chosen
+  playback.play()
+}

@@ -35,6 +35,9 @@ header {
 .section { position: relative; --wire: var(--live); --lead: var(--dead) }
 .section.fed { --lead: var(--live) }
 .section.off { --wire: var(--dead) }
+.section.carrying { --lead: var(--arc); --wire: var(--arc); z-index: 1 }
+.carrying :is(.lead, .wire, .switch) { animation: surge 0.4s infinite alternate }
+@keyframes surge { to { filter: drop-shadow(0 0 4px var(--arc)) brightness(1.4) } }
 
 /* The lead comes down from the parent's row, and turns right into the device. */
 .lead {

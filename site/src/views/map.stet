@@ -2,13 +2,23 @@
 import icons { Icon }
 import ../drawing/map_layout
 import ../rules/device { Device }
+import ../rules/race { Race }
 import ../rules/study { Fault }
 import ../rules/units { amps_text }
+import ../state/playback
 import ../state/selection
 import ../state/workspace
 import ./symbol { Symbol }
 
 live rows = map_layout.rows(workspace.network.depths)
+live finished_race: Race? = if playback.is_over { selection.race } else { none }
+
+// The devices that the fault current is flowing through.
+live carrying: List<Size> = if not playback.is_over and selection.race is some(race) {
+  workspace.network.path(race.section)
+} else {
+  []
+}
 
 pub view NetworkMap() {
   <section class="night dark" aria-label="One-line diagram">
@@ -26,22 +36,24 @@ pub view NetworkMap() {
 
 view PowerCount() {
   total = workspace.network.customers()
-  off = selection.race?.winner().map(it => workspace.network.customers_behind(it.at)) else 0
+  off = @finished_race?.winner().map(it => workspace.network.customers_behind(it.at)) else 0
 
   <p class="power-count">
     <b>{(total - off).with_commas()}</b>" of {total.with_commas()} have power"
+    if @finished_race is some(race) and not race.unchecked.is_empty() { " (not certain)" }
   </p>
 }
 
 view Section(at: Size, device: Device) {
   row = @rows.get(at) else return
   rows_below_parent = row - @rows[workspace.network.parent(at) else 0]
-  is_open = selection.race is some(race) and race.opens(at)
-  is_off = selection.race is some(race) and race.is_dark(workspace.network, at)
-  is_fed = not is_off or selection.race?.winner()?.at == at
+  is_open = @finished_race is some(race) and race.opens(at)
+  is_off = @finished_race is some(race) and race.is_dark(workspace.network, at)
+  is_fed = not is_off or @finished_race?.winner()?.at == at
 
   <div
     class="section"
+    class.carrying={@carrying.has(at)}
     class.off={is_off}
     class.fed={is_fed}
     class.tripped={is_open}

@@ -1,4 +1,5 @@
 import test_tabs { css, open_tab }
+import ./helpers { strike }
 
 with test_tabs
 
@@ -11,7 +12,7 @@ test "the page opens on a fault that darkens more than it should" {
 
 test "picking another fault moves the outage" {
   tab = open_tab("/")
-  tab.click("6,000 A fault on Harbor feeder")
+  strike(tab, "6,000 A fault on Harbor feeder")
   expect tab.texts(css(".off .place")) == ["Harbor feeder", "Fish Market", "Lighthouse"]
   expect tab.texts(css(".power-count")) == ["873 of 1,562 have power"]
 }

@@ -1,0 +1,26 @@
+import ./curve { Curve }
+import ./device { Device }
+import ./helpers { breaker, fuse, village }
+import ./margins { Margins, check_all, checks_of }
+
+fn outcome_of(network: Network, section: Size) -> Outcome {
+  amps = network.devices[section].faults[0]
+  checks = checks_of(check_all(network, Margins {}), section, amps)
+  Outcome(network, Race(network, section, amps), checks)
+}
+
+test "a tie counts as the wrong device opening" {
+  expect outcome_of(village(), 5).headline == "B4 trips together with F5"
+  expect outcome_of(village(), 5).verdict == :out_of_order
+}
+
+test "a fault beyond the only curve is unchecked, though it has no pair" {
+  lone = Network([(0, Device { ..fuse(0, 10), faults: [50] })])
+  expect outcome_of(lone, 0).headline == "This fault can't be checked"
+}
+
+test "the nearest device isn't called the winner while one above it is unchecked" {
+  short = Device { ..breaker(0, 900), curve: Curve.through([(600, 10), (900, 10)]) }
+  network = Network([(0, short), (1, Device { ..fuse(1, 10), faults: [500] })])
+  expect outcome_of(network, 1).verdict == :unchecked
+}

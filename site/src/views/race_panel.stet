@@ -1,0 +1,80 @@
+// The race for the chosen fault: a lane for each device above it, and who won.
+import icons { Icon }
+import ../rules/margins { checks_of }
+import ../rules/outcome { Outcome, describe }
+import ../rules/race { Finisher, Race }
+import ../rules/units { amps_text, customers_text, seconds_text }
+import ../state/playback
+import ../state/workspace
+import ./symbol { Symbol }
+import ./verdict { VerdictIcon }
+
+pub view RacePanel(race: Race) {
+  live checks = checks_of(workspace.checks, race.section, race.amps)
+  live outcome = Outcome(workspace.network, race, @checks)
+
+  <div class="race" class.running={not playback.is_over}>
+    <header>
+      <p class="muted">
+        "{amps_text(race.amps)} fault on {workspace.network.devices[race.section].name}"
+      </p>
+      <button class="small" on.click={playback.play()}><Icon name={icons.play}/>"Replay"</button>
+    </header>
+    <div class="outcome ending" role="status">
+      <h2><VerdictIcon verdict={@outcome.verdict}/>{@outcome.headline}</h2>
+      <p>{@outcome.detail}</p>
+    </div>
+    <ol class="lanes">
+      for at in workspace.network.path(race.section) { <Lane race={race} at={at}/> }
+    </ol>
+    <dl class="podium ending">
+      <Place title="Winner" finisher={race.winner()} is_sure={race.unchecked.is_empty()}/>
+      <Place
+        title="Backup, if that fails"
+        finisher={race.backup()}
+        is_sure={race.unchecked.is_empty()}
+      />
+    </dl>
+    <ul class="findings ending">
+      for i, check in @checks.filter(it => it.verdict != :clear) key i {
+        <li><VerdictIcon verdict={check.verdict}/>{describe(workspace.network, check)}</li>
+      }
+    </ul>
+  </div>
+}
+
+// A lane fills as its device gets nearer to tripping, and they all stop when the first is full.
+view Lane(race: Race, at: Size) {
+  device = workspace.network.devices.get(at) else return
+
+  <li class="lane level-{workspace.network.depths[at] % 6}">
+    <Symbol is_fuse={device.kind is :fuse} is_open={playback.is_over and race.opens(at)}/>
+    <span class="runner">{device.name}</span>
+    if race.time_of(at) is some(time) and race.winner() is some(winner) {
+      percent = 100.0 * playback.progress * F64(winner.time) / F64(time)
+      <span class="track"><span class="travel" style.width="{percent.round_to(1)}%"></span></span>
+      <span class="time" class.won={playback.is_over and race.opens(at)}>{seconds_text(time)}</span>
+    } else {
+      <span class="track beyond"></span>
+      <span class="time">"Unchecked"</span>
+    }
+  </li>
+}
+
+view Place(title: Str, finisher: Finisher?, is_sure: Bool) {
+  <div>
+    <dt class="hint">{title}</dt>
+    if finisher is some(it) {
+      <dd>
+        <b>{workspace.network.devices[it.at].name}</b>if not is_sure { " (not certain)" }
+      </dd>
+      <dd>"{customers_text(workspace.network.customers_behind(it.at))} cut off"</dd>
+    } else {
+      <dd>
+        <b>
+          if is_sure { "None in this study" } else { "Unknown" }
+        </b>
+      </dd>
+    }
+  </div>
+}
