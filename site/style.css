@@ -38,3 +38,5 @@ h3 { font-size: 0.9rem }
 .findings { display: grid; gap: 0.35rem; margin: 0; padding: 0; list-style: none }
 .findings:empty { display: none }
 .findings li { display: flex; gap: 0.4rem; margin: 0 }
+
+.beside-chart { display: grid; grid-template-columns: repeat(auto-fit, minmax(min(22rem, 100%), 1fr)); gap: 1.5rem 2rem }

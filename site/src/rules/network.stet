@@ -88,3 +88,7 @@ pub fn Network.with_delays(self, delays: [Millis]) -> Network {
   devices = List.filled_by(@size(), at => @devices[at].with_delay(delays[at]))
   Network { devices, depths: @depths }
 }
+
+pub fn Network.devices_on_path(self, section: Size) -> List<Device> {
+  @path(section).map(at => @devices[at])
+}

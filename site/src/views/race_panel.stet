@@ -6,10 +6,18 @@ import ../rules/race { Finisher, Race }
 import ../rules/units { amps_text, customers_text, seconds_text }
 import ../state/playback
 import ../state/workspace
+import ./chart { CurveChart }
 import ./symbol { Symbol }
 import ./verdict { VerdictIcon }
 
 pub view RacePanel(race: Race) {
+  <div class="beside-chart">
+    <Result race={race}/>
+    <CurveChart devices={workspace.network.devices_on_path(race.section)} faults={[race.amps]}/>
+  </div>
+}
+
+view Result(race: Race) {
   live checks = checks_of(workspace.checks, race.section, race.amps)
   live outcome = Outcome(workspace.network, race, @checks)
 
