@@ -34,6 +34,7 @@ h3 { font-size: 0.9rem }
 .level-5 { --level: light-dark(#5f7a12, #b4d45a) }
 
 .verdict-icon { display: inline-flex; align-items: center; flex: none; height: 1lh }
+.labeled-icon { display: inline-flex; gap: 0.35rem }
 
 .findings { display: grid; gap: 0.35rem; margin: 0; padding: 0; list-style: none }
 .findings:empty { display: none }

@@ -1,11 +1,10 @@
-import ./state/selection
+import ./views/details { Details }
 import ./views/map { NetworkMap }
-import ./views/race_panel { RacePanel }
 
 view Page() {
   <main class="flow">
     <h1>"Which Breaker Trips First"</h1>
     <NetworkMap/>
-    if selection.race is some(race) { <div class="panel"><RacePanel race={race}/></div> }
+    <Details/>
   </main>
 }

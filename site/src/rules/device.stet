@@ -10,13 +10,15 @@ pub data Delay is Json { steps: List<Millis>, chosen: Millis, is_locked: Bool = 
 pub type Kind = fuse | breaker(Delay)
 pub Kind is Json { tag = :member("type") }
 
+pub type FaultCurrents = List<Amps> where Set.of(it).size == it.size, "has a current twice"
+
 pub data Device is Json {
   key id: Int,
   name: Text,
   kind: Kind,
   curve: Curve,
   customers: Customers = 0,
-  faults: List<Amps> = [],
+  faults: FaultCurrents = [],
 }
 
 pub fn Device.delay(self) -> Millis {

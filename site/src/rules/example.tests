@@ -1,9 +1,12 @@
-import ./margins { Tally, check_all, tally }
+import ./margins { check_all }
 import ./proposal { propose }
+import ./report { Tally, findings, tally }
 
 test "the example has flags that a proposal clears, and a fault that stays unchecked" {
   Study { network, margins, .. } = example()
-  expect tally(check_all(network, margins)) == Tally { flagged: 3, unchecked: 2, clear: 30 }
+  expect tally(findings(network, check_all(network, margins)))
+    == Tally { flagged: 3, unchecked: 2, clear: 30 }
   proposed = propose(network, margins)
-  expect tally(check_all(proposed, margins)) == Tally { flagged: 0, unchecked: 2, clear: 33 }
+  expect tally(findings(proposed, check_all(proposed, margins)))
+    == Tally { flagged: 0, unchecked: 2, clear: 33 }
 }

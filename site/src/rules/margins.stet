@@ -139,16 +139,6 @@ pub proof fn verdicts_are_right(network: Network, margins: Margins, pair: Pair) 
   }
 }
 
-pub data Tally { flagged: Size, unchecked: Size, clear: Size }
-
-pub fn tally(checks: [Check]) -> Tally {
-  Tally {
-    flagged: checks.count(it => it.verdict.is_flagged),
-    unchecked: checks.count(it => it.verdict == :unchecked),
-    clear: checks.count(it => it.verdict == :clear),
-  }
-}
-
 pub fn checks_of(checks: [Check], section: Size, amps: Amps) -> List<Check> {
   checks.filter(it => it.pair.section == section and it.pair.amps == amps)
 }

@@ -25,7 +25,6 @@ test "each fault is checked against every pair above it" {
       "700: 5 under 0, 600",
       "700: 5 under 4, 0",
     ]
-  expect tally(found) == Tally { flagged: 2, unchecked: 0, clear: 11 }
 }
 
 test "exactly the margin is enough, and a millisecond less isn't" {

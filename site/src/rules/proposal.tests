@@ -1,10 +1,10 @@
 import ./helpers { breaker, fuse, village }
-import ./margins { check_all, tally }
+import ./margins { check_all }
 
 test "the village's flags are cleared with the shortest steps" {
   proposed = propose(village(), Margins {})
   expect delays_of(proposed) == [800, 500, 0, 0, 200, 0]
-  expect tally(check_all(proposed, Margins {})).flagged == 0
+  expect check_all(proposed, Margins {}).all(it => it.verdict == :clear)
   expect propose(proposed, Margins {}) == proposed
 }
 

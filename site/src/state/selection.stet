@@ -4,6 +4,13 @@ import ../rules/study { Fault }
 import ./playback
 import ./workspace
 
+pub table Tab | label: Str {
+  race        | "Race"
+  margins     | "All margins"
+}
+
+pub var tab = Tab.race
+
 // The page opens on the example's most telling fault.
 var wanted_fault = Fault { device_id: 4, amps: 1100 }
 
@@ -20,5 +27,8 @@ fn race_of(chosen: Fault?) -> Race? {
 
 pub fn choose_fault(chosen: Fault) {
   @wanted_fault = chosen
+  @tab = :race
   playback.play()
 }
+
+pub fn show(chosen: Tab) { @tab = chosen }

@@ -1,7 +1,14 @@
-import test_tabs { BrowserTab, wait }
+import test_tabs { BrowserTab, css, wait }
 
 // Picks a fault on the diagram, and watches its race to the end.
 pub fn strike(tab: BrowserTab, fault: Str) {
   tab.click(fault)
   wait(2s)
 }
+
+pub fn enter(tab: BrowserTab, field: Str, text: Str) {
+  tab.type(field, text)
+  tab.press("enter")
+}
+
+pub fn totals(tab: BrowserTab) -> Text { tab.texts(css(".totals .badge")).join(", ") }

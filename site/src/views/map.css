@@ -84,6 +84,8 @@ header {
   box-shadow: 0 0 16px 2px #ff6a4d88;
 }
 
+.fault[aria-pressed="true"] :global(.verdict-icon) { color: inherit }
+
 .houses { display: flex; align-items: baseline; gap: 2px }
 .houses small { margin-left: 3px; color: #aab5cf; font-size: 12px }
 .houses svg { overflow: visible }

@@ -9,6 +9,7 @@ import ../state/playback
 import ../state/selection
 import ../state/workspace
 import ./symbol { Symbol }
+import ./verdict { VerdictIcon }
 
 live rows = map_layout.rows(workspace.network.depths)
 live finished_race: Race? = if playback.is_over { selection.race } else { none }
@@ -83,7 +84,12 @@ view FaultButton(fault: Fault, place: Str) {
     aria-pressed={selection.fault == fault}
     on.click={selection.choose_fault(fault)}
   >
-    <Icon name={icons.zap}/>{amps_text(fault.amps)}
+    if workspace.troubled_faults.get(fault) is some(verdict) {
+      <VerdictIcon verdict={verdict}/>
+    } else {
+      <Icon name={icons.zap}/>
+    }
+    {amps_text(fault.amps)}
   </button>
 }
 

@@ -16,3 +16,10 @@ test "picking another fault moves the outage" {
   expect tab.texts(css(".off .place")) == ["Harbor feeder", "Fish Market", "Lighthouse"]
   expect tab.texts(css(".power-count")) == ["873 of 1,562 have power"]
 }
+
+test "the faults that are flagged or unchecked are marked" {
+  tab = open_tab("/")
+  expect tab.texts(css(".fault:has([aria-label='Out of order'])")) == ["1,100 A", "1,900 A"]
+  expect tab.texts(css(".fault:has([aria-label='Too close'])")) == ["1,400 A"]
+  expect tab.texts(css(".fault:has([aria-label='Unchecked'])")) == ["3,300 A"]
+}

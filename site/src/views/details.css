@@ -1,0 +1,10 @@
+header {
+  display: flex;
+  flex-wrap: wrap;
+  justify-content: space-between;
+  align-items: center;
+  gap: 0.5rem 1rem;
+  margin-top: -0.5rem;
+}
+
+.totals { display: flex; gap: 0.35rem }

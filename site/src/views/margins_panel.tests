@@ -1,0 +1,35 @@
+import test_tabs { css, open_tab }
+import ./helpers { enter, totals }
+
+with test_tabs
+
+test "the table lists the worst pairs first" {
+  tab = open_tab("/")
+  tab.click("All margins")
+  expect totals(tab) == "3 flagged, 2 unchecked, 30 clear"
+  expect tab.texts(css("tbody :is(td, th)")).chunks(7).map(cells => cells.join(" | "))[..5] == [
+    "Orchard Lane | 1,100 A | Orchard Lane | Ridge Road | −0.114 s | 0.15 s | Out of order",
+    "Orchard Lane | 1,900 A | Orchard Lane | Ridge Road | −0.017 s | 0.15 s | Out of order",
+    "Hilltop Farms | 1,400 A | Hilltop Farms | Ridge Road | 0.024 s | 0.15 s | Too close",
+    "Lighthouse | 3,300 A | Lighthouse | Incomer | – | 0.15 s | Unchecked",
+    "Lighthouse | 3,300 A | Lighthouse | Harbor feeder | – | 0.15 s | Unchecked",
+  ]
+}
+
+test "changing a margin rechecks every pair, and a margin of nothing is refused" {
+  tab = open_tab("/")
+  tab.click("All margins")
+  enter(tab, "Margin after a fuse (s)", "0.024")
+  expect totals(tab) == "2 flagged, 2 unchecked, 31 clear"
+  enter(tab, "Margin after a breaker (s)", "0.5")
+  expect totals(tab) == "3 flagged, 2 unchecked, 30 clear"
+  enter(tab, "Margin after a breaker (s)", "0")
+  expect totals(tab) == "3 flagged, 2 unchecked, 30 clear"
+}
+
+test "a row leads to its race" {
+  tab = open_tab("/")
+  tab.click("All margins")
+  tab.click(css("tbody tr:nth-child(3) button"))
+  expect tab.texts(css(".race header p")) == ["1,400 A fault on Hilltop Farms"]
+}
