@@ -12,6 +12,7 @@
 
 html, body { background: var(--desk) }
 
+h1, h2, h3, p { margin: 0 }
 h2 { font-size: 1.05rem }
 h3 { font-size: 0.9rem }
 

@@ -1,10 +1,34 @@
+import widgets/shortcuts { Command }
+import widgets/toasts
+import widgets/tooltips
+import ./state/workspace
 import ./views/details { Details }
 import ./views/map { NetworkMap }
+import ./views/outline { Outline }
+import ./views/top_bar { TopBar }
+
+type Shortcut = undo | redo
+
+const commands = [
+  Command { id: Shortcut.undo, label: "Undo", keys: "mod+z" },
+  Command { id: Shortcut.redo, label: "Redo", keys: "mod+shift+z" },
+]
 
 view Page() {
-  <main class="flow">
-    <h1>"Which Breaker Trips First"</h1>
-    <NetworkMap/>
-    <Details/>
+  var listener = shortcuts.Listener()
+
+  <main on.keydown={if @listener.press(event, commands) is some(shortcut) { run(shortcut) }}>
+    <TopBar/>
+    <div class="sidebar"><Outline/></div>
+    <div class="stage"><NetworkMap/><Details/></div>
+    <toasts.ToastList/>
+    <tooltips.Tooltips/>
   </main>
+}
+
+fn run(shortcut: Shortcut) {
+  match shortcut {
+    :undo => workspace.undo_change()
+    :redo => workspace.redo_change()
+  }
 }

@@ -31,6 +31,8 @@ pub fn Network.size(self) -> Size { @devices.size }
 
 pub fn Network.position(self, id: Int) -> Size? { @devices.find_where(device => device.id == id) }
 
+pub fn Network.device(self, id: Int) -> Device? { @devices[try @position(id)] }
+
 // Whether power to the section at `section` passes through the device at `top`.
 pub spec fn Network.feeds(self, top: Int, section: Int) -> Bool {
   0 <= top <= section < @depths.size

@@ -1,4 +1,5 @@
 // What the person is looking at. None of it is saved.
+import ../rules/device { Device }
 import ../rules/race { Race }
 import ../rules/study { Fault }
 import ./playback
@@ -13,11 +14,16 @@ pub var tab = Tab.race
 
 // The page opens on the example's most telling fault.
 var wanted_fault = Fault { device_id: 4, amps: 1100 }
+var wanted_device_id = 3
 
 pub live faults = workspace.study.faults()
 
-// An edit or an undo can take away the fault that was chosen.
+// An edit or an undo can take away what was chosen.
 pub live fault: Fault? = if @faults.has(@wanted_fault) { @wanted_fault } else { @faults.first() }
+
+pub live device: Device? =
+  workspace.network.device(@wanted_device_id) else workspace.network.devices.first()
+
 pub live race: Race? = race_of(@fault)
 
 fn race_of(chosen: Fault?) -> Race? {
@@ -30,5 +36,7 @@ pub fn choose_fault(chosen: Fault) {
   @tab = :race
   playback.play()
 }
+
+pub fn choose_device(id: Int) { @wanted_device_id = id }
 
 pub fn show(chosen: Tab) { @tab = chosen }

@@ -1,11 +1,19 @@
 // The study that's open, and what follows from it.
 import storage
+import extra/undo
 import ../rules/example { example }
 import ../rules/margins { Margins, check_all }
+import ../rules/network { Network }
 import ../rules/report
 import ../rules/study { Study }
 
-live store = storage.slot("study", example())
+var history = undo.History<Study>.new(max_steps: 200)
+
+// Once another tab has changed the study, an Undo here would erase its work.
+live store = storage.slot("study", example(), on.outside_change: @history.clear())
+
+pub live can_undo = @history.can_undo()
+pub live can_redo = @history.can_redo()
 
 pub live study = @store.value
 pub live network = @study.network
@@ -16,4 +24,20 @@ pub live totals = report.tally(@findings)
 
 pub fn set_margins(margins: Margins) { set_study(Study { ..@study, margins }) }
 
-pub fn set_study(changed: Study) { @store.set(changed) }
+pub fn set_network(changed: Network) { set_study(Study { ..@study, network: changed }) }
+
+pub fn set_study(changed: Study) {
+  if changed == @study { return }
+  @history.record(@study)
+  @store.set(changed)
+}
+
+pub fn undo_change() {
+  var restored = copy @study
+  if @history.undo(edit restored) { @store.set(restored) }
+}
+
+pub fn redo_change() {
+  var restored = copy @study
+  if @history.redo(edit restored) { @store.set(restored) }
+}

@@ -1,7 +1,7 @@
 figure { margin: 0; min-width: 0; max-width: 40rem }
 svg { display: block; width: 100%; overflow: visible }
 
-text { fill: var(--muted-foreground); font-size: 11px; text-anchor: middle }
+text { fill: var(--muted-foreground); font-size: 12px; text-anchor: middle }
 .time-axis text { text-anchor: end }
 
 line { stroke: var(--border); stroke-opacity: 0.4 }

@@ -4,7 +4,7 @@ header {
   justify-content: space-between;
   align-items: center;
   gap: 0.5rem 1rem;
-  margin-top: -0.5rem;
+  margin: -0.5rem 0 0.75rem;
 }
 
 .totals { display: flex; gap: 0.35rem }

@@ -12,3 +12,7 @@ pub fn enter(tab: BrowserTab, field: Str, text: Str) {
 }
 
 pub fn totals(tab: BrowserTab) -> Text { tab.texts(css(".totals .badge")).join(", ") }
+
+pub fn outline_row(name: Str) -> Text { css(".device-row .name", text: name) }
+
+pub fn outline_names(tab: BrowserTab) -> List<Text> { tab.texts(css(".device-row .name")) }

@@ -1,0 +1,51 @@
+import test_tabs { css, open_tab }
+import ./helpers { enter, outline_names, outline_row, strike, totals }
+
+with test_tabs
+
+test "the outline shows each device's setting, and marks the troubled sections" {
+  tab = open_tab("/")
+  expect tab.texts(css(".device-row .setting"))[..4] == ["+0.80 s", "+0.40 s", "+0.00 s", "fuse"]
+  expect tab.texts(css(".device-row:has(.verdict-icon) .name"))
+    == ["Orchard Lane", "Hilltop Farms", "Lighthouse"]
+}
+
+test "dragging a branch to another feeder rechecks it, and Undo takes it back" {
+  tab = open_tab("/")
+  tab.drag(outline_row("Ridge Road"), outline_row("Harbor feeder"))
+  expect outline_names(tab)[6..] == ["Ridge Road", "Orchard Lane", "Hilltop Farms"]
+  expect tab.texts(css(".runner")) == ["Incomer", "Harbor feeder", "Ridge Road", "Orchard Lane"]
+
+  // Harbor feeder is 0.3 s quicker than Hill feeder, which is too close at 1,900 A and 2,800 A.
+  expect totals(tab) == "5 flagged, 2 unchecked, 28 clear"
+  expect tab.has_text(
+    css(".toast"),
+    "Ridge Road is now fed from Harbor feeder. Rechecked: 5 flagged.",
+  )
+  strike(tab, "6,000 A fault on Harbor feeder")
+  expect tab.is_visible("1,002 customers cut off")
+
+  tab.click("Undo")
+  expect totals(tab) == "3 flagged, 2 unchecked, 30 clear" and tab.is_disabled("Undo")
+  tab.press("ctrl+shift+z")
+  expect totals(tab) == "5 flagged, 2 unchecked, 28 clear"
+}
+
+test "a branch can't be dropped into itself" {
+  tab = open_tab("/")
+  tab.drag(outline_row("Hill feeder"), outline_row("Orchard Lane"))
+  expect tab.is_disabled("Undo")
+}
+
+test "a change is kept over a reload, and Undo can't erase another tab's work" {
+  (first, second) = (open_tab("/"), open_tab("/"))
+  first.click("All margins")
+  enter(first, "Margin after a fuse (s)", "0.02")
+  second.click("All margins")
+  enter(second, "Margin after a breaker (s)", "0.5")
+  expect first.is_disabled("Undo")
+  first.reload()
+  first.click("All margins")
+  expect first.value("Margin after a fuse (s)") == "0.020"
+  expect first.value("Margin after a breaker (s)") == "0.500"
+}
