@@ -5,6 +5,7 @@ import ./state/workspace
 import ./views/details { Details }
 import ./views/map { NetworkMap }
 import ./views/outline { Outline }
+import ./views/proposal_panel { ProposalPanel }
 import ./views/top_bar { TopBar }
 
 type Shortcut = undo | redo
@@ -19,7 +20,7 @@ view Page() {
 
   <main on.keydown={if @listener.press(event, commands) is some(shortcut) { run(shortcut) }}>
     <TopBar/>
-    <div class="sidebar"><Outline/></div>
+    <div class="sidebar"><Outline/><ProposalPanel/></div>
     <div class="stage"><NetworkMap/><Details/></div>
     <toasts.ToastList/>
     <tooltips.Tooltips/>

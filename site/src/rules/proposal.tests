@@ -24,3 +24,23 @@ test "a feeder isn't slowed until a locked incomer would beat it" {
 }
 
 expect propose(Network([]), Margins {}) == Network([])
+
+type Tenths = Int where 0 <= it <= 10
+type Link { tenths: Tenths, is_fuse: Bool, is_locked: Bool, climb: Tenths }
+
+test "applying a proposal leaves nothing more to propose" (links: [Link; 6]) {
+  var rows = List<(Size, Device)>(), depth: Size = 0
+  for id, link in links {
+    device = if link.is_fuse {
+      fuse(id, link.tenths * 90 + 1)
+    } else {
+      breaker(id, link.tenths * 100, link.is_locked)
+    }
+
+    rows.push((depth, Device { ..device, faults: [500] }))
+    depth = max(depth + 1 - link.climb / 5, 0)
+  }
+
+  proposed = propose(Network(rows), Margins {})
+  expect delays_of(propose(proposed, Margins {})) == delays_of(proposed)
+}

@@ -1,6 +1,7 @@
 // The study that's open, and what follows from it.
 import storage
 import extra/undo
+import ../rules/advice { Advice }
 import ../rules/example { example }
 import ../rules/margins { Margins, check_all }
 import ../rules/network { Network }
@@ -21,6 +22,7 @@ pub live checks = check_all(@network, @study.margins)
 pub live findings = report.findings(@network, @checks)
 pub live troubled_faults = report.troubled_faults(@findings)
 pub live totals = report.tally(@findings)
+pub live advice = Advice(@network, @study.margins)
 
 pub fn set_margins(margins: Margins) { set_study(Study { ..@study, margins }) }
 

@@ -1,0 +1,64 @@
+// The proposed delays, which follow every edit and change nothing until they're applied.
+import ../rules/advice { Change }
+import ../rules/units { seconds_number, seconds_text }
+import ../state/playback
+import ../state/workspace
+import ./verdict { VerdictIcon }
+
+pub view ProposalPanel() {
+  advice = workspace.advice
+
+  <section class="panel proposal" aria-label="Proposed delays" tabindex="-1">
+    <header>
+      <h2>"Proposed delays"</h2>
+      if not advice.changes.is_empty() {
+        <button class="primary small" on.click={apply()}>
+          "Apply {advice.changes.size.with_noun("change", "changes")}"
+        </button>
+      }
+    </header>
+    <p class="summary muted">
+      {summary(advice.changes.size, workspace.totals.flagged, advice.flags_left)}
+    </p>
+    if not advice.changes.is_empty() {
+      <ol>
+        for change in advice.changes { <ChangeRow change={change}/> }
+      </ol>
+    }
+    <ul class="findings">
+      for obstacle in advice.obstacles { <li><VerdictIcon verdict={:too_close}/>{obstacle}</li> }
+    </ul>
+  </section>
+}
+
+fn apply() {
+  workspace.set_network(workspace.advice.proposed)
+  playback.play()
+}
+
+fn summary(changes: Size, flags_now: Size, flags_left: Size) -> Text {
+  if changes == 0 and flags_now == 0 {
+    "Nothing is flagged, and no delay can be shorter."
+  } else if changes == 0 {
+    "No allowed delays clear every flag."
+  } else if flags_now == 0 {
+    "Nothing is flagged, but faults could be cleared sooner."
+  } else {
+    "Set from the ends inward, these take the flags from {flags_now} to {flags_left}."
+  }
+}
+
+view ChangeRow(change: Change) {
+  <li class="change">
+    <b>{change.name}</b>
+    <span class="delays">"{seconds_number(change.from)} → "<b>{seconds_text(change.to)}</b></span>
+    <p class="hint">
+      {change.reason}
+      if not change.unchecked_with.is_empty() {
+        <span class="warning">
+          " Not fully checked against {change.unchecked_with.join(", ")}."
+        </span>
+      }
+    </p>
+  </li>
+}

@@ -1,0 +1,38 @@
+import test_tabs { css, open_tab, wait }
+import ./helpers { outline_row, totals }
+
+with test_tabs
+
+test "the proposal changes nothing until it's applied, and then clears the flags" {
+  tab = open_tab("/")
+  expect tab.texts(css(".change > b")) == ["Ridge Road", "Hill feeder", "Harbor feeder"]
+  expect tab.texts(css(".delays")) == ["0.00 → 0.30 s", "0.40 → 0.55 s", "0.10 → 0.05 s"]
+  expect tab.texts(css(".change p")) == [
+    "Shortest step that waits for Orchard Lane at 1,100 A.",
+    "Shortest step that waits for Ridge Road at 2,800 A.",
+    "Shortest step that waits for Fish Market at 2,400 A. Not fully checked against Lighthouse.",
+  ]
+  expect tab.has_text(css(".summary"), "from 3 to 0.")
+
+  tab.click("Apply 3 changes")
+  wait(2s)
+  expect totals(tab) == "0 flagged, 2 unchecked, 33 clear"
+  expect tab.texts(css(".device-row .setting"))[..3] == ["+0.80 s", "+0.55 s", "+0.30 s"]
+  expect tab.texts(css(".off .place")) == ["Orchard Lane"]
+  expect tab.is_visible("Nothing is flagged, and no delay can be shorter.")
+
+  tab.click("Undo")
+  expect totals(tab) == "3 flagged, 2 unchecked, 30 clear"
+}
+
+test "a drag brings a new proposal, which says what it cannot mend" {
+  tab = open_tab("/")
+  tab.click("Apply 3 changes")
+  tab.drag(outline_row("Harbor feeder"), outline_row("Ridge Road"))
+  expect tab.texts(css(".change > b")) == ["Ridge Road", "Hill feeder"]
+  expect tab.texts(css(".delays")) == ["0.30 → 0.35 s", "0.55 → 0.60 s"]
+  expect tab.texts(css(".proposal .findings li"))
+    == ["Ridge Road can't wait longer for Harbor feeder, since that would crowd a device above it."]
+  tab.click("Apply 2 changes")
+  expect tab.is_visible("No allowed delays clear every flag.")
+}
