@@ -1,0 +1,109 @@
+// Reads the currents, steps and curves that people type or paste, and writes them back.
+import ./curve { Curve, Point, TripTime }
+import ./units { Amps, Millis, Seconds }
+
+pub data Mistake { message: Text }
+
+// This keeps a slip such as "0 to 9999 by 0.001" from freezing the page.
+const max_steps = 2001
+
+// A comma is only taken where it groups thousands, so that "1,5" isn't read as 15.
+pub fn read_amps(text: Str) -> Amps? {
+  digits = (text.trim().strip_suffix("A") else text).trim()
+  amps = try digits.replace(",", "").to_int()
+  if digits.has(',') and digits != amps.with_commas() { return none }
+  Amps.of(amps)
+}
+
+fn read_seconds(text: Str) -> Millis? {
+  trimmed = text.trim()
+  number: Text = if trimmed.starts_with(".") { "0{trimmed}" } else { trimmed }
+  Millis.of((try Seconds.read(number)).units)
+}
+
+fn write_seconds(millis: Int) -> Text { "{F64(millis) / 1000.0}" }
+
+// Reads a list such as "0, 0.1, 0.25", in which an item may be a run such as "0 to 1 by 0.05".
+pub fn read_steps(text: Str) -> List<Millis> {
+  var steps = Set<Millis>()
+  for item in text.split(',') {
+    (from, to, stride) = read_run(item)
+      else fail Mistake { message: `Write seconds, as in "0, 0.1, 0.25" or "0 to 1 by 0.05".` }
+    for step in 0..=(to - from) / stride {
+      steps.add(from + step * stride)
+      if steps.size > max_steps {
+        fail Mistake { message: "A device can have up to {max_steps.with_commas()} steps." }
+      }
+    }
+  }
+
+  steps.keys().sorted()
+}
+
+fn read_run(item: Str) -> (Millis, Millis, Millis)? {
+  (from, to, stride): (Millis, Millis, Millis) = match item.words().list() {
+    [only] => (try read_seconds(only), try read_seconds(only), 1)
+    [first, "to", last, "by", size] =>
+      (try read_seconds(first), try read_seconds(last), try read_seconds(size))
+    else => return none
+  }
+
+  if from <= to and stride > 0 { (from, to, stride) } else { none }
+}
+
+pub fn write_steps(steps: [Millis]) -> Text {
+  if steps.size > 3 {
+    strides = List.filled_by(steps.size - 1, i => Int(steps[i + 1]) - steps[i])
+    if strides.all(stride => stride > 0 and stride == strides[0]) {
+      (first, last) = (write_seconds(steps[0]), write_seconds(steps[steps.size - 1]))
+      return "{first} to {last} by {write_seconds(strides[0])}"
+    }
+  }
+
+  steps.map(step => write_seconds(step)).join(", ")
+}
+
+// Reads a current and a time from each line, in any order of lines.
+pub fn read_curve(text: Str) -> Curve {
+  var points = List<Point>()
+  for index, line in text.lines() {
+    if line.is_blank() { continue }
+    point = read_point(line) else fail Mistake {
+      message: "Line {index + 1} needs whole amperes, a space, and a time from 0.001 to 10000 s with up to three decimals.",
+    }
+
+    points.push(point)
+  }
+
+  if points.size < 2 {
+    fail Mistake { message: "A curve needs at least two points." }
+  }
+
+  points.sort_by(point => point.amps)
+  for i in 1..points.size {
+    amps = units.amps_text(points[i].amps)
+    if points[i].amps == points[i - 1].amps {
+      fail Mistake {
+        message: "{amps} is there twice. For a sudden drop, use two currents 1 A apart.",
+      }
+    }
+
+    if points[i].time > points[i - 1].time {
+      fail Mistake { message: "The time rises at {amps}, but more current can't take longer." }
+    }
+  }
+
+  Curve { points }
+}
+
+fn read_point(line: Str) -> Point? {
+  [amps, time] = line.words().list() else return none
+  Point {
+    amps: try read_amps(amps.strip_suffix(",") else amps),
+    time: try TripTime.of(try read_seconds(time)),
+  }
+}
+
+pub fn write_curve(curve: Curve) -> Text {
+  curve.points.map(point => "{point.amps}".pad_end(8) + write_seconds(point.time)).join("\n")
+}

@@ -1,0 +1,34 @@
+test "a current may be written as the page writes it" {
+  expect ["1100", " 1,100 ", "1,100 A"].all(text => read_amps(text) == 1100)
+  expect ["", "0", "-5", "1,5", "1.5", "2 kA", "1000001"].all(text => read_amps(text) is none)
+}
+
+test "steps are a list, a run or both" {
+  expect read_steps("0.4, .1, 0.4") == [100, 400]
+  expect read_steps("0 to 0.25 by 0.1, 1") == [0, 100, 200, 1000]
+  expect write_steps([0, 50, 100, 150]) == "0 to 0.15 by 0.05"
+}
+
+test "steps that make no sense are refused" {
+  text =
+    each("", "fast", "-1", "0,1 0,2", "1 to 0 by 1", "0 to 1 by 0", "0 to 9999 by 0.001", "0.0005")
+  expect read_steps(text) fails Mistake { .. }
+}
+
+test "steps read back as they're written" (first: Millis, others: List<Millis>) {
+  steps = Set.of([first] + others).keys().sorted()
+  expect read_steps(write_steps(steps)) == steps
+}
+
+test "a curve can be pasted from a spreadsheet, in either order" {
+  expect read_curve("2,000\t0.1\r\n\r\n100, 12\r\n") == Curve.through([(100, 12_000), (2000, 100)])
+}
+
+test "a curve that's short, doubled, rising or garbled is refused" {
+  text = each("", "100 1", "100 1\n100 0.5", "100 1\n200 2", "100 1\n200", "100 1\n200 0")
+  expect read_curve(text) fails Mistake { .. }
+}
+
+test "a curve reads back as it's written" (curve: Curve) {
+  expect read_curve(write_curve(curve)) == curve
+}
