@@ -1,7 +1,29 @@
 // Changes to the shape of the network, each with a notice of what it did.
 import widgets/toasts
+import ../rules/device { Device }
 import ../rules/editing
+import ./selection
 import ./workspace
+
+// Adds a device under the one that's selected. `make` is given its id.
+pub fn add(make: fn(Int) -> Device) {
+  var network = copy workspace.network
+  device = make(editing.unused_id(network))
+  editing.add(edit network, position_of(selection.device?.id), device)
+  workspace.set_network(network)
+  selection.choose_device(device.id)
+}
+
+pub fn remove(id: Int) {
+  var network = copy workspace.network
+  top = network.position(id) else return
+  below = network.branch_end(top) - top - 1
+  others = if below == 0 { "" } else { " and {below.with_noun("device", "devices")} below it" }
+  toasts.show("Removed {network.devices[top].name}{others}. You can undo this.")
+  if network.parent(top) is some(parent) { selection.choose_device(network.devices[parent].id) }
+  editing.remove_branch(edit network, top)
+  workspace.set_network(network)
+}
 
 pub fn move(id: Int, parent_id: Int?, before_id: Int? = none) {
   var network = copy workspace.network

@@ -7,6 +7,7 @@ import ./workspace
 
 pub table Tab | label: Str {
   race        | "Race"
+  device      | "Device"
   margins     | "All margins"
 }
 
@@ -37,6 +38,9 @@ pub fn choose_fault(chosen: Fault) {
   playback.play()
 }
 
-pub fn choose_device(id: Int) { @wanted_device_id = id }
+pub fn choose_device(id: Int) {
+  @wanted_device_id = id
+  @tab = :device
+}
 
 pub fn show(chosen: Tab) { @tab = chosen }

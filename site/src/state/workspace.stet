@@ -2,6 +2,8 @@
 import storage
 import extra/undo
 import ../rules/advice { Advice }
+import ../rules/device { Device }
+import ../rules/editing
 import ../rules/example { example }
 import ../rules/margins { Margins, check_all }
 import ../rules/network { Network }
@@ -25,6 +27,14 @@ pub live totals = report.tally(@findings)
 pub live advice = Advice(@network, @study.margins)
 
 pub fn set_margins(margins: Margins) { set_study(Study { ..@study, margins }) }
+
+pub fn change_device(id: Int, change: fn(edit Device)) {
+  var device = @network.device(id) else return
+  var changed = copy @network
+  change(edit device)
+  editing.update(edit changed, device)
+  set_network(changed)
+}
 
 pub fn set_network(changed: Network) { set_study(Study { ..@study, network: changed }) }
 

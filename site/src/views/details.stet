@@ -2,6 +2,7 @@
 import widgets/tabs
 import ../state/selection { Tab }
 import ../state/workspace
+import ./device_panel { DevicePanel }
 import ./margins_panel { MarginsPanel }
 import ./race_panel { RacePanel }
 
@@ -25,6 +26,11 @@ pub view Details() {
           <RacePanel race={race}/>
         } else {
           <p class="empty">"There's nothing to race yet. Give a device a fault current."</p>
+        }
+        :device => if selection.device is some(device) {
+          <DevicePanel device={device} key={device.id}/>
+        } else {
+          <p class="empty">"There are no devices yet. Add one in the feeder outline."</p>
         }
         :margins => <MarginsPanel/>
       }

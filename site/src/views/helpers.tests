@@ -1,4 +1,4 @@
-import test_tabs { BrowserTab, css, wait }
+import test_tabs { BrowserTab, css, open_tab, wait }
 
 // Picks a fault on the diagram, and watches its race to the end.
 pub fn strike(tab: BrowserTab, fault: Str) {
@@ -16,3 +16,9 @@ pub fn totals(tab: BrowserTab) -> Text { tab.texts(css(".totals .badge")).join("
 pub fn outline_row(name: Str) -> Text { css(".device-row .name", text: name) }
 
 pub fn outline_names(tab: BrowserTab) -> List<Text> { tab.texts(css(".device-row .name")) }
+
+pub fn open_device(name: Str) -> BrowserTab {
+  tab = open_tab("/")
+  tab.click(outline_row(name))
+  tab
+}

@@ -1,5 +1,6 @@
 .outline { display: grid; grid-template-columns: minmax(0, 1fr); gap: 0.5rem }
-header { display: flex; align-items: center; justify-content: space-between }
+header { display: flex; align-items: center; gap: 0.35rem }
+h2 { margin-right: auto }
 
 .outline :global([role="tree"]) { border: 0; background: none; margin-inline: -0.5rem }
 @media screen { .outline :global([role="tree"]) { max-height: 55vh } }

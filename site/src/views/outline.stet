@@ -5,6 +5,7 @@ import extra/tree_view/movable
 import extra/viewers/trees
 import ../rules/device { Device }
 import ../rules/network { Network }
+import ../rules/new_devices { new_breaker, new_fuse }
 import ../rules/units { seconds_text }
 import ../state/branches
 import ../state/selection
@@ -15,6 +16,7 @@ import ./verdict { VerdictIcon }
 pub view Outline() {
   live content = outline_of(workspace.network)
   live selected = selection.device.map(device => "{device.id}")
+  live add_tip = "Add under {selection.device?.name else "the supply"}"
   live tree = tree_view.tree(
     @content,
     selected: @selected,
@@ -23,7 +25,20 @@ pub view Outline() {
   )
 
   <section class="panel outline" aria-label="Feeder outline">
-    <header><h2>"Feeder outline"</h2></header>
+    <header>
+      <h2>"Feeder outline"</h2>
+      <button
+        class="small"
+        aria-label="Add breaker"
+        data-tip={@add_tip}
+        on.click={add(new_breaker)}
+      >
+        <Icon name={icons.plus}/>"Breaker"
+      </button>
+      <button class="small" aria-label="Add fuse" data-tip={@add_tip} on.click={add(new_fuse)}>
+        <Icon name={icons.plus}/>"Fuse"
+      </button>
+    </header>
     <movable.Movable
       tree={@tree}
       label="Devices"
@@ -38,8 +53,19 @@ pub view Outline() {
         if workspace.network.device(id_of(row.id)) is some(device) { <DeviceRow device={device}/> }
       }
     </movable.Movable>
-    <p class="hint">"Drag a branch onto another device to feed it from there."</p>
+    <p class="hint">
+      if @selected is none {
+        "Begin with the device nearest the supply."
+      } else {
+        "Click a device to edit it, or drag it to another feeder."
+      }
+    </p>
   </section>
+}
+
+fn add(make: fn(Int) -> Device) {
+  branches.add(make)
+  Window.focus("device-name")
 }
 
 fn outline_of(network: Network) -> trees.Tree {

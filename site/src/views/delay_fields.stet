@@ -1,0 +1,67 @@
+// A breaker's delay, the steps that it can be set to, and its lock.
+import ../rules/device { Delay }
+import ../rules/entry { read_steps, write_steps }
+import ../rules/units { seconds_text }
+import ../state/workspace
+
+pub view DelayFields(id: Int, delay: Delay) {
+  <label>
+    "Delay"
+    <select
+      value={delay.chosen}
+      disabled={delay.is_locked}
+      on.change={change_delay(id, it => Delay { ..it, chosen: value })}
+    >
+      for i, step in delay.steps key i { <option value="{step}">{seconds_text(step)}</option> }
+    </select>
+  </label>
+  <StepsField id={id} delay={delay}/>
+  <label class="both-columns">
+    <input
+      type="checkbox"
+      role="switch"
+      checked={delay.is_locked}
+      on.change={change_delay(id, it => Delay { ..it, is_locked: checked })}
+    />
+    "Lock these settings"
+  </label>
+}
+
+// Steps that can't be read stay in the field, to be corrected.
+view StepsField(id: Int, delay: Delay) {
+  var typed = write_steps(delay.steps)
+  var mistake: Text? = none
+
+  task follow_steps {
+    restart on delay.steps, delay.is_locked
+
+    (@typed, @mistake) = (write_steps(delay.steps), none)
+  }
+
+  fn store() {
+    steps = read_steps(@typed) catch e {
+      @mistake = e.message
+      return
+    }
+
+    @mistake = none
+    change_delay(id, it => it.with_steps(steps))
+  }
+
+  <label>
+    "Allowed steps (s)"
+    <input
+      value={edit @typed}
+      disabled={delay.is_locked}
+      aria-invalid={@mistake is not none}
+      on.change={store()}
+    />
+  </label>
+  if @mistake is some(mistake) { <p class="danger both-columns" role="alert">{mistake}</p> }
+}
+
+fn change_delay(id: Int, changed: fn(Delay) -> Delay) {
+  workspace.change_device(id, device => if device.kind is :breaker(delay) {
+    device.kind = :breaker(changed(delay))
+  })
+}

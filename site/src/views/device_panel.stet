@@ -1,0 +1,136 @@
+// The form for one device and its section. Each field takes effect as soon as it's entered.
+import icons { Icon }
+import ../rules/device { Device }
+import ../rules/entry { read_amps }
+import ../rules/new_devices { usual_breaker }
+import ../rules/units { amps_text }
+import ../state/branches
+import ../state/workspace { change_device }
+import ./chart { CurveChart }
+import ./delay_fields { DelayFields }
+
+pub view DevicePanel(device: Device) {
+  at = workspace.network.position(device.id) else return
+
+  <div class="beside-chart">
+    <div class="device-fields">
+      <NameAndType device={device}/>
+      <FedFrom id={device.id} at={at}/>
+      <label>
+        "Customers in its section"
+        <input
+          inputmode="numeric"
+          value={device.customers}
+          on.change={change_device(device.id, it => it.customers = value)}
+        />
+      </label>
+      if device.kind is :breaker(delay) { <DelayFields id={device.id} delay={delay}/> }
+      <FaultCurrents device={device}/>
+    </div>
+    <div class="stack">
+      <CurveChart devices={workspace.network.devices_on_path(at)} faults={device.faults}/>
+      <div class="row">
+        <button
+          class="ghost danger end"
+          on.click={if event.click_count < 2 { branches.remove(device.id) }}
+        >
+          <Icon name={icons.trash_2}/>"Remove branch"
+        </button>
+      </div>
+    </div>
+  </div>
+}
+
+view NameAndType(device: Device) {
+  <label>
+    "Name"
+    <input
+      id="device-name"
+      value={device.name}
+      on.change={if not value.is_blank() { change_device(device.id, it => it.name = value.trim()) }}
+    />
+  </label>
+  <label>
+    "Type"
+    <select
+      value={if device.kind is :fuse { "fuse" } else { "breaker" }}
+      disabled={device.is_locked()}
+      on.change={change_device(
+        device.id,
+        it => it.kind = if value == "fuse" { :fuse } else { usual_breaker() },
+      )}
+    >
+      <option value="breaker">"Breaker"</option>
+      <option value="fuse">"Fuse"</option>
+    </select>
+  </label>
+}
+
+// This does what a drag does, and offers every device outside the branch itself.
+view FedFrom(id: Int, at: Size) {
+  network = workspace.network
+  end = network.branch_end(at)
+  parent_id: Int? = network.parent(at).map(parent => network.devices[parent].id)
+
+  <label>
+    "Fed from"
+    <select value={parent_id} on.change={branches.move(id, value)}>
+      <option value="">"The supply"</option>
+      for other, device in network.devices {
+        if not at <= other < end { <option value="{device.id}">{device.name}</option> }
+      }
+    </select>
+  </label>
+}
+
+view FaultCurrents(device: Device) {
+  var typed = ""
+  var mistake: Text? = none
+
+  fn add() {
+    amps = read_amps(@typed) else {
+      @mistake = "Enter whole amperes, from 1 to 1,000,000."
+      return
+    }
+
+    change_device(device.id, it => if not it.faults.has(amps) {
+      it.faults = (it.faults + [amps]).sorted()
+    })
+
+    @typed = ""
+  }
+
+  <form class="fault-currents both-columns" on.submit={add()}>
+    <div class="adder">
+      <label>
+        "Fault current in its section (A)"
+        <input inputmode="numeric" value={edit @typed} on.input={@mistake = none}/>
+      </label>
+      <button>"Add fault"</button>
+    </div>
+    if @mistake is some(mistake) { <p class="danger" role="alert">{mistake}</p> }
+    <ul tabindex="-1">
+      for amps in device.faults {
+        is_beyond = device.trip_time(amps) is none
+        <li class="badge" class.warning={is_beyond}>
+          {amps_text(amps)}
+          if is_beyond { ", beyond its curve" }
+          <button
+            type="button"
+            class="plain"
+            aria-label="Remove {amps_text(amps)}"
+            on.click={change_device(
+              device.id,
+              it => it.faults = it.faults.filter(other => other != amps),
+            )}
+          >
+            <Icon name={icons.x}/>
+          </button>
+        </li>
+      }
+    </ul>
+    if device.faults.is_empty() {
+      <p class="hint">"Add the least and the greatest, so that this section is checked."</p>
+    }
+  </form>
+}

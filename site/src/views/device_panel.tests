@@ -1,0 +1,94 @@
+import test_tabs { css }
+import ./helpers { enter, open_device, outline_names, outline_row, strike, totals }
+
+with test_tabs
+
+test "a delay that's set by hand is rechecked at once" {
+  tab = open_device("Ridge Road")
+  tab.type("Delay", "0.15 s")
+  expect totals(tab) == "2 flagged, 2 unchecked, 31 clear"
+}
+
+test "a locked device leaves the proposal, and its settings can't be edited" {
+  tab = open_device("Ridge Road")
+  expect tab.texts(css(".change > b")).has("Ridge Road")
+  tab.click("Lock these settings")
+  expect not tab.texts(css(".change > b")).has("Ridge Road")
+  expect tab.is_visible("Ridge Road can't wait longer for Orchard Lane, since it's locked.")
+  expect ["Delay", "Allowed steps (s)", "Type"].all(field => tab.is_disabled(field))
+}
+
+test "the proposal keeps to the steps that are entered, and bad steps change nothing" {
+  tab = open_device("Ridge Road")
+  enter(tab, "Allowed steps (s)", "slow")
+  expect tab.has_text(css(".device-fields [role=alert]"), "Write seconds")
+    and tab.is_disabled("Undo")
+  enter(tab, "Allowed steps (s)", "0.02, 0.26, 0.33")
+  expect tab.texts(css(".delays"))[0] == "0.02 → 0.33 s"
+  expect tab.is_focused("Allowed steps (s)") and tab.value("Delay") == "20"
+  tab.click("Undo")
+  expect tab.value("Allowed steps (s)") == "0 to 0.6 by 0.05"
+}
+
+test "a name or a count that's left in its field goes to its own device" {
+  tab = open_device("Hilltop Farms")
+  tab.type("Name", "High Farms")
+  tab.type("Customers in its section", "118")
+  tab.click(outline_row("Lighthouse"))
+  expect tab.value("Customers in its section") == "4"
+  expect outline_names(tab)[4] == "High Farms"
+  tab.click("Race")
+  expect tab.is_visible("413 customers cut off")
+}
+
+test "a blank name and a negative count are refused" {
+  tab = open_device("Lighthouse")
+  enter(tab, "Name", "  ")
+  enter(tab, "Customers in its section", "-3")
+  expect tab.value("Name") == "Lighthouse" and tab.is_disabled("Undo")
+}
+
+test "fault currents are added once each, and removed" {
+  tab = open_device("Fish Market")
+  for typed in ["9,000", "9000", "500", "lots"] {
+    enter(tab, "Fault current in its section (A)", typed)
+  }
+
+  expect tab.texts(css(".fault-currents li")) == ["500 A", "2,400 A", "9,000 A, beyond its curve"]
+  expect tab.is_visible("Enter whole amperes, from 1 to 1,000,000.")
+  expect totals(tab) == "3 flagged, 7 unchecked, 31 clear"
+  tab.click("Remove 9,000 A")
+  expect tab.texts(css(".fault-currents li")) == ["500 A", "2,400 A"]
+}
+
+test "a branch can be moved without dragging, but not into itself" {
+  tab = open_device("Hill feeder")
+  expect not tab.texts(css("option")).has("Ridge Road")
+    and tab.texts(css("option")).has("Lighthouse")
+  tab.type("Fed from", "The supply")
+  tab.click("Race")
+  expect tab.texts(css(".runner")) == ["Hill feeder", "Ridge Road", "Orchard Lane"]
+}
+
+test "a double click removes only one branch, and the race moves to a fault that's left" {
+  tab = open_device("Ridge Road")
+  tab.double_click("Remove branch")
+  expect outline_names(tab)
+    == ["Incomer", "Hill feeder", "School Street", "Harbor feeder", "Fish Market", "Lighthouse"]
+  tab.click("Race")
+  expect tab.texts(css(".race header p")) == ["9,000 A fault on Incomer"]
+}
+
+test "a study is built up from nothing" {
+  tab = open_device("Incomer")
+  tab.click("Remove branch")
+  expect tab.is_visible("Begin with the device nearest the supply.")
+  tab.click("Add breaker")
+  tab.click("Add fuse")
+  expect tab.is_focused("Name")
+  enter(tab, "Customers in its section", "12")
+  enter(tab, "Fault current in its section (A)", "800")
+  strike(tab, "800 A fault on Fuse 2")
+  expect tab.texts(css(".podium dd"))
+    == ["Fuse 2", "12 customers cut off", "Breaker 1", "12 customers cut off"]
+}
