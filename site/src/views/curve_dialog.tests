@@ -1,0 +1,40 @@
+import test_tabs { css }
+import ./helpers { open_device, strike, totals }
+
+with test_tabs
+
+test "extending a curve brings its unchecked fault into the study" {
+  tab = open_device("Lighthouse")
+  tab.click("Edit curve")
+  tab.type("Amperes and seconds", "{tab.value("Amperes and seconds")}\n3300 0.012")
+  tab.click("Save curve")
+  expect totals(tab) == "3 flagged, 0 unchecked, 32 clear"
+  strike(tab, "3,300 A fault on Lighthouse")
+  expect tab.texts(css(".lane .time")).last() == "0.012 s"
+}
+
+test "a rising curve can't be saved, and Escape drops it" {
+  tab = open_device("Lighthouse")
+  tab.click("Edit curve")
+  tab.type("Amperes and seconds", "100 1\n200 2")
+  expect tab.is_visible("The time rises at 200 A, but more current can't take longer.")
+  expect tab.is_disabled("Save curve")
+  tab.press("escape")
+  expect tab.is_disabled("Undo")
+  tab.click("Edit curve")
+  expect tab.value("Amperes and seconds").starts_with("100     13.333\n")
+}
+
+test "a standard shape fills in the points" {
+  tab = open_device("Ridge Road")
+  tab.click("Edit curve")
+  tab.type("Start from a shape", "IEC very inverse")
+  tab.type("Pickup (A)", "200")
+  tab.type("Time dial", "0.2")
+  tab.click("Fill in points")
+  expect tab.value("Amperes and seconds").lines().has("2000    0.3")
+}
+
+test "a locked device's curve can't be edited" {
+  expect open_device("Incomer").is_disabled("Edit curve")
+}
