@@ -15,6 +15,7 @@ var history = undo.History<Study>.new(max_steps: 200)
 // Once another tab has changed the study, an Undo here would erase its work.
 live store = storage.slot("study", example(), on.outside_change: @history.clear())
 
+pub live is_unreadable = @store.is_unreadable
 pub live can_undo = @history.can_undo()
 pub live can_redo = @history.can_redo()
 

@@ -28,7 +28,7 @@ pub view CurveDialog(device: Device, above: List<Device>, on.save: Curve, on.clo
       </div>
       match @reading {
         :curve(curve) => <CurveChart
-          devices={above + [Device { ..device, curve }]}
+          devices={copy above + [Device { ..device, curve }]}
           faults={device.faults}
         />
         :mistake(message) => <p class="alert warning" role="status">{message}</p>

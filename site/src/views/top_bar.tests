@@ -1,0 +1,47 @@
+import json
+import test_tabs { BrowserTab, css, open_tab }
+import ./helpers { enter, outline_names, totals }
+
+with test_tabs
+
+fn open_file(tab: BrowserTab, bytes: [u8]) {
+  tab.add_file("study.json", "application/json", bytes)
+  tab.type(css("input[type=file]"), "study.json")
+}
+
+test "a downloaded study opens as it was" {
+  tab = open_tab("/")
+  enter(tab, "Study title", "Graded")
+  tab.click("Apply 3 changes")
+  tab.click("Download")
+  tab.click("New")
+  tab.click("Blank study")
+  expect outline_names(tab).is_empty()
+
+  expect tab.downloads()[0].name == "Graded.json"
+  open_file(tab, tab.downloads()[0].body)
+  expect tab.value("Study title") == "Graded"
+  expect totals(tab) == "0 flagged, 2 unchecked, 33 clear"
+}
+
+test "a file with a delay off its steps is refused, and the study stays" {
+  tab = open_tab("/")
+  open_file(tab, json.encode(example()).replace(`"chosen":400`, `"chosen":401`))
+  expect tab.has_text(css(".toast"), "That file isn't a study") and tab.is_disabled("Undo")
+}
+
+test "Undo brings back the study that a blank one replaced" {
+  tab = open_tab("/")
+  tab.click("New")
+  tab.click("Blank study")
+  expect tab.is_visible("There's nothing to race yet. Give a device a fault current.")
+  tab.click("Undo")
+  expect outline_names(tab).size == 9
+}
+
+test "a saved study that's damaged is owned up to" {
+  tab = open_tab("/")
+  tab.store(:local, "study", "oops")
+  tab.reload()
+  expect tab.has_text(css(".alert"), "couldn't be read")
+}
