@@ -17,6 +17,7 @@ h2 { font-size: 1.05rem }
 h3 { font-size: 0.9rem }
 
 .panel {
+  --background: var(--paper);
   background: var(--paper);
   border: 1px solid var(--border);
   border-radius: 12px;

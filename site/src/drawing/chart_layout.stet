@@ -34,7 +34,7 @@ pub fn Scale.ticks(self) -> List<Tick> {
   for power in 0..9 {
     for digit in 1..=9 {
       value = digit * 10.pow(power)
-      is_labeled = digit == 1 or (digit is 2 | 5 and @high <= @low * 200)
+      is_labeled = digit == 1 or (digit is 2 | 5 and @high <= @low * 250)
       if @low <= value <= @high { ticks.push(Tick { value, at: @place(value), is_labeled }) }
     }
   }

@@ -41,6 +41,16 @@ pub fn choose_fault(chosen: Fault) {
 pub fn choose_device(id: Int) {
   @wanted_device_id = id
   @tab = :device
+  reveal_form()
+}
+
+// On a phone, the form is a screen away from the outline. The outline scrolls to its own selected
+// row as it's drawn, so this waits until that's done.
+action reveal_form() {
+  restart if running
+
+  await sleep(50ms)
+  Window.scroll_into_view("device-name")
 }
 
 pub fn show(chosen: Tab) { @tab = chosen }

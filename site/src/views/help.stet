@@ -10,9 +10,9 @@ table meaning(verdict: Verdict) -> Str {
 }
 
 pub view Help(on.close) {
-  <dialog.Dialog aria-label="How it works" on.close={on.close()}>
+  <dialog.Dialog style.width="40rem" aria-label="How it works" on.close={on.close()}>
     <div class="stack">
-      <h2>"How it works"</h2>
+      <h2 tabindex="-1" autofocus>"How it works"</h2>
       <p>
         "A fault's current flows through every device between it and the supply, and they all start "
         "timing at once. The first to open cuts off everyone behind it, so that should be the nearest."

@@ -7,7 +7,7 @@
   background: radial-gradient(120% 140% at 0 0, #1d2b4f, #0d1428 70%);
   border-radius: 12px;
   color: #e8ecf6;
-  min-width: 0;
+  container-type: inline-size;
   print-color-adjust: exact;
 }
 
@@ -21,6 +21,7 @@ header {
   color: #aab5cf;
 }
 
+.blank { margin: 3rem auto }
 .power-count b { color: var(--window); font-size: 1.15rem }
 
 .scroller { overflow: auto; padding: 0.5rem 1.25rem }
@@ -32,7 +33,13 @@ header {
   grid-auto-columns: minmax(max-content, 20rem);
 }
 
-.section { position: relative; --wire: var(--live); --lead: var(--dead) }
+.section {
+  --wire: var(--live);
+  --lead: var(--dead);
+  position: relative;
+  grid-area: calc(var(--row) + 1) / calc(var(--depth) + 1);
+}
+
 .section.fed { --lead: var(--live) }
 .section.off { --wire: var(--dead) }
 .section.carrying { --lead: var(--arc); --wire: var(--arc); z-index: 1 }
@@ -45,14 +52,15 @@ header {
   left: 0;
   bottom: calc(var(--row-height) - 35px);
   width: 16px;
-  height: calc(var(--rows) * var(--row-height) + 2px);
+  height: calc(var(--drop) * var(--row-height) + 2px);
   border: solid var(--lead);
   border-width: 0 0 2px 2px;
   transition: border-color 0.3s;
 }
 
 .street { display: flex; align-items: center; gap: 0.6rem; height: 22px; padding: 0 8px 2px 18px }
-.place { max-width: 11rem; overflow: hidden; text-overflow: ellipsis; white-space: nowrap; font-weight: 600 }
+.place { display: block; max-width: 11rem; overflow: hidden; text-overflow: ellipsis; white-space: nowrap; font-weight: 600 }
+.place:hover { text-decoration: underline; cursor: pointer }
 .off .place { color: #93a0bd }
 
 .line { display: flex; align-items: center; height: 24px; padding-left: 16px }
@@ -99,3 +107,11 @@ header {
 
 .off .houses path { fill: #2b3652 }
 .off .houses rect { fill: #0a0f1e; filter: none }
+
+/* Where there's no room to go across, each device takes a row and is indented under its parent. */
+@container (width < 700px) {
+  .scroller { --row-height: 48px; max-height: none; padding-inline: 0.8rem }
+  .sections { grid-auto-columns: minmax(max-content, 1fr) }
+  .section { grid-area: auto; margin-left: calc(var(--depth) * 44px) }
+  .lead { height: calc(var(--stacked-drop) * var(--row-height) + 2px) }
+}

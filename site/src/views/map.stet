@@ -24,8 +24,18 @@ live carrying: List<Size> = if not playback.is_over and selection.race is some(r
 pub view NetworkMap() {
   <section class="night dark" aria-label="One-line diagram">
     <header>
-      <p>"Pick a fault to see who loses power."</p>
-      <PowerCount/>
+      if workspace.network.size() == 0 {
+        <p class="blank">"Add a breaker or a fuse in the feeder outline, and it's drawn here."</p>
+      } else {
+        <p>
+          if selection.fault is none {
+            "There are no faults yet."
+          } else {
+            "Pick a fault to see who loses power."
+          }
+        </p>
+        <PowerCount/>
+      }
     </header>
     <div class="scroller">
       <div class="sections">
@@ -47,7 +57,7 @@ view PowerCount() {
 
 view Section(at: Size, device: Device) {
   row = @rows.get(at) else return
-  rows_below_parent = row - @rows[workspace.network.parent(at) else 0]
+  parent = workspace.network.parent(at) else 0
   is_open = @finished_race is some(race) and race.opens(at)
   is_off = @finished_race is some(race) and race.is_dark(workspace.network, at)
   is_fed = not is_off or @finished_race?.winner()?.at == at
@@ -58,12 +68,22 @@ view Section(at: Size, device: Device) {
     class.off={is_off}
     class.fed={is_fed}
     class.tripped={is_open}
-    style.grid-row="{row + 1}"
-    style.grid-column="{workspace.network.depths[at] + 1}"
+    style.--row="{row}"
+    style.--depth="{workspace.network.depths[at]}"
   >
-    <span class="lead" style.--rows="{rows_below_parent}"></span>
+    <span
+      class="lead"
+      style.--drop="{row - @rows[parent]}"
+      style.--stacked-drop="{at - parent}"
+    ></span>
     <div class="street">
-      <span class="place">{device.name}</span>
+      <button
+        class="plain place"
+        aria-label="Edit {device.name}"
+        on.click={selection.choose_device(device.id)}
+      >
+        {device.name}
+      </button>
       <Houses customers={device.customers}/>
     </div>
     <div class="line">

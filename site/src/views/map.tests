@@ -23,3 +23,9 @@ test "the faults that are flagged or unchecked are marked" {
   expect tab.texts(css(".fault:has([aria-label='Too close'])")) == ["1,400 A"]
   expect tab.texts(css(".fault:has([aria-label='Unchecked'])")) == ["3,300 A"]
 }
+
+test "a name on the diagram opens its device" {
+  tab = open_tab("/")
+  tab.click("Edit Fish Market")
+  expect tab.value("Name") == "Fish Market"
+}

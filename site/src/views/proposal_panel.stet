@@ -37,14 +37,18 @@ fn apply() {
 }
 
 fn summary(changes: Size, flags_now: Size, flags_left: Size) -> Text {
-  if changes == 0 and flags_now == 0 {
-    "Nothing is flagged, and no delay can be shorter."
+  if workspace.checks.is_empty() {
+    "Delays are graded once a fault has two devices above it."
+  } else if changes == 0 and flags_now == 0 {
+    "Nothing is flagged, and no unlocked delay can be shorter."
   } else if changes == 0 {
     "No allowed delays clear every flag."
   } else if flags_now == 0 {
     "Nothing is flagged, but faults could be cleared sooner."
+  } else if flags_left == flags_now {
+    "These clear no flags, but make none worse."
   } else {
-    "Set from the ends inward, these take the flags from {flags_now} to {flags_left}."
+    "These take the flagged pairs from {flags_now} to {flags_left}."
   }
 }
 

@@ -2,6 +2,8 @@
 
 header { display: flex; justify-content: space-between; align-items: center; margin-bottom: -0.7rem }
 
+.stopwatch, .outcome { grid-area: 2 / 1 }
+.stopwatch { align-self: center; font: 700 2rem/1 ui-monospace, monospace }
 .outcome h2 { display: flex; gap: 0.4rem; font-size: 1.25rem; margin-bottom: 0.2rem }
 
 /* The result keeps its room while the race runs, so that nothing jumps when it's over. */

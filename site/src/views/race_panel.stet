@@ -28,6 +28,11 @@ view Result(race: Race) {
       </p>
       <button class="small" on.click={playback.play()}><Icon name={icons.play}/>"Replay"</button>
     </header>
+    if not playback.is_over and race.winner() is some(winner) {
+      <p class="stopwatch" aria-hidden="true">
+        "{(playback.progress * F64(winner.time) / 1000.0).to_fixed(3)} s"
+      </p>
+    }
     <div class="outcome ending" role="status">
       <h2><VerdictIcon verdict={@outcome.verdict}/>{@outcome.headline}</h2>
       <p>{@outcome.detail}</p>
