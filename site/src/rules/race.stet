@@ -1,4 +1,5 @@
 // Races the devices that carry one fault, to find which opens and who loses power.
+import ./margins { Margins, Pair, check }
 import ./network { Network }
 import ./units { Amps }
 
@@ -74,4 +75,21 @@ pub fn Race.is_dark(self, network: Network, section: Size) -> Bool {
 pub fn Race.needless_outage(self, network: Network) -> Int {
   winner = @winner() else return 0
   network.customers_behind(winner.at) - network.customers_behind(@section)
+}
+
+// The harm: a fault whose pairs are all shown as clear never cuts off more than its own branch.
+pub proof fn clear_faults_trip_the_nearest(
+  network: Network,
+  margins: Margins,
+  section: Size,
+  amps: Amps,
+) {
+  require section < network.size()
+  require every upper in 0..section {
+    if network.feeds(upper, section) {
+      check(network, margins, Pair { section, amps, lower: section, upper }).verdict == :clear
+    }
+  }
+
+  claim if Race(network, section, amps).winner() is some(winner) { winner.at == section }
 }
