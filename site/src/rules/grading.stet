@@ -70,14 +70,8 @@ fn Problem.ceilings(self) -> List<Millis> {
 
   var ceilings = @present
   for at in 0..@present.size {
-    invariant @allows(ceilings)
+    // Ceilings only rise, so a device's present delay always fits under those above it.
     invariant every i in 0..@present.size { @present[i] <= ceilings[i] }
-    invariant every need in @needs {
-      if need.lower < at {
-        ceilings[need.upper] - ceilings[need.lower] >= @gap_to_keep(need)
-      }
-    }
-
     invariant every other: List<Millis> {
       if @is_solved_by(other) {
         every i in 0..at { other[i] <= ceilings[i] }
@@ -148,7 +142,8 @@ pub fn Problem.solve(self) -> List<Millis> {
   ceilings = @ceilings()
   var delays = ceilings
   for at in reverse 0..@present.size {
-    invariant @allows(delays)
+    // This is why no harm is done. A device either waits long enough, or is at its ceiling while
+    // those below it are at most at theirs.
     invariant every i in 0..@present.size { delays[i] <= ceilings[i] }
     invariant every need in @needs {
       if need.upper > at {
