@@ -38,3 +38,11 @@ test "a standard shape fills in the points" {
 test "a locked device's curve can't be edited" {
   expect open_device("Incomer").is_disabled("Edit curve")
 }
+
+test "the preview follows what's typed" {
+  tab = open_device("Lighthouse")
+  tab.click("Edit curve")
+  expect tab.count(css("dialog .level-2 .crossing")) == 1
+  tab.type("Amperes and seconds", "100 1\n4000 0.01")
+  expect tab.count(css("dialog .level-2 .crossing")) == 2
+}

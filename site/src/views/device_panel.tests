@@ -92,3 +92,11 @@ test "a study is built up from nothing" {
   expect tab.texts(css(".podium dd"))
     == ["Fuse 2", "12 customers cut off", "Breaker 1", "12 customers cut off"]
 }
+
+test "a fuse can become a breaker, and a fuse again" {
+  tab = open_device("Lighthouse")
+  tab.type("Type", "Breaker")
+  expect tab.texts(css(".device-row .setting")).last() == "+0.00 s"
+  tab.type("Type", "Fuse")
+  expect tab.texts(css(".device-row .setting")).last() == "fuse"
+}

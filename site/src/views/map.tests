@@ -29,3 +29,13 @@ test "a name on the diagram opens its device" {
   tab.click("Edit Fish Market")
   expect tab.value("Name") == "Fish Market"
 }
+
+test "each lead comes from its parent's row, and is live as far as the open device" {
+  tab = open_tab("/")
+  expect tab.texts(css(".section:not(.fed) .place")) == ["Orchard Lane", "Hilltop Farms"]
+
+  // A row is 58 pixels high, and a wire is 2 thick.
+  expect tab.bounding_box(css(".section:has([aria-label='Edit Harbor feeder']) .lead")).height
+    == 176.0
+  expect tab.bounding_box(css(".section:has([aria-label='Edit Lighthouse']) .lead")).height == 60.0
+}

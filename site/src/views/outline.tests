@@ -1,5 +1,5 @@
 import test_tabs { css, open_tab }
-import ./helpers { enter, outline_names, outline_row, strike, totals }
+import ./helpers { enter, open_device, outline_names, outline_row, strike, totals }
 
 with test_tabs
 
@@ -48,4 +48,28 @@ test "a change is kept over a reload, and Undo can't erase another tab's work" {
   first.click("All margins")
   expect first.value("Margin after a fuse (s)") == "0.020"
   expect first.value("Margin after a breaker (s)") == "0.500"
+}
+
+test "a section with several troubles is marked with the worst" {
+  tab = open_device("Hilltop Farms")
+  enter(tab, "Fault current in its section (A)", "3000")
+  expect tab.texts(css(".device-row:has([aria-label='Too close']) .name")) == ["Hilltop Farms"]
+}
+
+test "the keys move a branch ahead of its neighbor" {
+  tab = open_device("Lighthouse")
+  tab.press("alt+shift+up")
+  expect outline_names(tab)[7..] == ["Lighthouse", "Fish Market"]
+}
+
+test "Escape in the middle of a drag leaves the branch where it was" {
+  escapes = each(false, true)
+  tab = open_tab("/")
+  tab.point_at(outline_row("Ridge Road"), 10, 10)
+  tab.pointer_down()
+  tab.point_at(outline_row("School Street"), 10, 10)
+  tab.point_at(outline_row("Harbor feeder"), 10, 10)
+  if escapes { tab.press("escape") }
+  tab.pointer_up()
+  expect tab.is_disabled("Undo") == escapes
 }
