@@ -42,4 +42,8 @@ h3 { font-size: 0.9rem }
 .findings:empty { display: none }
 .findings li { display: flex; gap: 0.4rem; margin: 0 }
 
-.beside-chart { display: grid; grid-template-columns: repeat(auto-fit, minmax(min(22rem, 100%), 1fr)); gap: 1.5rem 2rem }
+.beside-chart {
+  display: grid;
+  grid-template-columns: repeat(auto-fit, minmax(min(22rem, 100%), 1fr));
+  gap: 1.5rem 2rem;
+}

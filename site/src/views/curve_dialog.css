@@ -14,7 +14,14 @@ h2 { margin-bottom: 0.75rem }
 .standard input { width: 6.5rem }
 .standard button { align-self: end }
 
-.points { display: grid; grid-template-columns: 14rem minmax(0, 1fr); align-items: start; gap: 1.5rem; min-height: 25rem }
+.points {
+  display: grid;
+  grid-template-columns: 14rem minmax(0, 1fr);
+  align-items: start;
+  gap: 1.5rem;
+  min-height: 25rem;
+}
+
 textarea { min-height: 15rem; max-height: 20rem; font-family: ui-monospace, monospace }
 
 @media (max-width: 640px) { .points { grid-template-columns: minmax(0, 1fr) } }

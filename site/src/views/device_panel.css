@@ -1,4 +1,10 @@
-.device-fields { display: grid; grid-template-columns: repeat(2, minmax(0, 1fr)); gap: 0.7rem; align-content: start }
+.device-fields {
+  display: grid;
+  grid-template-columns: repeat(2, minmax(0, 1fr));
+  gap: 0.7rem;
+  align-content: start;
+}
+
 .device-fields :global(:is(select, input:not([type]))) { width: 100%; min-width: 0 }
 .device-fields :global(.both-columns) { grid-column: 1 / -1 }
 #device-name { scroll-margin: 6rem }

@@ -59,14 +59,30 @@ header {
 }
 
 .street { display: flex; align-items: center; gap: 0.6rem; height: 22px; padding: 0 8px 2px 18px }
-.place { display: block; max-width: 11rem; overflow: hidden; text-overflow: ellipsis; white-space: nowrap; font-weight: 600 }
+
+.place {
+  display: block;
+  max-width: 11rem;
+  overflow: hidden;
+  text-overflow: ellipsis;
+  white-space: nowrap;
+  font-weight: 600;
+}
+
 .place:hover { text-decoration: underline; cursor: pointer }
 .off .place { color: #93a0bd }
 
 .line { display: flex; align-items: center; height: 24px; padding-left: 16px }
 .switch { display: flex; color: var(--wire) }
 .tripped .switch, .tripped .place { color: #ff8f78 }
-.wire { flex: 1; min-width: 8px; height: 2px; background: var(--wire); transition: background-color 0.3s }
+
+.wire {
+  flex: 1;
+  min-width: 8px;
+  height: 2px;
+  background: var(--wire);
+  transition: background-color 0.3s;
+}
 
 .fault {
   display: flex;

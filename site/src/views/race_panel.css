@@ -1,6 +1,11 @@
 .race { display: grid; gap: 0.9rem; align-content: start; min-width: 0; overflow-wrap: anywhere }
 
-header { display: flex; justify-content: space-between; align-items: center; margin-bottom: -0.7rem }
+header {
+  display: flex;
+  justify-content: space-between;
+  align-items: center;
+  margin-bottom: -0.7rem;
+}
 
 .stopwatch, .outcome { grid-area: 2 / 1 }
 .stopwatch { align-self: center; font: 700 2rem/1 ui-monospace, monospace }
@@ -37,5 +42,12 @@ header { display: flex; justify-content: space-between; align-items: center; mar
 .time.won { color: var(--foreground); font-weight: 700 }
 
 .podium { display: grid; grid-template-columns: 1fr 1fr; gap: 0.6rem; margin: 0 }
-.podium div { display: block; padding: 0.55rem 0.75rem; border-radius: var(--radius); background: var(--desk) }
+
+.podium div {
+  display: block;
+  padding: 0.55rem 0.75rem;
+  border-radius: var(--radius);
+  background: var(--desk);
+}
+
 .podium dd { margin: 0 }
