@@ -24,6 +24,33 @@ test "an entered point gives exactly its time" (a: Point, b: Point) {
   for point in curve.points { expect curve.time_at(point.amps) == point.time }
 }
 
+// A hundred and one currents, from one end of the curve to the other.
+fn currents_along(curve: Curve) -> List<Amps> {
+  span = curve.most_amps() - curve.least_amps()
+  List.filled_by(101, i => curve.least_amps() + span * i / 100)
+}
+
+test "more current never reads as slower" (curve: Curve) {
+  times = currents_along(curve).filter_map(amps => curve.time_at(amps))
+  expect times.size == 101 and times == times.sorted().reversed()
+}
+
+test "any reading is within half a millisecond of the line on log-log paper" (curve: Curve) {
+  for i in 1..curve.points.size {
+    (left, right) = (curve.points[i - 1], curve.points[i])
+    for amps in currents_along(Curve { points: [left, right] }) {
+      // On the paper, each end weighs as much as the current is far from the other.
+      from_left = F64(amps).ln() - F64(left.amps).ln()
+      from_right = F64(right.amps).ln() - F64(amps).ln()
+      weighed = F64(left.time).ln() * from_right + F64(right.time).ln() * from_left
+      exact = (weighed / (from_left + from_right)).exp()
+
+      // The second term allows for this formula's own rounding.
+      expect curve.time_at(amps) is some(time) and (F64(time) - exact).abs() <= 0.5 + exact * 1e-7
+    }
+  }
+}
+
 test "the steepest curve that can be entered is still read exactly" {
   cliff = Curve.through([(999_999, 10_000_000), (1_000_000, 1)])
   expect cliff.time_at(999_999) == 10_000_000 and cliff.time_at(1_000_000) == 1

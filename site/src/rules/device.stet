@@ -49,11 +49,23 @@ pub fn Device.with_delay(self, chosen: Millis) -> Device {
 }
 
 // Returns none if the current is beyond the device's curve.
-pub fn Device.trip_time(self, amps: Amps) -> Int? { Int(try @curve.time_at(amps)) + @delay() }
+pub fn Device.trip_time(self, amps: Amps) -> Int? {
+  claim (result is none) == (@curve.time_at(amps) is none)
+  claim if @curve.time_at(amps) is some(on_curve) {
+    result is some(time) and match @kind {
+      :fuse => time == on_curve
+      :breaker(delay) => time == on_curve + delay.chosen
+    }
+  }
+
+  Int(try @curve.time_at(amps)) + @delay()
+}
 
 // Returns the delay with other steps, set to the one nearest its old setting.
 pub fn Delay.with_steps(self, steps: [Millis]) -> Delay {
   require not steps.is_empty()
+  claim result.steps == steps and result.is_locked == @is_locked
+  claim every step in steps { (result.chosen - @chosen).abs() <= (step - @chosen).abs() }
 
   chosen = steps.min_by(step => (step - @chosen).abs()) else panic("there's at least one step")
   Delay { ..self, steps, chosen }

@@ -11,6 +11,11 @@ pub type Margin = Millis where it >= 1
 pub data Margins is Json { after_breaker: Margin = 300, after_fuse: Margin = 150 }
 
 pub fn Margins.after(self, lower: Device) -> Margin {
+  claim result == match lower.kind {
+    :fuse => @after_fuse
+    :breaker(_) => @after_breaker
+  }
+
   if lower.kind is :fuse { @after_fuse } else { @after_breaker }
 }
 
@@ -84,6 +89,7 @@ pub data Check { pair: Pair, margin: Int?, needed: Margin, verdict: Verdict }
 
 pub fn check(network: Network, margins: Margins, pair: Pair) -> Check {
   require pair.upper < pair.lower < network.size()
+  claim result.pair == pair and result.needed == margins.after(network.devices[pair.lower])
 
   needed = margins.after(network.devices[pair.lower])
   margin = margin_of(network, pair)
@@ -128,8 +134,12 @@ pub proof fn verdicts_are_right(network: Network, margins: Margins, pair: Pair) 
 
   claim (verdict == :unchecked) == (is_beyond(lower, pair.amps) or is_beyond(upper, pair.amps))
   claim if lower.trip_time(pair.amps) is some(first) and upper.trip_time(pair.amps) is some(next) {
-    verdict.is_flagged == (next - first < margins.after(lower))
+    check(network, margins, pair).margin == some(next - first)
+      and verdict.is_flagged == (next - first < margins.after(lower))
+      and (verdict == :out_of_order) == (next <= first)
   }
+
+  claim verdict.is_flagged == (verdict is :out_of_order | :too_close)
 
   // The harm: a pair is never called clear if the upper device might open with the lower or sooner.
   claim if verdict == :clear {
