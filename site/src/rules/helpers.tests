@@ -28,3 +28,38 @@ pub fn village() -> Network {
     (2, Device { ..fuse(5, 100), customers: 100_000, faults: [700] }),
   ])
 }
+
+pub type Tenths = Int where 0 <= it <= 10
+
+// One row of a generated network. Times are in whole tenths of a second, so that ties are common.
+pub data Sprout {
+  tenths: Tenths,
+  is_fuse: Bool,
+  is_locked: Bool,
+  has_short_curve: Bool,
+  has_low_fault: Bool,
+  has_high_fault: Bool,
+  climb: Tenths,
+}
+
+// Each section has twice the customers of the one before, so no two sets of them have the same
+// total. No id is a position, and a high fault is beyond a short curve.
+pub fn grown(sprouts: [Sprout]) -> Network {
+  var rows = List<(Size, Device)>(), depth: Size = 0
+  for at, sprout in sprouts {
+    var device = if sprout.is_fuse {
+      fuse(100 - at, 100 + sprout.tenths * 100)
+    } else {
+      breaker(100 - at, sprout.tenths * 100, sprout.is_locked)
+    }
+
+    time = device.curve.points[0].time
+    if sprout.has_short_curve { device.curve = Curve.through([(100, time), (1000, time)]) }
+    if sprout.has_low_fault { device.faults = [500] }
+    if sprout.has_high_fault { device.faults = device.faults + [5000] }
+    rows.push((depth, Device { ..device, customers: 2.pow(at) }))
+    depth = max(depth + 1 - sprout.climb % 4, 0)
+  }
+
+  Network(rows)
+}

@@ -11,6 +11,10 @@ pub type Network { pub readonly devices: List<Device>, pub readonly depths: List
 pub Network is Json
 
 fn is_outline(depths: [Size]) -> Bool {
+  claim result == every at, depth in depths {
+    if at == 0 { depth == 0 } else { depth <= depths[at - 1] + 1 }
+  }
+
   for at, depth in depths {
     if depth > (if at == 0 { 0 } else { depths[at - 1] + 1 }) { return false }
   }
@@ -19,6 +23,8 @@ fn is_outline(depths: [Size]) -> Bool {
 }
 
 fn has_unique_ids(devices: [Device]) -> Bool {
+  claim result == devices.all_distinct(device => device.id)
+
   Set.of(devices.map(device => device.id)).size == devices.size
 }
 
@@ -60,6 +66,10 @@ pub fn Network.path(self, section: Size) -> List<Size> {
     if @feeds(top, section) { result.has(top) }
   }
 
+  claim every later in 0..result.size {
+    every earlier in 0..later { result[earlier] < result[later] }
+  }
+
   var path = List<Size>()
   for top in 0..=section {
     if section < @branch_end(top) { path.push(top) }
@@ -68,18 +78,36 @@ pub fn Network.path(self, section: Size) -> List<Size> {
   path
 }
 
+// The outline and the diagram are drawn from this, so its claims tie `feeds` to what people see.
 pub fn Network.parent(self, at: Size) -> Size? {
+  require at < @size()
+  claim (result is none) == (@depths[at] == 0)
+  claim if result is some(parent) { parent < at and @depths[parent] == @depths[at] - 1 }
+  claim every top in 0..at {
+    @feeds(top, at) == (result is some(parent) and @feeds(top, parent))
+  }
+
   @depths[..at].find_last_where(depth => depth < @depths[at])
+}
+
+// One section's part in a total of customers.
+pub spec fn Network.customers_if(self, is_counted: Bool, at: Int) -> Int {
+  if is_counted and 0 <= at < @devices.size { @devices[at].customers } else { 0 }
 }
 
 // Returns how many customers lose power when the device at `top` opens.
 pub fn Network.customers_behind(self, top: Size) -> Int {
   require top < @size()
+  claim result == range_list(0, @size()).sum(at => @customers_if(@feeds(top, at), at))
 
   @devices[top..@branch_end(top)].sum(device => device.customers)
 }
 
-pub fn Network.customers(self) -> Int { @devices.sum(device => device.customers) }
+pub fn Network.customers(self) -> Int {
+  claim result == range_list(0, @size()).sum(at => @customers_if(true, at))
+
+  @devices.sum(device => device.customers)
+}
 
 pub fn Network.with_delays(self, delays: [Millis]) -> Network {
   proved require delays.size == @size()

@@ -11,6 +11,7 @@ pub data Race { section: Size, amps: Amps, finishers: List<Finisher>, unchecked:
 
 pub fn Race.new(network: Network, section: Size, amps: Amps) -> Race {
   require section < network.size()
+  claim result.section == section and result.amps == amps
   claim every it in result.finishers {
     network.feeds(it.at, section) and network.devices[it.at].trip_time(amps) == it.time
   }
@@ -28,14 +29,14 @@ pub fn Race.new(network: Network, section: Size, amps: Amps) -> Race {
 
   // In a tie both devices open, so the one nearer the supply comes first, as it sets the outage.
   claim every later in 0..result.finishers.size {
-    every earlier in 0..later {
-      is_no_later(result.finishers[earlier], result.finishers[later])
-    }
+    every earlier in 0..later { is_ahead(result.finishers[earlier], result.finishers[later]) }
   }
 
   var finishers = List<Finisher>(), unchecked = List<Size>()
   path = network.path(section)
   for i, at in path {
+    invariant finishers.all_distinct(it => it.at)
+    invariant every it in finishers { path[..i].has(it.at) }
     invariant every done in path[..i] {
       if network.devices[done].trip_time(amps) is some(time) {
         finishers.has(Finisher { at: done, time })
@@ -52,8 +53,8 @@ pub fn Race.new(network: Network, section: Size, amps: Amps) -> Race {
   Race { section, amps, finishers, unchecked }
 }
 
-spec fn is_no_later(a: Finisher, b: Finisher) -> Bool {
-  a.time < b.time or (a.time == b.time and a.at <= b.at)
+spec fn is_ahead(a: Finisher, b: Finisher) -> Bool {
+  a.time < b.time or (a.time == b.time and a.at < b.at)
 }
 
 pub fn Race.winner(self) -> Finisher? { @finishers.first() }
@@ -71,10 +72,115 @@ pub fn Race.is_dark(self, network: Network, section: Size) -> Bool {
   @winner() is some(winner) and winner.at <= section < network.branch_end(winner.at)
 }
 
+pub fn Race.customers_off(self, network: Network) -> Int {
+  winner = @winner() else return 0
+  network.customers_behind(winner.at)
+}
+
 // Returns how many customers would have kept their power if the nearest device had won.
 pub fn Race.needless_outage(self, network: Network) -> Int {
+  claim if @winner() is some(winner) and network.feeds(winner.at, @section) {
+    result == range_list(0, network.size()).sum(at => between(network, winner.at, @section, at))
+  }
+
   winner = @winner() else return 0
+  proof branch_splits(network, winner.at, @section, network.size())
   network.customers_behind(winner.at) - network.customers_behind(@section)
+}
+
+// A section's customers, if they're behind `upper` but not behind `lower`.
+spec fn between(network: Network, upper: Size, lower: Size, at: Int) -> Int {
+  network.customers_if(network.feeds(upper, at) and not network.feeds(lower, at), at)
+}
+
+// Among the first `count` sections, a branch's customers are those of a branch within it, and the
+// rest.
+proof fn branch_splits(network: Network, upper: Size, lower: Size, count: Size) {
+  spec sections = range_list(0, count)
+  spec outer = sections.sum(at => network.customers_if(network.feeds(upper, at), at))
+  spec inner = sections.sum(at => network.customers_if(network.feeds(lower, at), at))
+
+  claim if network.feeds(upper, lower) {
+    outer == inner + sections.sum(at => between(network, upper, lower, at))
+  }
+
+  if count > 0 { branch_splits(network, upper, lower, count - 1) }
+}
+
+// A device opens if it carries the fault, and no other that does is sooner.
+spec fn trips(network: Network, section: Size, amps: Amps, at: Int) -> Bool {
+  network.feeds(at, section)
+    and network.devices[at].trip_time(amps) is some(time)
+    and every other in 0..network.size() {
+      if network.feeds(other, section) and network.devices[other].trip_time(amps) is some(rival) {
+        time <= rival
+      }
+    }
+}
+
+// A section loses power if any device between it and the supply opens.
+spec fn loses_power(network: Network, section: Size, amps: Amps, at: Int) -> Bool {
+  opaque
+
+  any top in 0..network.size() {
+    trips(network, section, amps, top) and network.feeds(top, at)
+  }
+}
+
+pub proof fn the_right_sections_go_dark(network: Network, section: Size, amps: Amps) {
+  require section < network.size()
+
+  spec race = Race(network, section, amps)
+
+  claim every at in 0..network.size() { race.opens(at) == trips(network, section, amps, at) }
+  claim every at in 0..network.size() {
+    race.is_dark(network, at) == loses_power(network, section, amps, at)
+  }
+
+  // The harm: a fault is never shown as cleared while its own section still has power.
+  claim if race.winner() is not none { race.is_dark(network, section) }
+}
+
+pub proof fn outages_add_up(network: Network, section: Size, amps: Amps) {
+  require section < network.size()
+
+  spec race = Race(network, section, amps)
+  spec sections = range_list(0, network.size())
+
+  claim race.customers_off(network)
+    == sections.sum(at => network.customers_if(loses_power(network, section, amps, at), at))
+  claim race.needless_outage(network) == sections.sum(
+    at => network.customers_if(
+      loses_power(network, section, amps, at) and not network.feeds(section, at),
+      at,
+    )
+  )
+  claim 0 <= race.needless_outage(network) <= race.customers_off(network) <= network.customers()
+
+  the_right_sections_go_dark(network, section, amps)
+  if race.winner() is some(winner) {
+    prove network.feeds(winner.at, section)
+    prove every at in sections {
+      loses_power(network, section, amps, at) == network.feeds(winner.at, at)
+    }
+
+    prove race.needless_outage(network)
+      == sections.sum(at => between(network, winner.at, section, at))
+  }
+}
+
+pub proof fn the_backup_is_next(network: Network, section: Size, amps: Amps) {
+  require section < network.size()
+
+  spec race = Race(network, section, amps)
+
+  claim if race.backup() is some(backup) {
+    race.winner() is some(winner) and backup.at != winner.at and race.finishers.has(backup)
+  }
+
+  claim every other in race.finishers {
+    race.winner() == other or (race.backup() is some(backup) and backup.time <= other.time)
+  }
 }
 
 // The harm: a fault whose pairs are all shown as clear never cuts off more than its own branch.

@@ -47,7 +47,7 @@ pub view NetworkMap() {
 
 view PowerCount() {
   total = workspace.network.customers()
-  off = @finished_race?.winner().map(it => workspace.network.customers_behind(it.at)) else 0
+  off = @finished_race?.customers_off(workspace.network) else 0
 
   <p class="power-count">
     <b>{(total - off).with_commas()}</b>" of {total.with_commas()} have power"
