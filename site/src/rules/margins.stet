@@ -36,8 +36,12 @@ pub fn pairs(network: Network) -> List<Pair> {
     if is_upstream_pair(network, pair) { result.has(pair) }
   }
 
+  claim result.all_distinct(pair => pair)
+
   var found = List<Pair>()
   for section, device in network.devices {
+    invariant found.all_distinct(pair => pair)
+    invariant every pair in found { pair.section < section }
     invariant every pair: Pair {
       if is_upstream_pair(network, pair) and pair.section < section { found.has(pair) }
     }
@@ -45,6 +49,11 @@ pub fn pairs(network: Network) -> List<Pair> {
     couples = ordered_couples(network.path(section))
     spec earlier = found
     for at, amps in device.faults {
+      invariant found.all_distinct(pair => pair)
+      invariant every pair in found {
+        pair.section < section or (pair.section == section and device.faults[..at].has(pair.amps))
+      }
+
       invariant every pair in earlier { found.has(pair) }
       invariant every done in device.faults[..at] {
         every (lower, upper) in couples { found.has(Pair { section, amps: done, lower, upper }) }
@@ -59,6 +68,7 @@ pub fn pairs(network: Network) -> List<Pair> {
 
 // Returns each two positions of a path, with the one farther from the supply first.
 fn ordered_couples(path: [Size]) -> List<(Size, Size)> {
+  proved require path.all_distinct(at => at)
   claim every (lower, upper) in result { upper < lower and path.has(lower) and path.has(upper) }
   claim every lower in path {
     every upper in path {
@@ -66,9 +76,19 @@ fn ordered_couples(path: [Size]) -> List<(Size, Size)> {
     }
   }
 
+  claim result.all_distinct(couple => couple)
+
   var couples = List<(Size, Size)>()
-  for lower in path {
-    for upper in path {
+  for i, lower in path {
+    invariant couples.all_distinct(couple => couple)
+    invariant every couple in couples { path[..i].has(couple.0) }
+
+    for j, upper in path {
+      invariant couples.all_distinct(couple => couple)
+      invariant every couple in couples {
+        path[..i].has(couple.0) or (couple.0 == lower and path[..j].has(couple.1))
+      }
+
       if upper < lower { couples.push((lower, upper)) }
     }
   }
@@ -118,10 +138,12 @@ pub fn check_all(network: Network, margins: Margins) -> List<Check> {
     is_upstream_pair(network, found.pair) and found == check(network, margins, found.pair)
   }
 
+  claim result.map(found => found.pair) == pairs(network)
+
   pairs(network).map(pair => check(network, margins, pair))
 }
 
-spec fn is_beyond(device: Device, amps: Amps) -> Bool {
+pub spec fn is_beyond(device: Device, amps: Amps) -> Bool {
   amps < device.curve.least_amps() or amps > device.curve.most_amps()
 }
 
@@ -150,5 +172,10 @@ pub proof fn verdicts_are_right(network: Network, margins: Margins, pair: Pair) 
 }
 
 pub fn checks_of(checks: [Check], section: Size, amps: Amps) -> List<Check> {
+  claim every found: Check {
+    result.has(found)
+      == (checks.has(found) and found.pair.section == section and found.pair.amps == amps)
+  }
+
   checks.filter(it => it.pair.section == section and it.pair.amps == amps)
 }

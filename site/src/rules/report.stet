@@ -1,8 +1,9 @@
 // The study's results as rows to read, and their totals.
 import fields
-import ./margins { Check, Verdict }
+import ./margins { Check, Margins, Pair, Verdict, check, check_all, is_beyond, is_upstream_pair }
 import ./network { Network }
 import ./study { Fault }
+import ./units { Amps }
 
 pub data Finding {
   id: Text,
@@ -17,12 +18,36 @@ pub data Finding {
 
 pub Finding is fields.Fields
 
-pub fn findings(network: Network, checks: [Check]) -> List<Finding> {
-  unpaired_findings(network) + checks.map(check => finding_of(network, check))
+// The row names the pair's fault and devices, and has its figures.
+spec fn shows(row: Finding, network: Network, found: Check) -> Bool {
+  max(found.pair.section, max(found.pair.lower, found.pair.upper)) < network.size()
+    and row.fault
+      == Fault { device_id: network.devices[found.pair.section].id, amps: found.pair.amps }
+    and row.section == network.devices[found.pair.section].name
+    and row.lower == network.devices[found.pair.lower].name
+    and row.upper == network.devices[found.pair.upper].name
+    and row.margin == found.margin
+    and row.needed == Int(found.needed)
+    and row.verdict == found.verdict
 }
 
-fn finding_of(network: Network, check: Check) -> Finding {
-  pair = check.pair
+pub fn findings(network: Network, checks: [Check]) -> List<Finding> {
+  claim result.size == checks.size + unpaired_count(network)
+  claim reports_unpaired(result, network)
+  claim every found in checks {
+    any row in result { shows(row, network, found) }
+  }
+
+  claim tally(result).flagged == checks.count(it => it.verdict.is_flagged)
+  claim tally(result).clear == checks.count(it => it.verdict == :clear)
+  claim tally(result).unchecked
+    == checks.count(it => it.verdict == :unchecked) + unpaired_count(network)
+
+  unpaired_findings(network) + checks.map(found => finding_of(network, found))
+}
+
+fn finding_of(network: Network, found: Check) -> Finding {
+  pair = found.pair
   section = network.devices[pair.section]
   Finding {
     id: "{pair.section} {pair.amps} {pair.lower} {pair.upper}",
@@ -30,14 +55,18 @@ fn finding_of(network: Network, check: Check) -> Finding {
     section: section.name,
     lower: network.devices[pair.lower].name,
     upper: network.devices[pair.upper].name,
-    margin: check.margin,
-    needed: check.needed,
-    verdict: check.verdict,
+    margin: found.margin,
+    needed: found.needed,
+    verdict: found.verdict,
   }
 }
 
 // A fault just behind the supply's own device is in no pair, but can still be beyond its curve.
 fn unpaired_findings(network: Network) -> List<Finding> {
+  claim every row in result { row.verdict == :unchecked and row.upper is none }
+  claim result.size == unpaired_count(network)
+  claim reports_unpaired(result, network)
+
   var found = List<Finding>()
   for at, device in network.devices {
     for amps in device.faults {
@@ -56,8 +85,37 @@ fn unpaired_findings(network: Network) -> List<Finding> {
   found
 }
 
+spec fn reports_unpaired(rows: [Finding], network: Network) -> Bool {
+  every at, device in network.devices {
+    every amps in device.faults {
+      if network.depths[at] == 0 and is_beyond(device, amps) {
+        any row in rows {
+          row.fault == Fault { device_id: device.id, amps } and row.verdict == :unchecked
+        }
+      }
+    }
+  }
+}
+
+spec fn unpaired_count(network: Network) -> Int {
+  range_list(0, network.size()).sum(at => unpaired_at(network, at))
+}
+
+spec fn unpaired_at(network: Network, at: Int) -> Int {
+  if network.depths.get(at) != 0 { return 0 }
+  network.devices[at].faults.count(amps => is_beyond(network.devices[at], amps))
+}
+
 // Returns the worst verdict of each fault that isn't clear.
 pub fn troubled_faults(rows: [Finding]) -> Map<Fault, Verdict> {
+  claim every row in rows {
+    row.verdict == :clear or (result.get(row.fault) is some(mark) and Int(mark) <= Int(row.verdict))
+  }
+
+  claim every fault, mark in result {
+    mark != :clear and any row in rows { row.fault == fault and row.verdict == mark }
+  }
+
   var worst = Map<Fault, Verdict>()
   for row in rows {
     if Int(row.verdict) < Int(worst.get(row.fault) else Verdict.clear) {
@@ -71,9 +129,60 @@ pub fn troubled_faults(rows: [Finding]) -> Map<Fault, Verdict> {
 pub data Tally { flagged: Size, unchecked: Size, clear: Size }
 
 pub fn tally(rows: [Finding]) -> Tally {
+  claim result.flagged + result.unchecked + result.clear == rows.size
+
   Tally {
     flagged: rows.count(it => it.verdict.is_flagged),
     unchecked: rows.count(it => it.verdict == :unchecked),
     clear: rows.count(it => it.verdict == :clear),
+  }
+}
+
+// The rows that the page shows, worked out as workspace.stet does it.
+spec fn are_findings(rows: [Finding], network: Network, margins: Margins) -> Bool {
+  check_all(network, margins) returns _
+    and findings(network, check_all(network, margins)) returns _
+    and rows == findings(network, check_all(network, margins))
+}
+
+pub proof fn every_pair_is_reported(
+  rows: [Finding],
+  network: Network,
+  margins: Margins,
+  pair: Pair,
+) {
+  require are_findings(rows, network, margins) and is_upstream_pair(network, pair)
+
+  spec found = check(network, margins, pair)
+  spec fault = Fault { device_id: network.devices[pair.section].id, amps: pair.amps }
+
+  claim any row in rows { shows(row, network, found) }
+
+  // The harm: a pair in trouble never leaves its total at zero, or its fault unmarked.
+  claim if found.verdict.is_flagged { tally(rows).flagged > 0 }
+  claim if found.verdict == :unchecked { tally(rows).unchecked > 0 }
+  claim if found.verdict != :clear { troubled_faults(rows).has(fault) }
+}
+
+// This holds whether or not the device at `top` is in a pair.
+pub proof fn currents_beyond_a_curve_are_reported(
+  rows: [Finding],
+  network: Network,
+  margins: Margins,
+  section: Size,
+  amps: Amps,
+  top: Size,
+) {
+  require are_findings(rows, network, margins)
+  require network.feeds(top, section) and network.devices[section].faults.has(amps)
+  require is_beyond(network.devices[top], amps)
+
+  spec fault = Fault { device_id: network.devices[section].id, amps }
+
+  claim any row in rows { row.fault == fault and row.verdict == :unchecked }
+
+  if network.parent(section) is some(parent) {
+    upper = if top == section { parent } else { top }
+    every_pair_is_reported(rows, network, margins, Pair { section, amps, lower: section, upper })
   }
 }

@@ -12,6 +12,12 @@ pub fn Study.blank() -> Study { Study { title: "Untitled study", network: Networ
 pub data Fault { device_id: Int, amps: Amps }
 
 pub fn Study.faults(self) -> List<Fault> {
+  claim every fault: Fault {
+    result.has(fault) == any device in @network.devices {
+      device.id == fault.device_id and device.faults.has(fault.amps)
+    }
+  }
+
   @network.devices.flat_map(device => device.faults.map(amps => Fault {
     device_id: device.id,
     amps,

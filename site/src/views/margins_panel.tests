@@ -1,5 +1,5 @@
 import test_tabs { css, open_tab }
-import ./helpers { enter, totals }
+import ./helpers { enter, open_device, totals }
 
 with test_tabs
 
@@ -32,4 +32,13 @@ test "a row leads to its race" {
   tab.click("All margins")
   tab.click(css("tbody tr:nth-child(3) button"))
   expect tab.texts(css(".race header p")) == ["1,400 A fault on Hilltop Farms"]
+}
+
+test "a current beyond the top device's curve has a row, and is in the totals" {
+  tab = open_device("Incomer")
+  enter(tab, "Fault current in its section (A)", "12001")
+  tab.click("All margins")
+  expect totals(tab) == "3 flagged, 3 unchecked, 30 clear"
+  expect tab.texts(css("tbody tr:nth-child(4) :is(td, th)"))
+    == ["Incomer", "12,001 A", "Incomer", "–", "–", "–", "Unchecked"]
 }
