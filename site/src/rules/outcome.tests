@@ -24,3 +24,21 @@ test "the nearest device isn't called the winner while one above it is unchecked
   network = Network([(0, short), (1, Device { ..fuse(1, 10), faults: [500] })])
   expect outcome_of(network, 1).verdict == :unchecked
 }
+
+test "an upset that costs no customers says so, and a tie is described as one" {
+  network =
+    Network([(0, breaker(0, 0)), (1, Device { ..fuse(1, 100), customers: 5, faults: [500] })])
+  expect outcome_of(network, 1).detail
+    == "The wrong device opens, though it cuts off no more customers."
+  expect describe(network, check_all(network, Margins {})[0])
+    == "B0 acts together with F1. It should be at least 0.15 s after."
+}
+
+test "a win isn't as it should be while the two devices above it are out of order" {
+  network = Network([
+    (0, breaker(0, 300)),
+    (1, breaker(1, 600)),
+    (2, Device { ..fuse(2, 10), faults: [500] }),
+  ])
+  expect outcome_of(network, 2).headline == "F2 trips first, but a margin is too small"
+}

@@ -12,6 +12,7 @@ pub data Race { section: Size, amps: Amps, finishers: List<Finisher>, unchecked:
 pub fn Race.new(network: Network, section: Size, amps: Amps) -> Race {
   require section < network.size()
   claim result.section == section and result.amps == amps
+  claim every at in result.unchecked { network.feeds(at, section) }
   claim every it in result.finishers {
     network.feeds(it.at, section) and network.devices[it.at].trip_time(amps) == it.time
   }
