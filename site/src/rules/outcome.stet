@@ -32,11 +32,10 @@ pub fn Outcome.new(network: Network, race: Race, checks: [Check]) -> Outcome {
   if winner.at != race.section and race.time_of(race.section) is not none {
     upset(network, race, first)
   } else if not race.unchecked.is_empty() {
-    names = race.unchecked.map(at => network.devices[at].name).join(" and ")
     Outcome {
       verdict: :unchecked,
       headline: "{first} is first, of those that can be checked",
-      detail: "{amps_text(race.amps)} is beyond what's entered for {names}, which might act sooner.",
+      detail: doubt(network, race),
     }
   } else if checks.any(it => it.verdict.is_flagged) {
     Outcome {
@@ -74,12 +73,21 @@ spec fn is_headline(outcome: Outcome, first: Str) -> Bool {
 fn upset(network: Network, race: Race, first: Str) -> Outcome {
   nearest = network.devices[race.section].name
   order = if race.opens(race.section) { "together with" } else { "before" }
-  detail = match race.needless_outage(network) {
+  var detail: Text = match race.needless_outage(network) {
     0 => "The wrong device opens, though it cuts off no more customers."
     extra => "The wrong device opens, and cuts off {customers_text(extra)} needlessly."
   }
 
+  if not race.unchecked.is_empty() {
+    detail.add(" The count isn't certain, since {doubt(network, race)}")
+  }
+
   Outcome { verdict: :out_of_order, headline: "{first} trips {order} {nearest}", detail }
+}
+
+fn doubt(network: Network, race: Race) -> Text {
+  names = race.unchecked.map(at => network.devices[at].name).join(" and ")
+  "{amps_text(race.amps)} is beyond what's entered for {names}, which might act sooner."
 }
 
 pub fn describe(network: Network, found: Check) -> Text {

@@ -42,3 +42,12 @@ test "a win isn't as it should be while the two devices above it are out of orde
   ])
   expect outcome_of(network, 2).headline == "F2 trips first, but a margin is too small"
 }
+
+test "an upset's count isn't given as certain while a device above it is unchecked" {
+  short = Device { ..breaker(0, 0), customers: 900, curve: Curve.through([(100, 10), (400, 10)]) }
+  network = Network([(0, short), (1, breaker(1, 0)), (2, Device { ..fuse(2, 200), faults: [500] })])
+  expect outcome_of(network, 2).headline == "B1 trips before F2"
+  expect outcome_of(network, 2).detail
+    == "The wrong device opens, though it cuts off no more customers. The count isn't certain, since "
+      + "500 A is beyond what's entered for B0, which might act sooner."
+}

@@ -1,5 +1,5 @@
 import test_tabs { css, open_tab, wait }
-import ./helpers { strike }
+import ./helpers { enter, open_device, strike }
 
 with test_tabs
 
@@ -56,4 +56,12 @@ test "with reduced motion, the result shows at once" {
   tab.set_reduced_motion(true)
   tab.click("2,400 A fault on Fish Market")
   expect tab.texts(css(".off .place")) == ["Fish Market"]
+}
+
+test "a winner and a backup aren't given as certain while a device is unchecked" {
+  tab = open_device("Lighthouse")
+  enter(tab, "Fault current in its section (A)", "9000")
+  strike(tab, "9,000 A fault on Lighthouse")
+  expect tab.texts(css(".podium dd"))
+    == ["Incomer (not certain)", "1,562 customers cut off", "Unknown"]
 }
