@@ -2,7 +2,7 @@
 import ./device { Device }
 import ./margins { Check, Margins, check_all }
 import ./network { Network }
-import ./proposal { propose }
+import ./proposal { has_no_flags, is_regrading, propose }
 import ./units { Millis, amps_text }
 
 // `unchecked_with` names the devices in series with this one that the proposal couldn't allow for.
@@ -23,15 +23,47 @@ pub data Advice {
   obstacles: List<Text>,
 }
 
+spec fn describes(change: Change, before: Device, after: Device) -> Bool {
+  change.id == before.id
+    and change.name == before.name
+    and change.from == before.delay()
+    and change.to == after.delay()
+    and change.from != change.to
+}
+
 pub fn Advice.new(network: Network, margins: Margins) -> Advice {
+  claim result.proposed == propose(network, margins) and is_regrading(network, result.proposed)
+
+  // The harm: Apply never changes a device that the list leaves out.
+  claim every at, device in network.devices {
+    result.proposed.devices[at] == device
+      or any change in result.changes { describes(change, device, result.proposed.devices[at]) }
+  }
+
+  // Apply makes every change that's listed, and none is listed twice.
+  claim every change in result.changes {
+    any at in 0..network.size() {
+      describes(change, network.devices[at], result.proposed.devices[at])
+    }
+  }
+
+  claim result.changes.all_distinct(change => change.id)
+  claim result.flags_left == check_all(result.proposed, margins).count(it => it.verdict.is_flagged)
+  claim (result.flags_left == 0) == has_no_flags(result.proposed, margins)
+  claim result.obstacles.is_empty() == (result.flags_left == 0)
+
   proposed = propose(network, margins)
   checks = check_all(proposed, margins)
-  changes = List
-    .filled_by(network.size(), at => at)
-    .filter(at => proposed.devices[at].delay() != network.devices[at].delay())
-    .sorted_by(at => -Int(network.depths[at]))
+  changes = changed_positions(network, proposed)
     .map(at => change_at(proposed, checks, at, network.devices[at].delay()))
   flagged = checks.filter(check => check.verdict.is_flagged)
+  prove if flagged.first() is some(first) {
+    checks.has(first) and not has_no_flags(proposed, margins)
+  }
+
+  prove if flagged.is_empty() {
+    every it in checks { not it.verdict.is_flagged }
+  }
 
   var obstacles = List<Text>()
   for check in flagged {
@@ -40,6 +72,21 @@ pub fn Advice.new(network: Network, margins: Margins) -> Advice {
   }
 
   Advice { proposed, changes, flags_left: flagged.size, obstacles }
+}
+
+// The deepest come first.
+fn changed_positions(network: Network, proposed: Network) -> List<Size> {
+  require proposed.size() == network.size()
+  claim result.all_distinct(at => at)
+  claim every at: Size {
+    result.has(at)
+      == (at < network.size() and proposed.devices[at].delay() != network.devices[at].delay())
+  }
+
+  List
+    .filled_by(network.size(), at => Size(at))
+    .filter(at => proposed.devices[at].delay() != network.devices[at].delay())
+    .sorted_by(at => -Int(network.depths[at]))
 }
 
 fn change_at(proposed: Network, checks: [Check], at: Size, from: Millis) -> Change {

@@ -16,12 +16,12 @@ spec fn is_allowed_change(before: Device, after: Device) -> Bool {
   }
 }
 
-spec fn is_regrading(before: Network, after: Network) -> Bool {
+pub spec fn is_regrading(before: Network, after: Network) -> Bool {
   after.depths == before.depths
     and every at in 0..before.size() { is_allowed_change(before.devices[at], after.devices[at]) }
 }
 
-spec fn has_no_flags(network: Network, margins: Margins) -> Bool {
+pub spec fn has_no_flags(network: Network, margins: Margins) -> Bool {
   every pair: Pair {
     if is_upstream_pair(network, pair) { not check(network, margins, pair).verdict.is_flagged }
   }

@@ -1,5 +1,5 @@
 import test_tabs { css, open_tab, wait }
-import ./helpers { outline_row, totals }
+import ./helpers { open_device, outline_row, totals }
 
 with test_tabs
 
@@ -35,4 +35,15 @@ test "a drag brings a new proposal, which says what it cannot mend" {
     == ["Ridge Road can't wait longer for Harbor feeder, since that would crowd a device above it."]
   tab.click("Apply 2 changes")
   expect tab.is_visible("No allowed delays clear every flag.")
+}
+
+test "the summary tells a proposal that only saves time from one that clears no flag" {
+  tab = open_device("Harbor feeder")
+  tab.click("Apply 3 changes")
+  tab.type("Delay", "0.10 s")
+  expect tab.texts(css(".summary")) == ["Nothing is flagged, but faults could be cleared sooner."]
+  tab.click(outline_row("Ridge Road"))
+  tab.type("Delay", "0.00 s")
+  tab.click("Lock these settings")
+  expect tab.texts(css(".summary")) == ["These clear no flags, but make none worse."]
 }
