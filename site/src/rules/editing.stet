@@ -2,6 +2,18 @@
 import ./device { Device }
 import ./network { Network }
 
+part proofs/editing
+
+// None stands for the supply.
+spec fn id_at(network: Network, place: Size?) -> Int? { network.devices.get(try place)?.id }
+
+// The device is there with every field as given, and is fed from the one with that id.
+spec fn has_device(network: Network, device: Device, parent_id: Int?) -> Bool {
+  any at in 0..network.size() {
+    network.devices[at] == device and id_at(network, network.parent(at)) == parent_id
+  }
+}
+
 fn rows_of(network: Network) -> List<(Size, Device)> {
   List.filled_by(network.size(), at => (network.depths[at], network.devices[at]))
 }
@@ -45,6 +57,25 @@ pub fn remove_branch(edit network: Network, top: Size) {
 // Returns false, and changes nothing, if the branch would feed itself or `before` isn't such a
 // child.
 pub fn move_branch(edit network: Network, top: Size, parent: Size?, before: Size? = none) -> Bool {
+  require top < network.size()
+    and (parent else 0) < network.size()
+    and (before else 0) < network.size()
+
+  spec was = old network
+  spec feeds_itself = parent is some(feeder) and was.feeds(top, feeder)
+  spec is_misplaced = before is some(sibling) and was.parent(sibling) != parent
+
+  claim result == not (feeds_itself or is_misplaced)
+  claim result or identical(network, was)
+  claim network.size() == was.size()
+  claim every at, device in was.devices {
+    has_device(
+      network,
+      device,
+      id_at(was, if result and at == top { parent } else { was.parent(at) }),
+    )
+  }
+
   end = network.branch_end(top)
   if parent is some(feeder) and top <= feeder < end { return false }
   if before is some(sibling) and network.parent(sibling) != parent { return false }
@@ -57,5 +88,6 @@ pub fn move_branch(edit network: Network, top: Size, parent: Size?, before: Size
   rows.remove_range(top, end)
   at = if target >= end { target - branch.size } else { target }
   network = Network(rows[..at] + branch + rows[at..])
+  proof a_move_keeps_parents(was, network, Move { top, end, target, depth: new_depth, parent })
   true
 }

@@ -1,4 +1,4 @@
-import ./helpers { fuse, village }
+import ./helpers { Sprout, fuse, grown, village }
 
 fn sketch(network: Network) -> Text {
   rows_of(network).map(((depth, device)) => "{".".repeat(depth)}{device.id}").join(" ")
@@ -45,5 +45,40 @@ test "every possible move changes one parent, or is refused and changes nothing"
   for id in 0..6 {
     expected: Int? = if has_moved and id == top { parent } else { parent_id(village(), id) }
     expect parent_id(network, id) == expected
+  }
+}
+
+fn child_ids(network: Network, parent: Int?) -> List<Int> {
+  network.devices.map(device => device.id).filter(id => parent_id(network, id) == parent)
+}
+
+// The claims don't say where a branch lands among its new siblings, or that a move never panics.
+test "on any network, a branch lands where it's dropped, and the rest keep their order" (
+  sprouts: [Sprout; 6],
+) {
+  was = grown(sprouts)
+  places = List.filled_by(was.size() + 1, at => Size.of(at - 1))
+  for top in 0..was.size() {
+    for parent in places {
+      for before in places {
+        var network = copy was
+        if not move_branch(edit network, top, parent, before) { continue }
+        if before == top {
+          expect network == was
+          continue
+        }
+
+        for place in places {
+          feeder = place.map(at => was.devices[at].id)
+          var expected = child_ids(was, feeder).filter(id => id != was.devices[top].id)
+          if place == parent {
+            slot = expected.find_where(id => was.position(id) == before) else expected.size
+            expected.insert(slot, was.devices[top].id)
+          }
+
+          expect child_ids(network, feeder) == expected
+        }
+      }
+    }
   }
 }

@@ -1,0 +1,89 @@
+// An edit shifts rows of the outline. These lemmas follow each row and its parent to where they
+// land.
+part of editing
+
+// A row of this depth, put in at `target`, is a child of `parent` and takes no other row's
+// children.
+spec fn is_place(network: Network, parent: Size?, target: Int, depth: Int) -> Bool {
+  0 <= target <= network.size()
+    and (target == network.size() or network.depths[target] <= depth)
+    and match parent {
+      none => depth == 0
+      some(at) => network.feeds(at, target - 1) and depth == network.depths[at] + 1
+    }
+}
+
+// The rows `top..end` go in ahead of the one at `target`, with the first of them at `depth`.
+data Move { top: Size, end: Size, target: Size, depth: Size, parent: Size? }
+
+spec fn Move.landing(self, at: Int) -> Int {
+  if @top <= at < @end {
+    at + @target - (if @target >= @end { @end } else { @top })
+  } else if @target <= at < @top {
+    at + (@end - @top)
+  } else if @end <= at < @target {
+    at - (@end - @top)
+  } else {
+    at
+  }
+}
+
+spec fn Move.origin(self, at: Int) -> Int {
+  start = @landing(@top)
+  size = @end - @top
+  if start <= at < start + size {
+    at - start + @top
+  } else if start + size <= at < @end {
+    at - size
+  } else if @top <= at < start {
+    at + size
+  } else {
+    at
+  }
+}
+
+spec fn Move.is_allowed(self, was: Network) -> Bool {
+  was.feeds(@top, @end - 1)
+    and (@end == was.size() or was.depths[@end] <= was.depths[@top])
+    and is_place(was, @parent, @target, @depth)
+    and not @top < @target < @end
+    and not (@parent is some(at) and @top <= at < @end)
+}
+
+spec fn Move.turns(self, was: Network, now: Network) -> Bool {
+  @is_allowed(was) and now.size() == was.size() and every at in 0..now.size() {
+    from = @origin(at)
+    shift = if @top <= from < @end { @depth - was.depths[@top] } else { 0 }
+    now.devices[at] == was.devices[from] and now.depths[at] == was.depths[from] + shift
+  }
+}
+
+proof fn a_move_keeps_parents(was: Network, now: Network, move: Move) {
+  require move.turns(was, now)
+  claim every at, device in was.devices {
+    has_device(now, device, id_at(was, if at == move.top { move.parent } else { was.parent(at) }))
+  } by {
+    a_move_keeps_the_parent(was, now, move, at)
+  }
+}
+
+proof fn a_move_keeps_the_parent(was: Network, now: Network, move: Move, at: Size) {
+  require move.turns(was, now) and at < was.size()
+
+  spec parent = if at == move.top { move.parent } else { was.parent(at) }
+
+  claim has_device(now, was.devices[at], id_at(was, parent))
+
+  landing = move.landing(at)
+  prove 0 <= landing < now.size() and move.origin(landing) == at
+  prove now.devices[landing] == was.devices[at]
+  if parent is some(feeder) {
+    above = move.landing(feeder)
+    prove 0 <= above < landing and move.origin(above) == feeder
+    prove now.depths[above] < now.depths[landing]
+    prove every other in above + 1..landing { now.depths[other] >= now.depths[landing] }
+    prove now.parent(landing) is some(found) and found == above
+  } else {
+    prove now.depths[landing] == 0
+  }
+}
