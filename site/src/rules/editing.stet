@@ -19,6 +19,8 @@ fn rows_of(network: Network) -> List<(Size, Device)> {
 }
 
 pub fn unused_id(network: Network) -> Int {
+  claim every device in network.devices { device.id != result }
+
   ids = Set.of(network.devices.map(device => device.id))
   var id = 1
   while ids.has(id) { id += 1 }
@@ -33,10 +35,16 @@ fn last_place(network: Network, parent: Size?) -> (Size, Size) {
 }
 
 pub fn add(edit network: Network, parent: Size?, device: Device) {
+  spec was = old network
+
+  claim network.size() == was.size() + 1 and has_device(network, device, id_at(was, parent))
+  claim every at, other in was.devices { has_device(network, other, id_at(was, was.parent(at))) }
+
   (at, depth) = last_place(network, parent)
   var rows = rows_of(network)
   rows.insert(at, (depth, device))
   network = Network(rows)
+  proof an_addition_keeps_parents(was, network, parent, at)
 }
 
 // Replaces the device that has the same id, if it's still there.
@@ -48,9 +56,21 @@ pub fn update(edit network: Network, device: Device) {
 }
 
 pub fn remove_branch(edit network: Network, top: Size) {
+  spec was = old network
+
+  claim network.size() == was.size() - (was.branch_end(top) - top)
+  claim every at, device in was.devices {
+    if was.feeds(top, at) {
+      network.position(device.id) is none
+    } else {
+      has_device(network, device, id_at(was, was.parent(at)))
+    }
+  }
+
   var rows = rows_of(network)
   rows.remove_range(top, network.branch_end(top))
   network = Network(rows)
+  proof a_removal_keeps_parents(was, network, top, was.branch_end(top))
 }
 
 // Moves the branch at `top` under `parent`, ahead of that one's child `before` or else last.

@@ -82,3 +82,15 @@ test "on any network, a branch lands where it's dropped, and the rest keep their
     }
   }
 }
+
+test "on any network, a device is added last, and removing it undoes that" (sprouts: [Sprout; 6]) {
+  was = grown(sprouts)
+  for parent in List.filled_by(was.size() + 1, at => Size.of(at - 1)) {
+    var network = copy was
+    id = unused_id(was)
+    add(edit network, parent, fuse(id, 10))
+    expect child_ids(network, parent.map(at => was.devices[at].id)).last() == id
+    remove_branch(edit network, network.position(id) else panic("it was just added"))
+    expect network == was
+  }
+}

@@ -13,6 +13,41 @@ spec fn is_place(network: Network, parent: Size?, target: Int, depth: Int) -> Bo
     }
 }
 
+proof fn an_addition_keeps_parents(was: Network, now: Network, parent: Size?, target: Size) {
+  require now.size() == was.size() + 1 and target < now.size()
+  require is_place(was, parent, target, now.depths[target])
+  require every at in 0..target { is_same_row(was, at, now, at) }
+  require every at in target + 1..now.size() { is_same_row(was, at - 1, now, at) }
+  claim has_device(now, now.devices[target], id_at(was, parent))
+  claim every at, device in was.devices { has_device(now, device, id_at(was, was.parent(at))) } by {
+    landing = if at < target { at } else { at + 1 }
+    prove is_same_row(was, at, now, landing)
+    prove id_at(now, now.parent(landing)) == id_at(was, was.parent(at))
+  }
+
+  prove now.parent(target) == parent
+}
+
+proof fn a_removal_keeps_parents(was: Network, now: Network, top: Size, end: Size) {
+  require top < was.size() and end == was.branch_end(top) and now.size() == was.size() - (end - top)
+  require every at in 0..top { is_same_row(was, at, now, at) }
+  require every at in top..now.size() { is_same_row(was, at + (end - top), now, at) }
+  claim every at, device in was.devices {
+    if not was.feeds(top, at) { has_device(now, device, id_at(was, was.parent(at))) }
+  } by {
+    landing = if at < top { at } else { at - (end - top) }
+    prove is_same_row(was, at, now, landing)
+    prove id_at(now, now.parent(landing)) == id_at(was, was.parent(at))
+  }
+}
+
+spec fn is_same_row(was: Network, from: Int, now: Network, to: Int) -> Bool {
+  0 <= from < was.size()
+    and 0 <= to < now.size()
+    and now.devices[to] == was.devices[from]
+    and now.depths[to] == was.depths[from]
+}
+
 // The rows `top..end` go in ahead of the one at `target`, with the first of them at `depth`.
 data Move { top: Size, end: Size, target: Size, depth: Size, parent: Size? }
 
