@@ -28,7 +28,29 @@ pub fn Device.delay(self) -> Millis {
   }
 }
 
-pub fn Device.is_locked(self) -> Bool { @kind is :breaker(delay) and delay.is_locked }
+pub fn Device.is_locked(self) -> Bool {
+  claim result == (@kind is :breaker(Delay { is_locked: true, .. }))
+
+  @kind is :breaker(delay) and delay.is_locked
+}
+
+// What a lock protects: the curve, the type, the steps and the delay.
+pub spec fn has_same_settings(a: Device, b: Device) -> Bool {
+  a.curve == b.curve and match a.kind {
+    :fuse => b.kind is :fuse
+    :breaker(delay) =>
+      b.kind is :breaker(other) and other.steps == delay.steps and other.chosen == delay.chosen
+  }
+}
+
+// Taking a lock off has to be an edit of its own.
+pub fn Device.may_become(self, edited: Device) -> Bool {
+  claim result == (not @is_locked() or has_same_settings(self, edited))
+
+  if not @is_locked() { return true }
+  :breaker(delay) = edited.kind else return false
+  edited.curve == @curve and @kind == :breaker(Delay { ..delay, is_locked: true })
+}
 
 // The delays that a proposal may give this device.
 pub fn Device.choices(self) -> List<Millis> {

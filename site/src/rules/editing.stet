@@ -1,5 +1,5 @@
 // Adds, changes, removes and moves the branches of a network.
-import ./device { Device }
+import ./device { Device, has_same_settings }
 import ./network { Network }
 
 part proofs/editing
@@ -47,12 +47,27 @@ pub fn add(edit network: Network, parent: Size?, device: Device) {
   proof an_addition_keeps_parents(was, network, parent, at)
 }
 
-// Replaces the device that has the same id, if it's still there.
-pub fn update(edit network: Network, device: Device) {
-  at = network.position(device.id) else return
+// Replaces the device that has the same id. Returns false, and changes nothing, if that's gone or
+// its lock forbids the change.
+pub fn update(edit network: Network, device: Device) -> Bool {
+  spec was = old network
+
+  claim result == any present in was.devices {
+    present.id == device.id and (not present.is_locked() or has_same_settings(present, device))
+  }
+
+  claim network.depths == was.depths
+  claim every at, present in was.devices {
+    network.devices[at] == if result and present.id == device.id { device } else { present }
+  }
+
+  at = network.position(device.id) else return false
+  if not network.devices[at].may_become(device) { return false }
+
   var rows = rows_of(network)
   rows[at].1 = device
   network = Network(rows)
+  true
 }
 
 pub fn remove_branch(edit network: Network, top: Size) {

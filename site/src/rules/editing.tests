@@ -1,4 +1,5 @@
-import ./helpers { Sprout, fuse, grown, village }
+import ./device { Delay }
+import ./helpers { breaker, flat, Sprout, fuse, grown, village }
 
 fn sketch(network: Network) -> Text {
   rows_of(network).map(((depth, device)) => "{".".repeat(depth)}{device.id}").join(" ")
@@ -19,8 +20,24 @@ test "a branch is removed with all that it feeds" {
   var network = village()
   remove_branch(edit network, 1)
   expect sketch(network) == "0 .4 ..5"
-  update(edit network, fuse(2, 10))
+  expect not update(edit network, fuse(2, 10))
   expect sketch(network) == "0 .4 ..5"
+}
+
+test "a lock refuses another delay, steps, type or curve, even as it's taken off" {
+  locked = breaker(1, 300, is_locked: true)
+  edited = each(
+    breaker(1, 400, is_locked: true),
+    breaker(1, 400),
+    Device { ..locked, kind: :breaker(Delay { steps: [300], chosen: 300, is_locked: true }) },
+    Device { ..locked, kind: :fuse },
+    Device { ..locked, curve: flat(50) },
+  )
+  var network = Network([(0, locked)])
+  expect not update(edit network, edited)
+  expect network.devices == [locked]
+  expect update(edit network, breaker(1, 300)) and update(edit network, edited)
+  expect network.devices == [edited]
 }
 
 test "a branch moves with all that it feeds" {

@@ -1,6 +1,7 @@
 // The study that's open, and what follows from it.
 import storage
 import extra/undo
+import widgets/toasts
 import ../rules/advice { Advice }
 import ../rules/device { Device }
 import ../rules/editing
@@ -33,8 +34,11 @@ pub fn change_device(id: Int, change: fn(edit Device)) {
   var device = @network.device(id) else return
   var changed = copy @network
   change(edit device)
-  editing.update(edit changed, device)
-  set_network(changed)
+  if editing.update(edit changed, device) {
+    set_network(changed)
+  } else {
+    toasts.show("{device.name} is locked, so it wasn't changed.", kind: :warning)
+  }
 }
 
 pub fn set_network(changed: Network) { set_study(Study { ..@study, network: changed }) }

@@ -39,6 +39,22 @@ test "a locked device's curve can't be edited" {
   expect open_device("Incomer").is_disabled("Edit curve")
 }
 
+test "a curve isn't saved if another tab has locked its device meanwhile" {
+  (first, second) = (open_device("Ridge Road"), open_device("Ridge Road"))
+  first.click("Edit curve")
+  first.type("Amperes and seconds", "100 9\n9000 9")
+  second.click("Lock these settings")
+  first.click("Save curve")
+  expect totals(second) == "3 flagged, 2 unchecked, 30 clear"
+  expect first.has_text(css(".toast"), "Ridge Road is locked")
+
+  // What was typed is still there, to save once the lock is off.
+  second.click("Lock these settings")
+  first.click("Save curve")
+  first.click("Race")
+  expect first.texts(css(".lane .time"))[2] == "9.00 s"
+}
+
 test "the preview follows what's typed" {
   tab = open_device("Lighthouse")
   tab.click("Edit curve")

@@ -49,7 +49,9 @@ view EditCurve(device: Device, at: Size) {
 
   fn save(curve: Curve) {
     change_device(device.id, it => it.curve = curve)
-    @is_open = false
+
+    // If another tab has locked the device, the dialog stays open and keeps what was typed.
+    if workspace.network.device(device.id)?.curve == curve { @is_open = false }
   }
 
   <button disabled={device.is_locked()} on.click={@is_open = true}>

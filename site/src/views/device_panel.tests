@@ -100,3 +100,12 @@ test "a fuse can become a breaker, and a fuse again" {
   tab.type("Type", "Fuse")
   expect tab.texts(css(".device-row .setting")).last() == "fuse"
 }
+
+test "a locked device's name, customers and faults can still be changed" {
+  tab = open_device("Incomer")
+  enter(tab, "Name", "Main")
+  enter(tab, "Customers in its section", "8")
+  enter(tab, "Fault current in its section (A)", "7000")
+  strike(tab, "7,000 A fault on Main")
+  expect tab.texts(css(".power-count")) == ["0 of 1,570 have power"]
+}
