@@ -1,12 +1,16 @@
 import widgets/shortcuts { Command }
 import widgets/toasts
 import widgets/tooltips
+import ./state/files
 import ./state/workspace
 import ./views/details { Details }
 import ./views/map { NetworkMap }
 import ./views/outline { Outline }
 import ./views/proposal_panel { ProposalPanel }
 import ./views/top_bar { TopBar }
+
+// Only opening another study may go around set_study, which keeps the locks.
+claim never uses workspace.replace_study except [workspace.set_study, files.switch_to]
 
 type Shortcut = undo | redo
 

@@ -1,7 +1,7 @@
 // Explains a proposal: why each delay changes, and what's in the way of the flags that are left.
 import ./device { Device }
 import ./margins { Check, Margins, check_all }
-import ./network { Network }
+import ./network { Network, keeps_locks }
 import ./proposal { has_no_flags, is_regrading, propose }
 import ./units { Millis, amps_text }
 
@@ -33,6 +33,7 @@ spec fn describes(change: Change, before: Device, after: Device) -> Bool {
 
 pub fn Advice.new(network: Network, margins: Margins) -> Advice {
   claim result.proposed == propose(network, margins) and is_regrading(network, result.proposed)
+  claim keeps_locks(network, result.proposed)
 
   // The harm: Apply never changes a device that the list leaves out.
   claim every at, device in network.devices {

@@ -1,6 +1,6 @@
 // Adds, changes, removes and moves the branches of a network.
 import ./device { Device, has_same_settings }
-import ./network { Network }
+import ./network { Network, keeps_locks }
 
 part proofs/editing
 
@@ -37,6 +37,7 @@ fn last_place(network: Network, parent: Size?) -> (Size, Size) {
 pub fn add(edit network: Network, parent: Size?, device: Device) {
   spec was = old network
 
+  claim keeps_locks(was, network)
   claim network.size() == was.size() + 1 and has_device(network, device, id_at(was, parent))
   claim every at, other in was.devices { has_device(network, other, id_at(was, was.parent(at))) }
 
@@ -56,6 +57,7 @@ pub fn update(edit network: Network, device: Device) -> Bool {
     present.id == device.id and (not present.is_locked() or has_same_settings(present, device))
   }
 
+  claim keeps_locks(was, network)
   claim network.depths == was.depths
   claim every at, present in was.devices {
     network.devices[at] == if result and present.id == device.id { device } else { present }
@@ -73,6 +75,7 @@ pub fn update(edit network: Network, device: Device) -> Bool {
 pub fn remove_branch(edit network: Network, top: Size) {
   spec was = old network
 
+  claim keeps_locks(was, network)
   claim network.size() == was.size() - (was.branch_end(top) - top)
   claim every at, device in was.devices {
     if was.feeds(top, at) {
@@ -102,6 +105,7 @@ pub fn move_branch(edit network: Network, top: Size, parent: Size?, before: Size
 
   claim result == not (feeds_itself or is_misplaced)
   claim result or identical(network, was)
+  claim keeps_locks(was, network)
   claim network.size() == was.size()
   claim every at, device in was.devices {
     has_device(

@@ -1,7 +1,7 @@
 // A radial network, kept as an outline. Each device is followed by all that it feeds, which are
 // deeper than it. So a branch is a run of positions, and no loop can be written down.
 import json { Json }
-import ./device { Device }
+import ./device { Device, has_same_settings }
 import ./units { Millis }
 
 // A device at depth 0 is fed straight from the supply.
@@ -121,4 +121,13 @@ pub fn Network.with_delays(self, delays: [Millis]) -> Network {
 
 pub fn Network.devices_on_path(self, section: Size) -> List<Device> {
   @path(section).map(at => @devices[at])
+}
+
+// Each device that was locked, and hasn't been removed, has the settings that it had.
+pub spec fn keeps_locks(was: Network, now: Network) -> Bool {
+  every before in was.devices {
+    every after in now.devices {
+      if before.is_locked() and after.id == before.id { has_same_settings(before, after) }
+    }
+  }
 }

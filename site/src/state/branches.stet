@@ -19,10 +19,12 @@ pub fn remove(id: Int) {
   top = network.position(id) else return
   below = network.branch_end(top) - top - 1
   others = if below == 0 { "" } else { " and {below.with_noun("device", "devices")} below it" }
-  toasts.show("Removed {network.devices[top].name}{others}. You can undo this.")
-  if network.parent(top) is some(parent) { selection.choose_device(network.devices[parent].id) }
+  news = "Removed {network.devices[top].name}{others}. You can undo this."
+  parent_id = network.parent(top).map(at => network.devices[at].id)
   editing.remove_branch(edit network, top)
   workspace.set_network(network)
+  toasts.show(news)
+  if parent_id is some(feeder) { selection.choose_device(feeder) }
 }
 
 pub fn move(id: Int, parent_id: Int?, before_id: Int? = none) {

@@ -30,5 +30,5 @@ pub fn switch_to(study: Study) {
     toasts.show("Opened {study.title}. Undo brings back what you had.")
   }
 
-  workspace.set_study(study)
+  workspace.replace_study(study)
 }

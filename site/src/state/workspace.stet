@@ -7,7 +7,7 @@ import ../rules/device { Device }
 import ../rules/editing
 import ../rules/example { example }
 import ../rules/margins { Margins, check_all }
-import ../rules/network { Network }
+import ../rules/network { Network, keeps_locks }
 import ../rules/report
 import ../rules/study { Study }
 
@@ -41,9 +41,21 @@ pub fn change_device(id: Int, change: fn(edit Device)) {
   }
 }
 
-pub fn set_network(changed: Network) { set_study(Study { ..@study, network: changed }) }
+pub fn set_network(changed: Network) {
+  proved require keeps_locks(@network, changed)
 
+  set_study(Study { ..@study, network: changed })
+}
+
+// Every edit comes through here, so a handler that could alter a locked setting fails its proof.
 pub fn set_study(changed: Study) {
+  proved require keeps_locks(@network, changed.network)
+
+  replace_study(changed)
+}
+
+// Another study brings its own locks. A claim in app.stet stops an edit from using this.
+pub fn replace_study(changed: Study) {
   if changed == @study { return }
   @history.record(@study)
   @store.set(changed)
