@@ -145,6 +145,8 @@ pub fn Problem.solve(self) -> List<Millis> {
     // This is why no harm is done. A device either waits long enough, or is at its ceiling while
     // those below it are at most at theirs.
     invariant every i in 0..@present.size { delays[i] <= ceilings[i] }
+
+    // So each gap that's to be kept is kept, below the devices that are done.
     invariant every need in @needs {
       if need.upper > at {
         delays[need.upper] - delays[need.lower] >= @gap_to_keep(need)

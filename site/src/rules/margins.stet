@@ -41,7 +41,6 @@ pub fn pairs(network: Network) -> List<Pair> {
   var found = List<Pair>()
   for section, device in network.devices {
     invariant found.all_distinct(pair => pair)
-    invariant every pair in found { pair.section < section }
     invariant every pair: Pair {
       if is_upstream_pair(network, pair) and pair.section < section { found.has(pair) }
     }
@@ -49,7 +48,6 @@ pub fn pairs(network: Network) -> List<Pair> {
     couples = ordered_couples(network.path(section))
     spec earlier = found
     for at, amps in device.faults {
-      invariant found.all_distinct(pair => pair)
       invariant every pair in found {
         pair.section < section or (pair.section == section and device.faults[..at].has(pair.amps))
       }
@@ -80,14 +78,10 @@ fn ordered_couples(path: [Size]) -> List<(Size, Size)> {
 
   var couples = List<(Size, Size)>()
   for i, lower in path {
-    invariant couples.all_distinct(couple => couple)
     invariant every couple in couples { path[..i].has(couple.0) }
 
-    for j, upper in path {
+    for upper in path {
       invariant couples.all_distinct(couple => couple)
-      invariant every couple in couples {
-        path[..i].has(couple.0) or (couple.0 == lower and path[..j].has(couple.1))
-      }
 
       if upper < lower { couples.push((lower, upper)) }
     }

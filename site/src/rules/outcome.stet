@@ -161,8 +161,6 @@ proof fn the_race_tells(network: Network, section: Size, amps: Amps) {
   claim if is_certain(race) and not is_upset(race) {
     every at in 0..network.size() { race.opens(at) == (at == section) }
   }
-
-  prove network.feeds(section, section)
 }
 
 proof fn the_checks_tell(network: Network, margins: Margins, section: Size, amps: Amps) {

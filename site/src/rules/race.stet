@@ -38,6 +38,12 @@ pub fn Race.new(network: Network, section: Size, amps: Amps) -> Race {
   for i, at in path {
     invariant finishers.all_distinct(it => it.at)
     invariant every it in finishers { path[..i].has(it.at) }
+
+    // Each device that's done is in one list or the other.
+    invariant every done in path[..i] {
+      if network.devices[done].trip_time(amps) is none { unchecked.has(done) }
+    }
+
     invariant every done in path[..i] {
       if network.devices[done].trip_time(amps) is some(time) {
         finishers.has(Finisher { at: done, time })
@@ -85,27 +91,12 @@ pub fn Race.needless_outage(self, network: Network) -> Int {
   }
 
   winner = @winner() else return 0
-  proof branch_splits(network, winner.at, @section, network.size())
   network.customers_behind(winner.at) - network.customers_behind(@section)
 }
 
 // A section's customers, if they're behind `upper` but not behind `lower`.
 spec fn between(network: Network, upper: Size, lower: Size, at: Int) -> Int {
   network.customers_if(network.feeds(upper, at) and not network.feeds(lower, at), at)
-}
-
-// Among the first `count` sections, a branch's customers are those of a branch within it, and the
-// rest.
-proof fn branch_splits(network: Network, upper: Size, lower: Size, count: Size) {
-  spec sections = range_list(0, count)
-  spec outer = sections.sum(at => network.customers_if(network.feeds(upper, at), at))
-  spec inner = sections.sum(at => network.customers_if(network.feeds(lower, at), at))
-
-  claim if network.feeds(upper, lower) {
-    outer == inner + sections.sum(at => between(network, upper, lower, at))
-  }
-
-  if count > 0 { branch_splits(network, upper, lower, count - 1) }
 }
 
 // A device opens if it carries the fault, and no other that does is sooner.

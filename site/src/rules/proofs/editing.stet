@@ -21,11 +21,8 @@ proof fn an_addition_keeps_parents(was: Network, now: Network, parent: Size?, ta
   claim has_device(now, now.devices[target], id_at(was, parent))
   claim every at, device in was.devices { has_device(now, device, id_at(was, was.parent(at))) } by {
     landing = if at < target { at } else { at + 1 }
-    prove is_same_row(was, at, now, landing)
     prove id_at(now, now.parent(landing)) == id_at(was, was.parent(at))
   }
-
-  prove now.parent(target) == parent
 }
 
 proof fn a_removal_keeps_parents(was: Network, now: Network, top: Size, end: Size) {
@@ -36,7 +33,6 @@ proof fn a_removal_keeps_parents(was: Network, now: Network, top: Size, end: Siz
     if not was.feeds(top, at) { has_device(now, device, id_at(was, was.parent(at))) }
   } by {
     landing = if at < top { at } else { at - (end - top) }
-    prove is_same_row(was, at, now, landing)
     prove id_at(now, now.parent(landing)) == id_at(was, was.parent(at))
   }
 }
@@ -111,14 +107,11 @@ proof fn a_move_keeps_the_parent(was: Network, now: Network, move: Move, at: Siz
 
   landing = move.landing(at)
   prove 0 <= landing < now.size() and move.origin(landing) == at
-  prove now.devices[landing] == was.devices[at]
   if parent is some(feeder) {
     above = move.landing(feeder)
     prove 0 <= above < landing and move.origin(above) == feeder
-    prove now.depths[above] < now.depths[landing]
+
+    // Nothing shallower lands between the two, so no other row can become its parent.
     prove every other in above + 1..landing { now.depths[other] >= now.depths[landing] }
-    prove now.parent(landing) is some(found) and found == above
-  } else {
-    prove now.depths[landing] == 0
   }
 }
