@@ -35,6 +35,14 @@ test "a standard shape fills in the points" {
   expect tab.value("Amperes and seconds").lines().has("2000    0.3")
 }
 
+test "a fuse's shape is filled in from its rating" {
+  tab = open_device("Lighthouse")
+  tab.click("Edit curve")
+  tab.type("Rating (A)", "200")
+  tab.click("Fill in points")
+  expect tab.value("Amperes and seconds").lines().has("600     5")
+}
+
 test "a locked device's curve can't be edited" {
   expect open_device("Incomer").is_disabled("Edit curve")
 }
