@@ -23,28 +23,71 @@ The study is saved in the browser, can be downloaded and opened as a file, and h
 
 ## The rules
 
-These are proved, in site/src/rules, for calls that return. They take each device's time at a
-current as given. Working that time out, and choosing which of the two margins applies, is only
+The claims are in site/src/rules, and are about calls that return. That nothing panics is only
 tested.
 
-- Every two devices above a fault are checked at each entered current, and not only neighbors
-  (margins.stet).
+**Times and margins** (curve.stet, device.stet, margins.stet). Proved:
+
+- A fuse's time is its curve's, and a breaker's is its curve's plus its delay.
+- A curve gives exactly the entered time at each of its points. Between two, it gives a time
+  between theirs, and beyond either end it gives none.
+- Every two devices above a fault are checked once at each entered current, and not only neighbors.
 - A pair is unchecked exactly when the current is beyond either end of either curve. Any other pair
-  is flagged exactly when its gap is less than the margin (margins.stet).
-- A race has every device above the fault that can be timed, fastest first. If a fault's pairs are
-  all clear, no device beats the nearest (race.stet).
-- A proposal changes nothing but the delays of unlocked breakers, and only to their allowed steps
-  (proposal.stet).
-- A proposal never flags a pair that was clear, and never shrinks the gap of one that was flagged
-  (proposal.stet).
+  is flagged exactly when its gap is less than the margin for its lower device's type.
+
+That the time between two points follows the log-log line, and never rises along it, is only tested,
+since it's worked out with logarithms in floating point.
+
+**The race, and who loses power** (network.stet, race.stet, outcome.stet). Proved:
+
+- A race has every device above the fault that can be timed, once each and fastest first. The
+  fastest open, and the backup is the fastest after the winner. If a fault's pairs are all clear, no
+  device beats the nearest.
+- A section goes dark exactly when a device between it and the supply opens.
+- The customers behind a device are those of the sections that it feeds. Those cut off are those of
+  the dark sections, and the needless ones are those that the nearest device doesn't feed.
+- The headline is "trips first, as it should" exactly when every device above the fault can be timed
+  and all of its pairs are clear. Then the nearest device opens, and no other. A race is out of order
+  exactly when a device above the nearest is known to act no later than it.
+
+An unchecked device sits the race out, so its outage may really be another. That the page then says
+so is only tested, as is the rest of its wording.
+
+**The table and the totals** (report.stet). Proved:
+
+- Every pair has a row with its own fault, names, figures and verdict, and is counted once in the
+  total for that verdict. A fault with a flagged or unchecked pair is marked.
+- A current beyond the curve of any device that carries it has an unchecked row, even where that
+  device is in no pair.
+
+**Proposed delays** (proposal.stet, advice.stet). Proved:
+
+- A proposal changes nothing but the delays of unlocked breakers, and only to their allowed steps.
+- It never flags a pair that was clear, and never shrinks the gap of one that was flagged.
 - If any allowed delays would clear every flag, the proposal does, and none of its delays could be
-  shorter (proposal.stet).
+  shorter.
+- The listed changes are exactly those in the proposal, once each, with the right old and new delay.
+  The count of flags left is the count that the proposal has.
 
-These are checked whenever a value is made or loaded: a delay is one of its steps, a curve never
-rises, and the network is a tree with no device in it twice.
+The changes' order, reasons and warnings are only tested, and so is what's said to be in the way.
 
-The rest is only tested. That includes counting customers, moving branches, reading what's typed,
-the reasons and totals, saving, Undo, and all that the page draws.
+**Edits and locks** (editing.stet, and state/workspace.stet). Proved:
+
+- A move keeps every device with all of its settings, and gives just the branch's top a new parent.
+  It's refused exactly when the branch would feed itself, or is to go ahead of another parent's
+  child. Where it lands among its siblings is only tested.
+- Adding a device or removing a branch leaves every other device and its parent as they were.
+- An edit changes only its own device. It's refused exactly when that's gone, or is locked and the
+  edit would change its delay, steps, type or curve.
+- No edit that any handler makes changes those settings of a locked device. This rests on Stet's
+  experimental model of a page. Undo, Redo and opening a study replace the whole study, locks and all.
+
+**Checked whenever a value is made or loaded:** a delay is one of its steps, a curve never rises, a
+section has no fault twice, and the network is a tree with no device in it twice.
+
+**The rest is only tested.** That includes reading what's typed, the standard curves, saving, Undo
+and all that the page draws. It also includes handing each rule the right values, as when Apply
+stores the proposal or a drag names its branch.
 
 ## Choices where the brief is silent
 
@@ -57,7 +100,8 @@ the reasons and totals, saving, Undo, and all that the page draws.
 - Where no step is long enough, a breaker gets as near as it can without crowding one above it.
 - A proposal can't allow for an unchecked pair, or for a section with no fault entered, and may
   shorten a delay above one. The change then says which devices it wasn't fully checked against.
-- A lock also stops the device's delay, steps, type and curve from being edited by hand.
+- A lock also stops the device's delay, steps, type and curve from being edited by hand. A locked
+  device can still be renamed, moved or removed, and its customers and faults changed.
 - A moved branch keeps its fault currents, since the page knows no impedances. It says so.
 
 It leaves out curve tolerances, reclosing, transformers and local generation, so don't set real
