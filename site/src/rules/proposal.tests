@@ -23,6 +23,15 @@ test "a feeder isn't slowed until a locked incomer would beat it" {
   expect delays_of(propose(network, Margins {})) == [500, 200, 0]
 }
 
+test "a feeder isn't slowed until it ties with an incomer whose steps have run out" {
+  network = Network([
+    (0, breaker(0, 0)),
+    (1, Device { ..breaker(1, 0), faults: [900] }),
+    (2, Device { ..fuse(2, each(900, 2000)), faults: [500] }),
+  ])
+  expect delays_of(propose(network, Margins {})) == [1000, 700, 0]
+}
+
 expect propose(Network([]), Margins {}) == Network([])
 
 type Tenths = Int where 0 <= it <= 10
