@@ -132,6 +132,11 @@ fn Problem.shortest_over(self, at: Size, delays: [Millis], ceiling: Millis) -> M
 pub fn Problem.solve(self) -> List<Millis> {
   claim @is_harmless(result)
 
+  // A need that the lower device's present delay would meet isn't spoiled by slowing that device.
+  claim every need in @needs {
+    if result[need.upper] - @present[need.lower] >= need.gap { is_met(need, result) }
+  }
+
   // If any allowed delays meet every need, then so do these, and none of them is longer.
   claim every other: List<Millis> {
     if @is_solved_by(other) {

@@ -38,6 +38,16 @@ pub fn propose(network: Network, margins: Margins) -> Network {
     }
   }
 
+  // The harm: a breaker is never slowed into the margin of a device above it. So a pair that's left
+  // flagged would be flagged even if its lower device had kept its old delay.
+  claim every pair: Pair {
+    if is_upstream_pair(network, pair) and check(result, margins, pair).margin is some(after) {
+      after >= margins.after(network.devices[pair.lower])
+        or after + result.devices[pair.lower].delay() - network.devices[pair.lower].delay()
+          < margins.after(network.devices[pair.lower])
+    }
+  }
+
   // If any allowed settings clear every flag, then so does the proposal, with no delay longer.
   claim every other: Network {
     if is_regrading(network, other) and has_no_flags(other, margins) {
