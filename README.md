@@ -64,6 +64,8 @@ so is only tested, as is the rest of its wording.
 
 - A proposal changes nothing but the delays of unlocked breakers, and only to their allowed steps.
 - It never flags a pair that was clear, and never shrinks the gap of one that was flagged.
+- It never slows a breaker into the margin of a device above it: a pair that's left flagged would be
+  flagged even if its lower device had kept its delay.
 - If any allowed delays would clear every flag, the proposal does, and none of its delays could be
   shorter.
 - The listed changes are exactly those in the proposal, once each, with the right old and new delay.

@@ -42,16 +42,18 @@ pub spec fn Problem.allows(self, delays: [Millis]) -> Bool {
   delays.size == @present.size and every at in 0..delays.size { @choices[at].has(delays[at]) }
 }
 
-// What has to be left of a gap: all of it if it's there now, and otherwise as much as there is.
-pub fn Problem.gap_to_keep(self, need: Need) -> Int {
+// What has to be left of a gap: all of it if it's there now, or if giving the upper device
+// `upper_delay` would open it, and otherwise as much as there is.
+pub fn Problem.gap_to_keep(self, need: Need, upper_delay: Millis) -> Int {
   require need.lower < @present.size
 
+  if Int(upper_delay) - @present[need.lower] >= need.gap { return need.gap }
   min(Int(need.gap), Int(@present[need.upper]) - @present[need.lower])
 }
 
 pub spec fn Problem.is_harmless(self, delays: [Millis]) -> Bool {
   @allows(delays) and every need in @needs {
-    delays[need.upper] - delays[need.lower] >= @gap_to_keep(need)
+    delays[need.upper] - delays[need.lower] >= @gap_to_keep(need, delays[need.upper])
   }
 }
 
@@ -87,7 +89,10 @@ fn Problem.ceilings(self) -> List<Millis> {
 fn Problem.fits_under(self, at: Size, step: Millis, ceilings: [Millis]) -> Bool {
   require ceilings.size == @present.size
 
-  @needs.all(need => need.lower != at or Int(ceilings[need.upper]) - step >= @gap_to_keep(need))
+  @needs.all(
+    need => need.lower != at
+      or Int(ceilings[need.upper]) - step >= @gap_to_keep(need, ceilings[need.upper])
+  )
 }
 
 fn Problem.longest_under(self, at: Size, ceilings: [Millis]) -> Millis {
@@ -154,7 +159,7 @@ pub fn Problem.solve(self) -> List<Millis> {
     // So each gap that's to be kept is kept, below the devices that are done.
     invariant every need in @needs {
       if need.upper > at {
-        delays[need.upper] - delays[need.lower] >= @gap_to_keep(need)
+        delays[need.upper] - delays[need.lower] >= @gap_to_keep(need, delays[need.upper])
       }
     }
 
