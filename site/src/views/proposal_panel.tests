@@ -47,3 +47,15 @@ test "the summary tells a proposal that only saves time from one that clears no 
   tab.click("Lock these settings")
   expect tab.texts(css(".summary")) == ["These clear no flags, but make none worse."]
 }
+
+test "delays that are set before any fault is entered aren't offered for zeroing" {
+  tab = open_device("Incomer")
+  tab.click("Remove branch")
+  for delay in ["0.80 s", "0.40 s"] {
+    tab.click("Add breaker")
+    tab.type("Delay", delay)
+  }
+
+  expect tab.texts(css(".summary")) == ["Delays are graded once a fault has two devices above it."]
+  expect tab.texts(css(".delays")).is_empty()
+}
