@@ -27,6 +27,14 @@ pub spec fn has_no_flags(network: Network, margins: Margins) -> Bool {
   }
 }
 
+spec fn is_in_a_checked_pair(network: Network, margins: Margins, at: Int) -> Bool {
+  any pair: Pair {
+    is_upstream_pair(network, pair)
+      and (pair.lower == at or pair.upper == at)
+      and check(network, margins, pair).verdict != :unchecked
+  }
+}
+
 pub fn propose(network: Network, margins: Margins) -> Network {
   claim is_regrading(network, result)
 
@@ -46,6 +54,11 @@ pub fn propose(network: Network, margins: Margins) -> Network {
         or after + result.devices[pair.lower].delay() - network.devices[pair.lower].delay()
           < margins.after(network.devices[pair.lower])
     }
+  }
+
+  // The harm: a delay that someone chose is never changed with nothing to go on.
+  claim every at in 0..network.size() {
+    is_in_a_checked_pair(network, margins, at) or result.devices[at] == network.devices[at]
   }
 
   // If any allowed settings clear every flag, then so does the proposal, with no delay longer.
