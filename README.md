@@ -66,8 +66,8 @@ so is only tested, as is the rest of its wording.
 - It never flags a pair that was clear, and never shrinks the gap of one that was flagged.
 - It never slows a breaker into the margin of a device above it: a pair that's left flagged would be
   flagged even if its lower device had kept its delay.
-- If any allowed delays would clear every flag, the proposal does, and none of its delays could be
-  shorter.
+- If any allowed delays would clear every flag, the proposal does, and no delay in a checked pair
+  could be shorter. A breaker that's in no checked pair keeps its delay.
 - The listed changes are exactly those in the proposal, once each, with the right old and new delay.
   The count of flags left is the count that the proposal has.
 

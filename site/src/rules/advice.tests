@@ -26,7 +26,12 @@ test "each flag that's left has its reason" {
 }
 
 test "a change owns up to a device below it that has no fault entered" {
-  advice = Advice(Network([(0, breaker(0, 500)), (1, fuse(1, 300))]), Margins {})
+  network = Network([
+    (0, breaker(2, 900, is_locked: true)),
+    (1, Device { ..breaker(0, 500), faults: [500] }),
+    (2, fuse(1, 300)),
+  ])
+  advice = Advice(network, Margins {})
   expect advice.changes[0].reason == "No checked fault makes it wait."
   expect advice.changes[0].unchecked_with == ["F1"]
 }

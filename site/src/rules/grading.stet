@@ -64,6 +64,7 @@ pub spec fn Problem.is_solved_by(self, delays: [Millis]) -> Bool {
 // Returns the longest delays that do no harm.
 fn Problem.ceilings(self) -> List<Millis> {
   claim @is_harmless(result)
+  claim every at in 0..result.size { @present[at] <= result[at] }
   claim every other: List<Millis> {
     if @is_solved_by(other) {
       every at in 0..other.size { other[at] <= result[at] }
@@ -134,6 +135,10 @@ fn Problem.shortest_over(self, at: Size, delays: [Millis], ceiling: Millis) -> M
   shortest
 }
 
+pub fn Problem.is_in_a_need(self, at: Int) -> Bool {
+  @needs.any(need => need.lower == at or need.upper == at)
+}
+
 pub fn Problem.solve(self) -> List<Millis> {
   claim @is_harmless(result)
 
@@ -142,10 +147,14 @@ pub fn Problem.solve(self) -> List<Millis> {
     if result[need.upper] - @present[need.lower] >= need.gap { is_met(need, result) }
   }
 
-  // If any allowed delays meet every need, then so do these, and none of them is longer.
+  claim every at in 0..result.size { @is_in_a_need(at) or result[at] == @present[at] }
+
+  // If any allowed delays meet every need, then so do these, and none that's in a need is longer.
   claim every other: List<Millis> {
     if @is_solved_by(other) {
-      @is_solved_by(result) and every at in 0..other.size { result[at] <= other[at] }
+      @is_solved_by(result) and every at in 0..other.size {
+        if @is_in_a_need(at) { result[at] <= other[at] }
+      }
     }
   }
 
@@ -165,9 +174,12 @@ pub fn Problem.solve(self) -> List<Millis> {
 
     invariant every other: List<Millis> {
       if @is_solved_by(other) {
-        (every i in at + 1..other.size { delays[i] <= other[i] }) and every need in @needs {
-          if need.upper > at { is_met(need, delays) }
-        }
+        (every i in at + 1..other.size {
+          if @is_in_a_need(i) { delays[i] <= other[i] }
+        })
+          and every need in @needs {
+            if need.upper > at { is_met(need, delays) }
+          }
       }
     }
 
@@ -175,7 +187,11 @@ pub fn Problem.solve(self) -> List<Millis> {
       if @is_solved_by(other) { @waits_enough(at, other[at], delays) }
     }
 
-    delays[at] = @shortest_over(at, delays, ceilings[at])
+    delays[at] = if @is_in_a_need(at) {
+      @shortest_over(at, delays, ceilings[at])
+    } else {
+      @present[at]
+    }
   }
 
   delays

@@ -61,11 +61,14 @@ pub fn propose(network: Network, margins: Margins) -> Network {
     is_in_a_checked_pair(network, margins, at) or result.devices[at] == network.devices[at]
   }
 
-  // If any allowed settings clear every flag, then so does the proposal, with no delay longer.
+  // If any allowed settings clear every flag, then so does the proposal, with no delay in a checked
+  // pair longer.
   claim every other: Network {
     if is_regrading(network, other) and has_no_flags(other, margins) {
       has_no_flags(result, margins) and every at in 0..network.size() {
-        result.devices[at].delay() <= other.devices[at].delay()
+        if is_in_a_checked_pair(network, margins, at) {
+          result.devices[at].delay() <= other.devices[at].delay()
+        }
       }
     }
   }
@@ -74,6 +77,10 @@ pub fn propose(network: Network, margins: Margins) -> Network {
   delays = problem.solve()
   proposed = network.with_delays(delays)
   prove is_regrading(network, proposed) and delays_of(proposed) == delays
+  prove every at in 0..network.size() {
+    is_in_a_checked_pair(network, margins, at) == problem.is_in_a_need(at)
+  }
+
   prove every other: Network {
     if is_regrading(network, other) {
       has_no_flags(other, margins) == problem.is_solved_by(delays_of(other))

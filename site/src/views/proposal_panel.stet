@@ -40,7 +40,7 @@ fn summary(changes: Size, flags_now: Size, flags_left: Size) -> Text {
   if workspace.checks.is_empty() {
     "Delays are graded once a fault has two devices above it."
   } else if changes == 0 and flags_now == 0 {
-    "Nothing is flagged, and no unlocked delay can be shorter."
+    "Nothing is flagged, and no unlocked delay in a checked pair can be shorter."
   } else if changes == 0 {
     "No allowed delays clear every flag."
   } else if flags_now == 0 {

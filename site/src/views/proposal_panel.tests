@@ -19,7 +19,9 @@ test "the proposal changes nothing until it's applied, and then clears the flags
   expect totals(tab) == "0 flagged, 2 unchecked, 33 clear"
   expect tab.texts(css(".device-row .setting"))[..3] == ["+0.80 s", "+0.55 s", "+0.30 s"]
   expect tab.texts(css(".off .place")) == ["Orchard Lane"]
-  expect tab.is_visible("Nothing is flagged, and no unlocked delay can be shorter.")
+  expect tab.is_visible(
+    "Nothing is flagged, and no unlocked delay in a checked pair can be shorter."
+  )
 
   tab.click("Undo")
   expect totals(tab) == "3 flagged, 2 unchecked, 30 clear"
