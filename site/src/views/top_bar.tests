@@ -45,3 +45,20 @@ test "a saved study that's damaged is owned up to" {
   tab.reload()
   expect tab.has_text(css(".alert"), "couldn't be read")
 }
+
+test "one click on New or Open doesn't erase a study that someone has worked on" {
+  tab = open_tab("/")
+  enter(tab, "Study title", "A week's work")
+
+  second = open_tab("/")
+  match each("Blank study", "Example study", "file") {
+    "file" => open_file(second, json.encode(Study { ..example(), title: "A colleague's" }))
+    item => {
+      second.click("New")
+      second.click(item)
+    }
+  }
+
+  second.close()
+  expect tab.value("Study title") == "A week's work"
+}
