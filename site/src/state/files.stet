@@ -1,7 +1,9 @@
 // Puts another study in place of the open one, or gives that one as a file.
 import browser
 import json
+import widgets/dialog
 import widgets/toasts
+import ../rules/example { example }
 import ../rules/study { Study }
 import ./workspace
 
@@ -25,10 +27,19 @@ fn refuse(reason: Str) {
   )
 }
 
+// The browser keeps one study for all of its tabs, and Undo doesn't outlast a reload.
 pub fn switch_to(study: Study) {
+  claim before workspace.replace_study(_) {
+    would_lose_work returned false or dialog.confirm returned true
+  }
+
   if study != workspace.study {
     toasts.show("Opened {study.title}. Undo brings back what you had.")
   }
 
   workspace.replace_study(study)
+}
+
+fn would_lose_work(next: Study) -> Bool {
+  not [next, example(), Study.blank()].has(workspace.study)
 }
