@@ -19,7 +19,8 @@ pages are experimental.
 - **Proposed delays** gives each change with its reason. Nothing changes until you apply them.
 - **All margins** lists every pair, and sets the margins that they need.
 
-The study is saved in the browser, can be downloaded and opened as a file, and has Undo.
+The study is saved in the browser, can be downloaded and opened as a file, and has Undo. The browser
+keeps one study, so New and Open ask first, unless that's blank or the untouched example.
 
 ## The rules
 

@@ -1,3 +1,4 @@
+import widgets/dialog
 import widgets/shortcuts { Command }
 import widgets/toasts
 import widgets/tooltips
@@ -11,6 +12,11 @@ import ./views/top_bar { TopBar }
 
 // Only opening another study may go around set_study, which keeps the locks.
 claim never uses workspace.replace_study except [workspace.set_study, files.switch_to]
+
+// A study with someone's work in it is only replaced once they've agreed.
+claim before files.switch_to(_) {
+  files.would_lose_work returned false or dialog.confirm returned true
+}
 
 type Shortcut = undo | redo
 
@@ -26,6 +32,7 @@ view Page() {
     <TopBar/>
     <div class="sidebar"><Outline/><ProposalPanel/></div>
     <div class="stage"><NetworkMap/><Details/></div>
+    <dialog.ConfirmDialog/>
     <toasts.ToastList/>
     <tooltips.Tooltips/>
   </main>

@@ -16,7 +16,7 @@ pub action open(file: File) {
 
   text = await Files.read_text(file) else return refuse("it isn't text")
   study = json.decode<Study>(text) catch e { return refuse("{e}") }
-  switch_to(study)
+  ask_to_switch(study)
 }
 
 fn refuse(reason: Str) {
@@ -28,11 +28,23 @@ fn refuse(reason: Str) {
 }
 
 // The browser keeps one study for all of its tabs, and Undo doesn't outlast a reload.
-pub fn switch_to(study: Study) {
-  claim before workspace.replace_study(_) {
-    would_lose_work returned false or dialog.confirm returned true
+pub action ask_to_switch(study: Study) {
+  queue if running
+
+  if would_lose_work(study) {
+    agrees = await dialog.confirm(
+      "Replace {workspace.study.title}?",
+      detail: "This browser keeps one study, for all of its tabs. To keep this one, cancel and download it first.",
+      accept: "Replace",
+      is_destructive: true,
+    )
+    if not agrees { return }
   }
 
+  switch_to(study)
+}
+
+pub fn switch_to(study: Study) {
   if study != workspace.study {
     toasts.show("Opened {study.title}. Undo brings back what you had.")
   }
@@ -40,6 +52,6 @@ pub fn switch_to(study: Study) {
   workspace.replace_study(study)
 }
 
-fn would_lose_work(next: Study) -> Bool {
+pub fn would_lose_work(next: Study) -> Bool {
   not [next, example(), Study.blank()].has(workspace.study)
 }

@@ -61,8 +61,8 @@ view HistoryButtons() {
 view FileButtons() {
   <menus.Menu class="ghost">
     view label() { "New" }
-    <menus.MenuItem on.click={files.switch_to(Study.blank())}>"Blank study"</menus.MenuItem>
-    <menus.MenuItem on.click={files.switch_to(example())}>"Example study"</menus.MenuItem>
+    <menus.MenuItem on.click={files.ask_to_switch(Study.blank())}>"Blank study"</menus.MenuItem>
+    <menus.MenuItem on.click={files.ask_to_switch(example())}>"Example study"</menus.MenuItem>
   </menus.Menu>
   <uploads.FileButton
     class="ghost"

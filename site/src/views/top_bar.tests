@@ -16,6 +16,7 @@ test "a downloaded study opens as it was" {
   tab.click("Download")
   tab.click("New")
   tab.click("Blank study")
+  tab.click("Replace")
   expect outline_names(tab).is_empty()
 
   expect tab.downloads()[0].name == "Graded.json"
@@ -61,4 +62,13 @@ test "one click on New or Open doesn't erase a study that someone has worked on"
 
   second.close()
   expect tab.value("Study title") == "A week's work"
+}
+
+test "Cancel keeps the study, and Replace opens the file" {
+  (answer, title) = each(("Cancel", "Mine"), ("Replace", "Theirs"))
+  tab = open_tab("/")
+  enter(tab, "Study title", "Mine")
+  open_file(tab, json.encode(Study { ..example(), title: "Theirs" }))
+  tab.click(answer)
+  expect tab.value("Study title") == title
 }
