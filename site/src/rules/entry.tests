@@ -15,6 +15,11 @@ test "steps that make no sense are refused" {
   expect read_steps(text) fails Mistake { .. }
 }
 
+test "a decimal comma isn't taken for two steps" {
+  expect read_steps(each("0,5", "0,1, 0,2, 0,3", "0 to 3 by 1,5")) fails Mistake { .. }
+  expect read_steps("0,0.1,0.25") == [0, 100, 250]
+}
+
 test "steps read back as they're written" (first: Millis, others: List<Millis>) {
   steps = Set.of([first] + others).keys().sorted()
   expect read_steps(write_steps(steps)) == steps
