@@ -25,6 +25,16 @@ test "steps read back as they're written" (first: Millis, others: List<Millis>) 
   expect read_steps(write_steps(steps)) == steps
 }
 
+test "steps with decimal commas are never read as other steps" (
+  first: Millis,
+  others: List<Millis>,
+) {
+  steps = Set.of([first] + others).keys().sorted()
+  typed = write_steps(steps).replace(", ", each(", ", ",")).replace(".", ",")
+  found = read_steps(typed) catch _ { return }
+  expect found == steps
+}
+
 test "a curve can be pasted from a spreadsheet, in either order" {
   expect read_curve("2,000\t0.1\r\n\r\n100, 12\r\n") == Curve.through([(100, 12_000), (2000, 100)])
 }
