@@ -25,6 +25,10 @@ fn write_seconds(millis: Int) -> Text { "{F64(millis) / 1000.0}" }
 
 // Reads a list such as "0, 0.1, 0.25", in which an item may be a run such as "0 to 1 by 0.05".
 pub fn read_steps(text: Str) -> List<Millis> {
+  if text.words().list().any(may_have_decimal_comma) {
+    fail Mistake { message: `Use a point for decimals, and a space between steps, as in "0, 0.5".` }
+  }
+
   var steps = Set<Millis>()
   for item in text.split(',') {
     (from, to, stride) = read_run(item)
@@ -38,6 +42,11 @@ pub fn read_steps(text: Str) -> List<Millis> {
   }
 
   steps.keys().sorted()
+}
+
+// "0,5" could be half a second, or two steps.
+fn may_have_decimal_comma(word: Str) -> Bool {
+  not word.has('.') and word.split(',').list().count(part => not part.is_empty()) > 1
 }
 
 fn read_run(item: Str) -> (Millis, Millis, Millis)? {
