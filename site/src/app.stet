@@ -13,6 +13,13 @@ import ./views/top_bar { TopBar }
 // Only opening another study may go around set_study, which keeps the locks.
 claim never uses workspace.replace_study except [workspace.set_study, files.switch_to]
 
+// Nor may any code write the saved study for itself.
+claim never uses Storage.set except [
+  workspace.replace_study,
+  workspace.undo_change,
+  workspace.redo_change,
+]
+
 // A study with someone's work in it is only replaced once they've agreed.
 claim before files.switch_to(_) {
   files.would_lose_work returned false or dialog.confirm returned true
