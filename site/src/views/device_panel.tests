@@ -41,6 +41,13 @@ test "a name or a count that's left in its field goes to its own device" {
   expect tab.is_visible("413 customers cut off")
 }
 
+test "a fault current that's left in its field is checked" {
+  tab = open_device("Fish Market")
+  tab.type("Fault current in its section (A)", "400")
+  tab.click(outline_row("Lighthouse"))
+  expect tab.is_visible("400 A fault on Fish Market")
+}
+
 test "a blank name and a negative count are refused" {
   tab = open_device("Lighthouse")
   enter(tab, "Name", "  ")
