@@ -48,6 +48,23 @@ test "a fault current that's left in its field is checked" {
   expect tab.is_visible("400 A fault on Fish Market")
 }
 
+test "however a field is left, its entry is stored, or a notice quotes it" {
+  (field, typed, is_valid) = each(
+    ("Name", "Summit", true),
+    ("Customers in its section", "77", true),
+    ("Allowed steps (s)", "0, 0.7", true),
+    ("Allowed steps (s)", "0 0.7", false),
+    ("Fault current in its section (A)", "700", true),
+    ("Fault current in its section (A)", "7 kA", false),
+  )
+  tab = open_device("Ridge Road")
+  tab.type(field, typed)
+  tab.click(each(outline_row("Lighthouse"), "Race"))
+  expect tab.is_disabled("Undo") == not is_valid
+  expect tab.texts(css(".toast")).count(notice => notice.contains(typed))
+    == if is_valid { 0 } else { 1 }
+}
+
 test "a blank name and a negative count are refused" {
   tab = open_device("Lighthouse")
   enter(tab, "Name", "  ")
