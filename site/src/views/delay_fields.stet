@@ -3,6 +3,7 @@ import ../rules/device { Delay }
 import ../rules/entry { read_steps, write_steps }
 import ../rules/units { seconds_text }
 import ../state/workspace
+import ./refusal { report_if_refused }
 
 pub view DelayFields(id: Int, delay: Delay) {
   <label>
@@ -55,6 +56,7 @@ view StepsField(id: Int, delay: Delay) {
       disabled={delay.is_locked}
       aria-invalid={@mistake is not none}
       on.change={store()}
+      on.blur={report_if_refused(@typed, @mistake)}
     />
   </label>
   if @mistake is some(mistake) { <p class="danger both-columns" role="alert">{mistake}</p> }

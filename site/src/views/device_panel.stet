@@ -10,6 +10,7 @@ import ../state/workspace { change_device }
 import ./chart { CurveChart }
 import ./curve_dialog { CurveDialog }
 import ./delay_fields { DelayFields }
+import ./refusal { report_if_refused }
 
 pub view DevicePanel(device: Device) {
   at = workspace.network.position(device.id) else return
@@ -110,6 +111,7 @@ view FaultCurrents(device: Device) {
   var mistake: Text? = none
 
   fn add() {
+    if @typed.is_blank() { return }
     amps = read_amps(@typed) else {
       @mistake = "Enter whole amperes, from 1 to 1,000,000."
       return
@@ -126,7 +128,13 @@ view FaultCurrents(device: Device) {
     <div class="adder">
       <label>
         "Fault current in its section (A)"
-        <input inputmode="numeric" value={edit @typed} on.input={@mistake = none}/>
+        <input
+          inputmode="numeric"
+          value={edit @typed}
+          on.input={@mistake = none}
+          on.change={add()}
+          on.blur={report_if_refused(@typed, @mistake)}
+        />
       </label>
       <button>"Add fault"</button>
     </div>

@@ -85,6 +85,15 @@ test "fault currents are added once each, and removed" {
   expect tab.texts(css(".fault-currents li")) == ["500 A", "2,400 A"]
 }
 
+test "the button adds a fault as one step, with no complaint" {
+  tab = open_device("Fish Market")
+  tab.type("Fault current in its section (A)", "400")
+  tab.click("Add fault")
+  expect tab.texts(css(".fault-currents :is(li, [role=alert])")) == ["400 A", "2,400 A"]
+  tab.click("Undo")
+  expect tab.is_disabled("Undo")
+}
+
 test "a branch can be moved without dragging, but not into itself" {
   tab = open_device("Hill feeder")
   expect not tab.texts(css("option")).has("Ridge Road")
