@@ -103,6 +103,16 @@ test "a branch can be moved without dragging, but not into itself" {
   expect tab.texts(css(".runner")) == ["Hill feeder", "Ridge Road", "Orchard Lane"]
 }
 
+test "the form stays on its device when that's given another feeder" {
+  tab = open_device("Harbor feeder")
+  tab.type("Fed from", "The supply")
+  tab.click("Add fuse")
+  tab.click("Undo")
+  expect tab.value("Name") == "Incomer"
+  tab.type("Fed from", "Harbor feeder")
+  expect tab.value("Name") == "Incomer"
+}
+
 test "a double click removes only one branch, and the race moves to a fault that's left" {
   tab = open_device("Ridge Road")
   tab.double_click("Remove branch")
