@@ -73,3 +73,22 @@ test "Escape in the middle of a drag leaves the branch where it was" {
   tab.pointer_up()
   expect tab.is_disabled("Undo") == escapes
 }
+
+test "no edit takes the race off a fault that's still there" {
+  tab = open_device("Harbor feeder")
+  tab.type("Fed from", "The supply")
+  tab.click(outline_row("Hill feeder"))
+  tab.click("Remove branch")
+  tab.click("Race")
+  expect tab.texts(css(".race header p")) == ["9,000 A fault on Incomer"]
+
+  tab.click("Device")
+  match each("drag", "feeder", "fault") {
+    "drag" => tab.drag(outline_row("Incomer"), outline_row("Harbor feeder"))
+    "feeder" => tab.type("Fed from", "Harbor feeder")
+    else => enter(tab, "Fault current in its section (A)", "700")
+  }
+
+  tab.click("Race")
+  expect tab.texts(css(".race header p")) == ["9,000 A fault on Incomer"]
+}
