@@ -25,6 +25,14 @@ pub live fault: Fault? = if @faults.has(@wanted_fault) { @wanted_fault } else { 
 pub live device: Device? =
   workspace.network.device(@wanted_device_id) else workspace.network.devices.first()
 
+// A stand-in becomes the choice, or it would give way as soon as something else came first.
+task keep_stand_ins {
+  restart on @fault, @device
+
+  @wanted_fault = @fault else @wanted_fault
+  @wanted_device_id = @device?.id else @wanted_device_id
+}
+
 pub live race: Race? = race_of(@fault)
 
 fn race_of(chosen: Fault?) -> Race? {
