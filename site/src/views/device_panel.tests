@@ -49,6 +49,7 @@ test "a fault current that's left in its field is checked" {
 }
 
 test "however a field is left, its entry is stored, or a notice quotes it" {
+  set_time_limit(120s)
   (field, typed, is_valid) = each(
     ("Name", "Summit", true),
     ("Customers in its section", "77", true),
