@@ -25,6 +25,25 @@ test "a rising curve can't be saved, and Escape drops it" {
   expect tab.value("Amperes and seconds").starts_with("100     13.333\n")
 }
 
+test "typed points aren't lost to Escape or a reload without a question" {
+  is_edited = each(false, true)
+  tab = open_device("Lighthouse")
+  tab.click("Edit curve")
+  if is_edited { tab.type("Amperes and seconds", "100 9\n9000") }
+
+  if each("reload", "escape") == "reload" {
+    tab.reload()
+    expect tab.browser_messages().has("Leave site?") == is_edited
+  } else if is_edited {
+    tab.press("escape")
+    tab.click("Keep editing")
+    expect tab.value("Amperes and seconds") == "100 9\n9000"
+  } else {
+    tab.press("escape")
+    expect tab.count(css("dialog")) == 0
+  }
+}
+
 test "a standard shape fills in the points" {
   tab = open_device("Ridge Road")
   tab.click("Edit curve")
