@@ -1,4 +1,5 @@
 // Edits a trip curve. A curve is only valid as a whole, so nothing is stored until it's saved.
+import router
 import widgets/dialog
 import ../rules/curve { Curve }
 import ../rules/device { Device }
@@ -12,8 +13,29 @@ type Reading = curve(Curve) | mistake(Text)
 pub view CurveDialog(device: Device, above: List<Device>, on.save: Curve, on.close) {
   var typed = write_curve(device.curve)
   live reading = reading_of(@typed)
+  live is_edited = @typed != write_curve(device.curve)
 
-  <dialog.AlertDialog class="curve-dialog" aria-label="Trip curve" on.close={on.close()}>
+  task guard_points {
+    run while @is_edited
+
+    await router.ask_before_leaving("Discard these points?")
+  }
+
+  action ask_to_close() {
+    skip if running
+
+    if not @is_edited
+        or await dialog.confirm(
+          "Discard these points?",
+          accept: "Discard",
+          decline: "Keep editing",
+          is_destructive: true,
+        ) {
+      await on.close()
+    }
+  }
+
+  <dialog.AlertDialog class="curve-dialog" aria-label="Trip curve" on.close={ask_to_close()}>
     <h2>"Trip curve of {device.name}"</h2>
     <StandardCurveForm is_fuse={device.kind is :fuse} on.fill={@typed = write_curve(value)}/>
     <div class="points">

@@ -20,6 +20,7 @@ test "a rising curve can't be saved, and Escape drops it" {
   expect tab.is_visible("The time rises at 200 A, but more current can't take longer.")
   expect tab.is_disabled("Save curve")
   tab.press("escape")
+  tab.click("Discard")
   expect tab.is_disabled("Undo")
   tab.click("Edit curve")
   expect tab.value("Amperes and seconds").starts_with("100     13.333\n")
