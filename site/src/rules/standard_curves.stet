@@ -41,3 +41,7 @@ test "any settings give a curve that begins above the pickup" (
 ) {
   expect standard_curve(shape, pickup, dial).least_amps() > pickup
 }
+
+test "an odd pickup's first point has the time for its own current" {
+  expect standard_curve(:very_inverse, 75, 1).time_at(112) == 27_365
+}
