@@ -45,3 +45,19 @@ test "any settings give a curve that begins above the pickup" (
 test "an odd pickup's first point has the time for its own current" {
   expect standard_curve(:very_inverse, 75, 1).time_at(112) == 27_365
 }
+
+test "with any settings, each point's time gives back its own current" (
+  shape: Shape,
+  pickup: Pickup,
+  dial: Dial,
+) {
+  for point in standard_curve(shape, pickup, dial).points {
+    // The formula is solved for the current, just over half a millisecond to each side.
+    bounds = [0.501, -0.501].map(slack => {
+      F64(pickup)
+        * (F64(dial.units) * shape.k / (F64(point.time) + slack) + 1.0).pow(1.0 / shape.power)
+    })
+
+    expect bounds[0] <= F64(point.amps) <= bounds[1]
+  }
+}
