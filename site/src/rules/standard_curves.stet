@@ -20,9 +20,11 @@ const fuse_tenths: List<Int> = [20, 30, 50, 100, 200, 300, 500]
 pub fn standard_curve(shape: Shape, pickup: Pickup, dial: Dial = 0.1) -> Curve {
   multiples = if shape == :fuse { fuse_tenths } else { relay_tenths }
   points = multiples.map(tenths => {
+    amps = pickup * tenths / 10
+
     // The dial's units are thousandths, so this comes out in milliseconds.
-    time = F64(dial.units) * shape.k / ((F64(tenths) / 10.0).pow(shape.power) - 1.0)
-    Point { amps: pickup * tenths / 10, time: time.round().to_int_clamped(1, 10_000_000) }
+    time = F64(dial.units) * shape.k / ((F64(amps) / F64(pickup)).pow(shape.power) - 1.0)
+    Point { amps, time: time.round().to_int_clamped(1, 10_000_000) }
   })
 
   Curve { points }
