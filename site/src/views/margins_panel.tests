@@ -1,4 +1,4 @@
-import test_tabs { css, open_tab }
+import test_tabs { css, open_tab, wait }
 import ./helpers { enter, open_device, totals }
 
 with test_tabs
@@ -41,4 +41,14 @@ test "a current beyond the top device's curve has a row, and is in the totals" {
   expect totals(tab) == "3 flagged, 3 unchecked, 30 clear"
   expect tab.texts(css("tbody tr:nth-child(4) :is(td, th)"))
     == ["Incomer", "12,001 A", "Incomer", "–", "–", "–", "Unchecked"]
+}
+
+test "the search finds a row by the time that it shows" {
+  (shown, rows) = each(("0.024", 1), ("0.114", 1), ("0.15", 17), ("0.30", 18))
+  tab = open_tab("/")
+  tab.click("All margins")
+  tab.type("Search", shown)
+  wait(1s)
+  expect tab.count(css("tbody tr")) == rows
+  expect tab.texts(css("tbody tr")).all(row => row.contains("{shown} s"))
 }
