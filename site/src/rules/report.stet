@@ -3,16 +3,17 @@ import fields
 import ./margins { Check, Margins, Pair, Verdict, check, check_all, is_beyond, is_upstream_pair }
 import ./network { Network }
 import ./study { Fault }
-import ./units { Amps }
+import ./units { Amps, Seconds }
 
+// The table searches these fields, so its times are in the unit that it shows.
 pub data Finding {
   id: Text,
   fault: Fault,
   section: Text,
   lower: Text,
   upper: Text? = none,
-  margin: Int? = none,
-  needed: Int? = none,
+  margin: Seconds? = none,
+  needed: Seconds? = none,
   verdict: Verdict,
 }
 
@@ -26,8 +27,8 @@ spec fn shows(row: Finding, network: Network, found: Check) -> Bool {
     and row.section == network.devices[found.pair.section].name
     and row.lower == network.devices[found.pair.lower].name
     and row.upper == network.devices[found.pair.upper].name
-    and row.margin == found.margin
-    and row.needed == Int(found.needed)
+    and row.margin?.units == found.margin
+    and row.needed?.units == Int(found.needed)
     and row.verdict == found.verdict
 }
 
@@ -55,8 +56,8 @@ fn finding_of(network: Network, found: Check) -> Finding {
     section: section.name,
     lower: network.devices[pair.lower].name,
     upper: network.devices[pair.upper].name,
-    margin: found.margin,
-    needed: found.needed,
+    margin: found.margin.map(gap => Seconds.units(gap)),
+    needed: Seconds.units(found.needed),
     verdict: found.verdict,
   }
 }

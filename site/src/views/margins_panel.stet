@@ -66,8 +66,8 @@ view Cell(row: Finding, field: Text) {
     "fault.amps" => "{amps_text(row.fault.amps)}"
     "lower" => "{row.lower}"
     "upper" => "{row.upper else "–"}"
-    "margin" => "{row.margin.map(seconds_text) else "–"}"
-    "needed" => "{row.needed.map(seconds_text) else "–"}"
+    "margin" => "{row.margin.map(it => seconds_text(it.units)) else "–"}"
+    "needed" => "{row.needed.map(it => seconds_text(it.units)) else "–"}"
     else => <span class="labeled-icon">
       <VerdictIcon verdict={row.verdict}/>{row.verdict.label}
     </span>
