@@ -8,6 +8,23 @@ pages are experimental.
     stet test           # needs Node 22.15 or later, and Chromium
     stet prove
 
+## Questions for the owner
+
+The brief doesn't settle these. Answer the first before anyone relies on a proposal.
+
+1. **May a proposal shorten a delay above a device that it couldn't check?** Today it does, with a
+   warning. Grade the example and remove the faults on Orchard Lane and Hilltop Farms, and it offers
+   to put Ridge Road back to 0.00 s, which cuts off 278 customers needlessly. It could keep such a
+   delay instead, but would then leave some flags that it can clear today.
+2. **Should a breaker be slowed for a pair that no step can clear?** Today it gets as near as it can,
+   so one slow fuse can delay every fault above it and stay flagged. The pair could be ignored.
+3. **Should a lock also stop a device from being moved or removed?** Today it doesn't, and removing
+   a branch asks nothing. Undo brings that back, but not after a reload or an edit in another tab.
+4. **Should a moved branch be unchecked until its fault currents are confirmed?** Today its old
+   currents are rechecked and may be called clear, and only a passing notice says that they're old.
+5. **Should a breaker that's made a fuse keep its steps?** Today, changing it back gives the usual
+   steps and no delay, and only Undo restores its own.
+
 ## Using it
 
 - **Pick a fault** on the diagram. The devices above it race, and the lights go out behind the
@@ -84,6 +101,9 @@ The changes' order, reasons and warnings are only tested, and so is what's said 
   edit would change its delay, steps, type or curve.
 - No edit that any handler makes changes those settings of a locked device. This rests on Stet's
   experimental model of a page. Undo, Redo and opening a study replace the whole study, locks and all.
+  It isn't proved that only its own switch takes a lock off.
+- A study that's found to have work in it is only replaced by another after a yes (app.stet). Finding
+  that is only tested.
 
 **Checked whenever a value is made or loaded:** a delay is one of its steps, a curve never rises, a
 section has no fault twice, and the network is a tree with no device in it twice.
@@ -103,6 +123,7 @@ stores the proposal or a drag names its branch.
 - Where no step is long enough, a breaker gets as near as it can without crowding one above it.
 - A proposal can't allow for an unchecked pair, or for a section with no fault entered, and may
   shorten a delay above one. The change then says which devices it wasn't fully checked against.
+- Steps such as "0,5" are refused, since the comma could be a decimal mark.
 - A lock also stops the device's delay, steps, type and curve from being edited by hand. A locked
   device can still be renamed, moved or removed, and its customers and faults changed.
 - A moved branch keeps its fault currents, since the page knows no impedances. It says so.
