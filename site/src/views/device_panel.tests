@@ -30,6 +30,15 @@ test "the proposal keeps to the steps that are entered, and bad steps change not
   expect tab.value("Allowed steps (s)") == "0 to 0.6 by 0.05"
 }
 
+test "the lock stays under the pointer as bad or corrected steps are left" {
+  tab = open_device("Ridge Road")
+  if each(false, true) { enter(tab, "Allowed steps (s)", "slow") }
+  tab.type("Allowed steps (s)", each("0, 0.7", "0 0.7"))
+  _ = tab.bounding_box("Lock these settings")  // This moves the test to a browser with layout.
+  tab.click("Lock these settings")
+  expect tab.is_checked("Lock these settings")
+}
+
 test "a name or a count that's left in its field goes to its own device" {
   tab = open_device("Hilltop Farms")
   tab.type("Name", "High Farms")
