@@ -33,6 +33,9 @@ view StepsField(id: Int, delay: Delay) {
   var typed = write_steps(delay.steps)
   var mistake: Text? = none
 
+  // Only keys show or hide the message, since a click would miss a control that it had moved.
+  var has_pressed_enter = false
+
   task follow_steps {
     restart on delay.steps, delay.is_locked
 
@@ -55,11 +58,13 @@ view StepsField(id: Int, delay: Delay) {
       value={edit @typed}
       disabled={delay.is_locked}
       aria-invalid={@mistake is not none}
+      on.input={@has_pressed_enter = false}
+      on.keydown.enter={@has_pressed_enter = true}
       on.change={store()}
       on.blur={report_if_refused(@typed, @mistake)}
     />
   </label>
-  if @mistake is some(mistake) { <p class="danger both-columns" role="alert">{mistake}</p> }
+  if @has_pressed_enter and @mistake is some(mistake) { <p class="danger both-columns" role="alert">{mistake}</p> }
 }
 
 fn change_delay(id: Int, changed: fn(Delay) -> Delay) {
