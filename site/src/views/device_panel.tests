@@ -104,6 +104,15 @@ test "the button adds a fault as one step, with no complaint" {
   expect tab.is_disabled("Undo")
 }
 
+test "a fault can be removed while its replacement is still in the field" {
+  tab = open_device("Orchard Lane")
+  tab.type("Fault current in its section (A)", "1000")
+  _ = tab.bounding_box("Remove 1,900 A")  // This moves the test to a browser with layout.
+  tab.click("Remove 1,900 A")
+  tab.click("Name")
+  expect tab.texts(css(".fault-currents li")) == ["1,000 A", "1,100 A"]
+}
+
 test "a branch can be moved without dragging, but not into itself" {
   tab = open_device("Hill feeder")
   expect not tab.texts(css("option")).has("Ridge Road")
