@@ -145,10 +145,12 @@ view FaultCurrents(device: Device) {
         <li class="badge" class.warning={is_beyond}>
           {amps_text(amps)}
           if is_beyond { ", beyond its curve" }
+          // The field keeps the focus, since adding its fault would move this in mid-click.
           <button
             type="button"
             class="plain"
             aria-label="Remove {amps_text(amps)}"
+            on.mousedown={event.prevent_default()}
             on.click={change_device(
               device.id,
               it => it.faults = it.faults.filter(other => other != amps),
