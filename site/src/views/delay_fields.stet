@@ -64,7 +64,9 @@ view StepsField(id: Int, delay: Delay) {
       on.blur={report_if_refused(@typed, @mistake)}
     />
   </label>
-  if @has_pressed_enter and @mistake is some(mistake) { <p class="danger both-columns" role="alert">{mistake}</p> }
+  if @has_pressed_enter and @mistake is some(mistake) {
+    <p class="danger both-columns" role="alert">{mistake}</p>
+  }
 }
 
 fn change_delay(id: Int, changed: fn(Delay) -> Delay) {
