@@ -8,23 +8,6 @@ pages are experimental.
     stet test           # needs Node 22.15 or later, and Chromium
     stet prove
 
-## Questions for the owner
-
-The brief doesn't settle these. Answer the first before anyone relies on a proposal.
-
-1. **May a proposal shorten a delay above a device that it couldn't check?** Today it does, with a
-   warning. Grade the example and remove the faults on Orchard Lane and Hilltop Farms, and it offers
-   to put Ridge Road back to 0.00 s, which cuts off 278 customers needlessly. It could keep such a
-   delay instead, but would then leave some flags that it can clear today.
-2. **Should a breaker be slowed for a pair that no step can clear?** Today it gets as near as it can,
-   so one slow fuse can delay every fault above it and stay flagged. The pair could be ignored.
-3. **Should a lock also stop a device from being moved or removed?** Today it doesn't, and removing
-   a branch asks nothing. Undo brings that back, but not after a reload or an edit in another tab.
-4. **Should a moved branch be unchecked until its fault currents are confirmed?** Today its old
-   currents are rechecked and may be called clear, and only a passing notice says that they're old.
-5. **Should a breaker that's made a fuse keep its steps?** Today, changing it back gives the usual
-   steps and no delay, and only Undo restores its own.
-
 ## Using it
 
 - **Pick a fault** on the diagram. The devices above it race, and the lights go out behind the
@@ -112,6 +95,22 @@ section has no fault twice, and the network is a tree with no device in it twice
 and all that the page draws. It also includes handing each rule the right values, as when Apply
 stores the proposal or a drag names its branch.
 
+## The owner's rules
+
+- A breaker is shortened only if it's fully checked against every device below it, at any depth: some
+  entered fault passes through both, and none of their pairs is unchecked. Otherwise it may stay or be
+  lengthened. Where this holds a delay back, the proposal says so and names the devices to check.
+- A breaker isn't slowed for a pair that would still be out of order at the longest step that it may
+  take, except to keep that gap from shrinking. The pair stays flagged and is named as in the way.
+  Where a step can put the pair in order, though too close, the breaker gets as near as it can
+  without crowding one above it.
+- When some flag can't be cleared, the fewest flags aren't promised.
+- A lock comes off only by its own switch, or when Undo, Redo or opening a study replaces the whole
+  study. A locked device can still be moved or removed.
+- A moved branch is rechecked with its entered currents, since the page knows no impedances. It says so.
+- A breaker that's made a fuse doesn't keep its steps.
+- A reload loses a field that's still being typed.
+
 ## Choices where the brief is silent
 
 - A device's time is its curve plus its delay. A curve is straight between points on log-log paper,
@@ -120,13 +119,10 @@ stores the proposal or a drag names its branch.
 - In a tie both devices open, so the pair is out of order and the upper one sets the outage.
 - The backup is the next device to act if the winner fails, even if it's below the winner.
 - A current below a curve's first point is unchecked too, and isn't taken to mean "never trips".
-- Where no step is long enough, a breaker gets as near as it can without crowding one above it.
-- A proposal can't allow for an unchecked pair, or for a section with no fault entered, and may
-  shorten a delay above one. The change then says which devices it wasn't fully checked against.
+- A change says which devices, above or below, it wasn't fully checked against.
 - Steps such as "0,5" are refused, since the comma could be a decimal mark.
 - A lock also stops the device's delay, steps, type and curve from being edited by hand. A locked
-  device can still be renamed, moved or removed, and its customers and faults changed.
-- A moved branch keeps its fault currents, since the page knows no impedances. It says so.
+  device can still be renamed, and its customers and faults changed.
 
 It leaves out curve tolerances, reclosing, transformers and local generation, so don't set real
 equipment by it alone.
