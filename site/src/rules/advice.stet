@@ -1,8 +1,9 @@
-// Explains a proposal: why each delay changes, and what's in the way of the flags that are left.
+// Explains a proposal: why each delay changes or is held, and what's in the way of the flags that
+// are left.
 import ./device { Device }
-import ./margins { Check, Margins, check_all }
+import ./margins { Check, Margins, check_all, is_checked_against, unchecked_below }
 import ./network { Network, keeps_locks }
-import ./proposal { has_no_flags, is_regrading, propose }
+import ./proposal { has_no_flags, is_regrading, propose, unheld_delays }
 import ./units { Millis, amps_text }
 
 // `unchecked_with` names the devices in series with this one that the proposal couldn't allow for.
@@ -15,10 +16,14 @@ pub data Change {
   unchecked_with: List<Text>,
 }
 
+// A breaker that would be shortened, but isn't fully checked against the devices in `to_check`.
+pub data Hold { key id: Int, name: Text, delay: Millis, to_check: List<Text> }
+
 // The changes are in the order that they were worked out, from the ends inward.
 pub data Advice {
   proposed: Network,
   changes: List<Change>,
+  holds: List<Hold>,
   flags_left: Size,
   obstacles: List<Text>,
 }
@@ -72,7 +77,21 @@ pub fn Advice.new(network: Network, margins: Margins) -> Advice {
     if not obstacles.has(text) { obstacles.push(text) }
   }
 
-  Advice { proposed, changes, flags_left: flagged.size, obstacles }
+  holds = holds_of(network, proposed, margins)
+  Advice { proposed, changes, holds, flags_left: flagged.size, obstacles }
+}
+
+fn holds_of(network: Network, proposed: Network, margins: Margins) -> List<Hold> {
+  unheld = unheld_delays(network, margins)
+  var holds = List<Hold>()
+  for at, device in network.devices {
+    delay = device.delay()
+    if unheld[at] >= delay or proposed.devices[at].delay() != delay { continue }
+    to_check = unchecked_below(network, at).map(lower => network.devices[lower].name)
+    holds.push(Hold { id: device.id, name: device.name, delay, to_check })
+  }
+
+  holds
 }
 
 // The deepest come first.
@@ -92,14 +111,13 @@ fn changed_positions(network: Network, proposed: Network) -> List<Size> {
 
 fn change_at(proposed: Network, checks: [Check], at: Size, from: Millis) -> Change {
   device = proposed.devices[at]
-  own_checks = checks.filter(it => it.pair.upper == at or it.pair.lower == at)
   Change {
     id: device.id,
     name: device.name,
     from,
     to: device.delay(),
-    reason: reason(proposed, own_checks, at),
-    unchecked_with: unchecked_with(proposed, own_checks, at),
+    reason: reason(proposed, checks, at),
+    unchecked_with: unchecked_with(proposed, at),
   }
 }
 
@@ -116,16 +134,10 @@ fn reason(proposed: Network, checks: [Check], at: Size) -> Text {
   }
 }
 
-// Two devices are unchecked if a fault is beyond a curve, or if no fault passes through both.
-fn unchecked_with(proposed: Network, own_checks: [Check], at: Size) -> List<Text> {
-  above = proposed.path(at).filter(other => other != at)
-  below: List<Size> = List.filled_by(proposed.branch_end(at) - at - 1, i => at + 1 + i)
-  unchecked = (above + below).filter(other => {
-    shared = own_checks.filter(it => it.pair.upper == other or it.pair.lower == other)
-    shared.is_empty() or shared.any(it => it.verdict == :unchecked)
-  })
-
-  unchecked.map(other => proposed.devices[other].name)
+fn unchecked_with(network: Network, at: Size) -> List<Text> {
+  above =
+    network.path(at).filter(upper => upper != at and not is_checked_against(network, upper, at))
+  (above + unchecked_below(network, at)).map(other => network.devices[other].name)
 }
 
 fn obstacle(upper: Device, lower: Str) -> Text {

@@ -6,12 +6,11 @@ fn advice_above(upper: [Device], fuse_time: Int) -> Advice {
 }
 
 test "changes run from the ends inward, each with the pair that decided it" {
-  expect Advice(village(), Margins {}).changes.map(it => "{it.name} {it.from} {it.to} {it.reason}")
-    == [
-      "B1 200 500 Shortest step that waits for F3 at 900 A.",
-      "B4 0 200 Shortest step that waits for F5 at 700 A.",
-      "B0 600 800 Shortest step that waits for B1 at 5,000 A.",
-    ]
+  expect changes_of(Advice(village(), Margins {})) == [
+    "B1 200 500 Shortest step that waits for F3 at 900 A.",
+    "B4 0 200 Shortest step that waits for F5 at 700 A.",
+    "B0 600 800 Shortest step that waits for B1 at 5,000 A.",
+  ]
 }
 
 test "each flag that's left has its reason" {
@@ -25,15 +24,62 @@ test "each flag that's left has its reason" {
   ]
 }
 
-test "a change owns up to a device below it that has no fault entered" {
-  network = Network([
-    (0, breaker(2, 900, is_locked: true)),
-    (1, Device { ..breaker(0, 500), faults: [500] }),
-    (2, fuse(1, 300)),
-  ])
+fn changes_of(advice: Advice) -> List<Text> {
+  advice.changes.map(it => "{it.name} {it.from} {it.to} {it.reason}")
+}
+
+fn locked_main_over(below_feeder: [(Size, Device)]) -> Advice {
+  rows: List<(Size, Device)> = [
+    (0, breaker(0, 600, is_locked: true)),
+    (1, Device { ..breaker(1, 500), faults: [5000] }),
+  ]
+  Advice(Network(rows + below_feeder), Margins {})
+}
+
+test "a feeder is held above a spur with no fault, though that leaves a flag" {
+  advice = locked_main_over([(2, fuse(2, 100))])
+  expect advice.changes.is_empty() and advice.flags_left == 1
+  expect advice.holds == [Hold { id: 1, name: "B1", delay: 500, to_check: ["F2"] }]
+}
+
+test "a feeder is shortened once its spur has a fault, or if it feeds nothing" {
+  advice = locked_main_over([(2, Device { ..fuse(2, 100), faults: [1000] })])
+  expect changes_of(advice) == ["B1 500 200 Shortest step that waits for F2 at 1,000 A."]
+  expect advice.holds.is_empty() and advice.flags_left == 0
+  expect changes_of(locked_main_over([])) == ["B1 500 0 No checked fault makes it wait."]
+}
+
+test "a breaker is lengthened above a device that has no fault entered, and owns up to it" {
+  network =
+    Network([(0, breaker(0, 0)), (1, fuse(1, 300)), (1, Device { ..fuse(2, 100), faults: [500] })])
   advice = Advice(network, Margins {})
-  expect advice.changes[0].reason == "No checked fault makes it wait."
-  expect advice.changes[0].unchecked_with == ["F1"]
+  expect advice.changes[0].to == 200 and advice.changes[0].unchecked_with == ["F1"]
+  expect advice.holds.is_empty()
+}
+
+test "a delay that a checked pair needs isn't said to be held" {
+  network = Network([
+    (0, breaker(0, 200)),
+    (1, fuse(1, 300)),
+    (1, Device { ..fuse(2, 100), faults: [500] }),
+  ])
+  expect Advice(network, Margins {}).holds.is_empty()
+}
+
+test "on any network, a held breaker stays, and names just the unchecked devices below it" (
+  sprouts: [Sprout; 8],
+) {
+  network = grown(sprouts)
+  advice = Advice(network, Margins {})
+  for hold in advice.holds {
+    at = network.position(hold.id) else panic("a hold is on a device")
+    below = List
+      .filled_by(network.size(), i => i)
+      .filter(other => other > at and is_unchecked_couple(network, at, other))
+    expect hold.to_check == below.map(other => network.devices[other].name) and not below.is_empty()
+    expect advice.proposed.devices[at] == network.devices[at]
+      and not network.devices[at].is_locked()
+  }
 }
 
 test "on any network, a change warns of just the devices that it wasn't checked against" (

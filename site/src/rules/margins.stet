@@ -173,3 +173,50 @@ pub fn checks_of(checks: [Check], section: Size, amps: Amps) -> List<Check> {
 
   checks.filter(it => it.pair.section == section and it.pair.amps == amps)
 }
+
+// Some entered fault passes through both devices, and none of their pairs is unchecked.
+pub spec fn is_checked_couple(network: Network, margins: Margins, upper: Int, lower: Int) -> Bool {
+  (any pair: Pair {
+    is_upstream_pair(network, pair) and pair.upper == upper and pair.lower == lower
+  })
+    and every pair: Pair {
+      if is_upstream_pair(network, pair) and pair.upper == upper and pair.lower == lower {
+        check(network, margins, pair).verdict != :unchecked
+      }
+    }
+}
+
+pub fn is_checked_against(network: Network, upper: Size, lower: Size) -> Bool {
+  require upper < lower < network.size()
+  claim every margins: Margins {
+    if network.feeds(upper, lower) { result == is_checked_couple(network, margins, upper, lower) }
+  }
+
+  var has_fault = false
+  for section in lower..network.branch_end(lower) {
+    for amps in network.devices[section].faults {
+      if margin_of(network, Pair { section, amps, lower, upper }) is none { return false }
+      has_fault = true
+    }
+  }
+
+  has_fault
+}
+
+// Returns the devices below this one, at any depth, that it isn't fully checked against.
+pub fn unchecked_below(network: Network, upper: Size) -> List<Size> {
+  require upper < network.size()
+  claim every lower: Size {
+    result.has(lower)
+      == (upper < lower
+        and network.feeds(upper, lower)
+        and not is_checked_against(network, upper, lower))
+  }
+
+  var found = List<Size>()
+  for lower in upper + 1..network.branch_end(upper) {
+    if not is_checked_against(network, upper, lower) { found.push(lower) }
+  }
+
+  found
+}

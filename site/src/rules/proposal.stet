@@ -1,7 +1,9 @@
 // Proposes delays for a network, by turning its pairs into needs for grading.stet.
 import ./device { Delay, Device }
 import ./grading { Need, Problem, is_met }
-import ./margins { Margins, Pair, check, is_upstream_pair, pairs }
+import ./margins {
+  Margins, Pair, check, is_checked_couple, is_upstream_pair, pairs, unchecked_below,
+}
 import ./network { Network }
 import ./units { Millis }
 
@@ -21,6 +23,18 @@ pub spec fn is_regrading(before: Network, after: Network) -> Bool {
     and every at in 0..before.size() { is_allowed_change(before.devices[at], after.devices[at]) }
 }
 
+spec fn is_checked_below(network: Network, margins: Margins, at: Int) -> Bool {
+  every lower in at + 1..network.size() {
+    if network.feeds(at, lower) { is_checked_couple(network, margins, at, lower) }
+  }
+}
+
+spec fn shortens_only_checked(before: Network, after: Network, margins: Margins) -> Bool {
+  after.size() == before.size() and every at in 0..before.size() {
+    after.devices[at].delay() >= before.devices[at].delay() or is_checked_below(before, margins, at)
+  }
+}
+
 pub spec fn has_no_flags(network: Network, margins: Margins) -> Bool {
   every pair: Pair {
     if is_upstream_pair(network, pair) { not check(network, margins, pair).verdict.is_flagged }
@@ -37,6 +51,10 @@ spec fn is_in_a_checked_pair(network: Network, margins: Margins, at: Int) -> Boo
 
 pub fn propose(network: Network, margins: Margins) -> Network {
   claim is_regrading(network, result)
+
+  // The harm: a breaker is never made faster when it might then beat a device that nobody has
+  // checked.
+  claim shortens_only_checked(network, result, margins)
 
   // The harm: no margin that was enough becomes too small, and none that was too small shrinks.
   claim every pair: Pair {
@@ -61,10 +79,12 @@ pub fn propose(network: Network, margins: Margins) -> Network {
     is_in_a_checked_pair(network, margins, at) or result.devices[at] == network.devices[at]
   }
 
-  // If any allowed settings clear every flag, then so does the proposal, with no delay in a checked
-  // pair longer.
+  // If any permitted settings clear every flag, then so does the proposal, with no delay in a
+  // checked pair longer.
   claim every other: Network {
-    if is_regrading(network, other) and has_no_flags(other, margins) {
+    if is_regrading(network, other)
+        and shortens_only_checked(network, other, margins)
+        and has_no_flags(other, margins) {
       has_no_flags(result, margins) and every at in 0..network.size() {
         if is_in_a_checked_pair(network, margins, at) {
           result.devices[at].delay() <= other.devices[at].delay()
@@ -82,11 +102,13 @@ pub fn propose(network: Network, margins: Margins) -> Network {
   }
 
   prove every other: Network {
-    if is_regrading(network, other) {
+    if is_regrading(network, other) and shortens_only_checked(network, other, margins) {
       has_no_flags(other, margins) == problem.is_solved_by(delays_of(other))
     }
   } by {
-    if is_regrading(network, other) { flags_are_unmet_needs(network, margins, problem, other) }
+    if is_regrading(network, other) and shortens_only_checked(network, other, margins) {
+      flags_are_unmet_needs(network, margins, problem, other)
+    }
   }
 
   proposed
@@ -99,6 +121,7 @@ proof fn flags_are_unmet_needs(
   other: Network,
 ) {
   require is_problem_of(problem, network, margins) and is_regrading(network, other)
+  require shortens_only_checked(network, other, margins)
   claim has_no_flags(other, margins) == problem.is_solved_by(delays_of(other))
 
   prove problem.allows(delays_of(other))
@@ -116,9 +139,30 @@ proof fn flags_are_unmet_needs(
 
 fn delays_of(network: Network) -> List<Millis> { network.devices.map(device => device.delay()) }
 
+spec fn is_permitted(network: Network, margins: Margins, at: Int, step: Millis) -> Bool {
+  network.devices.get(at) is some(device)
+    and device.choices().has(step)
+    and (step >= device.delay() or is_checked_below(network, margins, at))
+}
+
+fn permitted_steps(network: Network, at: Size) -> List<Millis> {
+  require at < network.size()
+  claim every margins: Margins {
+    every step: Millis { result.has(step) == is_permitted(network, margins, at, step) }
+  }
+
+  device = network.devices[at]
+  may_shorten = unchecked_below(network, at).is_empty()
+  device.choices().filter(step => may_shorten or step >= device.delay())
+}
+
 spec fn is_problem_of(problem: Problem, network: Network, margins: Margins) -> Bool {
   problem.present == delays_of(network)
-    and (every at in 0..network.size() { problem.choices[at] == network.devices[at].choices() })
+    and (every at in 0..network.size() {
+      every step: Millis {
+        problem.choices[at].has(step) == is_permitted(network, margins, at, step)
+      }
+    })
     and (every pair: Pair {
       if is_upstream_pair(network, pair) and need_of(network, margins, pair) is some(need) {
         problem.needs.has(need)
@@ -134,8 +178,18 @@ spec fn is_problem_of(problem: Problem, network: Network, margins: Margins) -> B
 fn problem_of(network: Network, margins: Margins) -> Problem {
   claim is_problem_of(result, network, margins)
 
-  needs = pairs(network).filter_map(pair => need_of(network, margins, pair))
-  Problem(delays_of(network), network.devices.map(device => device.choices()), needs)
+  choices = List.filled_by(network.size(), at => permitted_steps(network, at))
+  Problem(delays_of(network), choices, needs_of(network, margins))
+}
+
+// What the delays would be if any breaker could be shortened. They only show which are held back.
+pub fn unheld_delays(network: Network, margins: Margins) -> List<Millis> {
+  choices = network.devices.map(device => device.choices())
+  Problem(delays_of(network), choices, needs_of(network, margins)).solve()
+}
+
+fn needs_of(network: Network, margins: Margins) -> List<Need> {
+  pairs(network).filter_map(pair => need_of(network, margins, pair))
 }
 
 // A pair that can't be checked asks for nothing.

@@ -31,7 +31,8 @@ pub view Help(on.close) {
       </ul>
       <p>
         "Delays are proposed from the ends inward. Each breaker gets the shortest of its steps that "
-        "waits for all below it. One that's locked, or in no checked pair, is left alone."
+        "waits for all below it. One that's locked, or in no checked pair, is left alone. "
+        "One that isn't fully checked against every device below it is never shortened."
       </p>
       <h3>"Try this in the example"</h3>
       <ol>

@@ -1,5 +1,5 @@
 // The proposed delays, which follow every edit and change nothing until they're applied.
-import ../rules/advice { Change }
+import ../rules/advice { Advice, Change, Hold }
 import ../rules/units { seconds_number, seconds_text }
 import ../state/playback
 import ../state/workspace
@@ -17,15 +17,14 @@ pub view ProposalPanel() {
         </button>
       }
     </header>
-    <p class="summary muted">
-      {summary(advice.changes.size, workspace.totals.flagged, advice.flags_left)}
-    </p>
+    <p class="summary muted">{summary(advice, workspace.totals.flagged)}</p>
     if not advice.changes.is_empty() {
       <ol>
         for change in advice.changes { <ChangeRow change={change}/> }
       </ol>
     }
     <ul class="findings">
+      for hold in advice.holds { <HoldRow hold={hold}/> }
       for obstacle in advice.obstacles { <li><VerdictIcon verdict={:too_close}/>{obstacle}</li> }
     </ul>
   </section>
@@ -36,9 +35,12 @@ fn apply() {
   playback.play()
 }
 
-fn summary(changes: Size, flags_now: Size, flags_left: Size) -> Text {
+fn summary(advice: Advice, flags_now: Size) -> Text {
+  (changes, flags_left) = (advice.changes.size, advice.flags_left)
   if workspace.checks.is_empty() {
     "Delays are graded once a fault has two devices above it."
+  } else if changes == 0 and flags_now == 0 and not advice.holds.is_empty() {
+    "Nothing is flagged, and no delay can be shortened until more is checked."
   } else if changes == 0 and flags_now == 0 {
     "Nothing is flagged, and no unlocked delay in a checked pair can be shorter."
   } else if changes == 0 {
@@ -64,5 +66,12 @@ view ChangeRow(change: Change) {
         </span>
       }
     </p>
+  </li>
+}
+
+view HoldRow(hold: Hold) {
+  <li class="hold">
+    <VerdictIcon verdict={:unchecked}/>
+    "{hold.name} is held at {seconds_text(hold.delay)}, since it isn't fully checked against {hold.to_check.join(", ")}."
   </li>
 }

@@ -12,7 +12,7 @@ fn open_file(tab: BrowserTab, bytes: [u8]) {
 test "a downloaded study opens as it was" {
   tab = open_tab("/")
   enter(tab, "Study title", "Graded")
-  tab.click("Apply 3 changes")
+  tab.click("Apply 2 changes")
   tab.click("Download")
   tab.click("New")
   tab.click("Blank study")
