@@ -1,7 +1,7 @@
 // Explains a proposal: why each delay changes or is held, and what's in the way of the flags that
 // are left.
 import ./device { Device }
-import ./margins { Check, Margins, check_all, is_checked_against, unchecked_below }
+import ./margins { Check, Margins, Pair, check_all, is_checked_against, unchecked_below }
 import ./network { Network, keeps_locks }
 import ./proposal { has_no_flags, is_regrading, propose, unheld_delays }
 import ./units { Millis, amps_text }
@@ -60,8 +60,7 @@ pub fn Advice.new(network: Network, margins: Margins) -> Advice {
 
   proposed = propose(network, margins)
   checks = check_all(proposed, margins)
-  changes = changed_positions(network, proposed)
-    .map(at => change_at(proposed, checks, at, network.devices[at].delay()))
+  changes = changed_positions(network, proposed).map(at => change_at(network, proposed, checks, at))
   flagged = checks.filter(check => check.verdict.is_flagged)
   prove if flagged.first() is some(first) {
     checks.has(first) and not has_no_flags(proposed, margins)
@@ -73,7 +72,7 @@ pub fn Advice.new(network: Network, margins: Margins) -> Advice {
 
   var obstacles = List<Text>()
   for check in flagged {
-    text = obstacle(proposed.devices[check.pair.upper], proposed.devices[check.pair.lower].name)
+    text = obstacle(proposed, check)
     if not obstacles.has(text) { obstacles.push(text) }
   }
 
@@ -109,29 +108,41 @@ fn changed_positions(network: Network, proposed: Network) -> List<Size> {
     .sorted_by(at => -Int(network.depths[at]))
 }
 
-fn change_at(proposed: Network, checks: [Check], at: Size, from: Millis) -> Change {
+fn change_at(network: Network, proposed: Network, checks: [Check], at: Size) -> Change {
   device = proposed.devices[at]
   Change {
     id: device.id,
     name: device.name,
-    from,
+    from: network.devices[at].delay(),
     to: device.delay(),
-    reason: reason(proposed, checks, at),
+    reason: reason(network, proposed, checks, at),
     unchecked_with: unchecked_with(proposed, at),
   }
 }
 
-fn reason(proposed: Network, checks: [Check], at: Size) -> Text {
+// The pair with the least to spare is the one that decided the delay.
+fn reason(network: Network, proposed: Network, checks: [Check], at: Size) -> Text {
   slacks = checks
     .filter(it => it.pair.upper == at)
-    .filter_map(it => it.margin.map(margin => (margin - it.needed, it.pair)))
-  (slack, pair) = slacks.min_by(it => it.0) else return "No checked fault makes it wait."
-  lower = "{proposed.devices[pair.lower].name} at {amps_text(pair.amps)}"
-  if slack >= 0 {
-    "Shortest step that waits for {lower}."
-  } else {
-    "As near as it can get to waiting for {lower}."
+    .filter_map(it => slack_of(network, proposed, it).map(slack => (slack, it)))
+  (_, tightest) = slacks.min_by(((slack, it)) => (slack, it.verdict.is_flagged))
+    else return "No checked fault makes it wait."
+  lower = "{proposed.devices[tightest.pair.lower].name} at {amps_text(tightest.pair.amps)}"
+  match tightest.verdict {
+    :out_of_order => "Shortest step that leaves it no further ahead of {lower}."
+    :too_close => "As near as it can get to waiting for {lower}."
+    else => "Shortest step that waits for {lower}."
   }
+}
+
+// A pair that stays out of order only has to keep the gap that it had.
+fn slack_of(network: Network, proposed: Network, check: Check) -> Int? {
+  if check.verdict != :out_of_order { return (try check.margin) - check.needed }
+  delay_apart(proposed, check.pair) - delay_apart(network, check.pair)
+}
+
+fn delay_apart(network: Network, pair: Pair) -> Int {
+  Int(network.devices[pair.upper].delay()) - network.devices[pair.lower].delay()
 }
 
 fn unchecked_with(network: Network, at: Size) -> List<Text> {
@@ -140,13 +151,20 @@ fn unchecked_with(network: Network, at: Size) -> List<Text> {
   (above + unchecked_below(network, at)).map(other => network.devices[other].name)
 }
 
-fn obstacle(upper: Device, lower: Str) -> Text {
+fn obstacle(proposed: Network, flagged: Check) -> Text {
+  (upper, lower) = (proposed.devices[flagged.pair.upper], proposed.devices[flagged.pair.lower])
+  margin = flagged.margin else panic("a flagged pair has been timed")
+  can_be_in_order = upper.choices().any(step => margin + step - upper.delay() > 0)
   why = match upper.kind {
     :fuse => "a fuse has no delay to set"
     :breaker(delay) if delay.is_locked => "it's locked"
     :breaker(delay) if delay.steps.max() == delay.chosen => "it has no longer step"
+    _ if not can_be_in_order => "even its longest step would leave them out of order"
     else => "that would crowd a device above it"
   }
 
-  "{upper.name} can't wait longer for {lower}, since {why}."
+  // A breaker that's left out of order may have longer steps that wouldn't help.
+  has_spare_steps = margin <= 0 and upper.choices().max() != upper.delay()
+  how_long = if has_spare_steps { "long enough" } else { "longer" }
+  "{upper.name} can't wait {how_long} for {lower.name}, since {why}."
 }

@@ -1,4 +1,5 @@
-import ./helpers { Sprout, breaker, fuse, grown, village }
+import ./device { Delay }
+import ./helpers { Sprout, breaker, flat, fuse, grown, village }
 
 fn advice_above(upper: [Device], fuse_time: Int) -> Advice {
   chain = upper + [Device { ..fuse(9, fuse_time), faults: [500] }]
@@ -16,11 +17,16 @@ test "changes run from the ends inward, each with the pair that decided it" {
 test "each flag that's left has its reason" {
   expect advice_above([fuse(0, 100)], 90).obstacles
     == ["F0 can't wait longer for F9, since a fuse has no delay to set."]
-  expect advice_above([breaker(0, 0)], 2000).obstacles
+  expect advice_above([breaker(0, 0)], 1000).obstacles
     == ["B0 can't wait longer for F9, since it has no longer step."]
+  expect advice_above([breaker(0, 0)], 2000).obstacles == [
+    "B0 can't wait long enough for F9, since even its longest step would leave them out of order.",
+  ]
+  expect advice_above([breaker(0, 500, is_locked: true), breaker(1, 0)], 200).obstacles
+    == ["B1 can't wait longer for F9, since that would crowd a device above it."]
   expect advice_above([breaker(0, 500, is_locked: true), breaker(1, 0)], 600).obstacles == [
     "B0 can't wait longer for F9, since it's locked.",
-    "B1 can't wait longer for F9, since that would crowd a device above it.",
+    "B1 can't wait long enough for F9, since that would crowd a device above it.",
   ]
 }
 
@@ -66,6 +72,48 @@ test "a delay that a checked pair needs isn't said to be held" {
   expect Advice(network, Margins {}).holds.is_empty()
 }
 
+test "breakers are graded for the fuse that they can wait for, and not for one that's too slow" {
+  main = Delay { steps: List.filled_by(16, i => i * 100), chosen: 300 }
+  network = Network([
+    (0, Device { ..breaker(0, 300), kind: :breaker(main) }),
+    (1, Device { ..breaker(1, 0), faults: [5000] }),
+    (2, Device { ..fuse(2, 2000), faults: [1000] }),
+    (2, Device { ..fuse(3, 100), faults: [1000] }),
+  ])
+  advice = Advice(network, Margins {})
+  expect changes_of(advice) == [
+    "B1 0 200 Shortest step that waits for F3 at 1,000 A.",
+    "B0 300 500 Shortest step that waits for B1 at 5,000 A.",
+  ]
+  expect check_all(network, Margins {}).count(it => it.verdict.is_flagged) == 3
+  expect advice.flags_left == 2
+  expect advice.obstacles == [
+    "B0 can't wait long enough for F2, since even its longest step would leave them out of order.",
+    "B1 can't wait long enough for F2, since even its longest step would leave them out of order.",
+  ]
+}
+
+fn feeder_over(spur_time: Int) -> Advice {
+  feeder = Device { ..breaker(0, 0), faults: [5000] }
+  Advice(Network([(0, feeder), (1, Device { ..fuse(1, spur_time), faults: [1000] })]), Margins {})
+}
+
+test "a breaker takes its longest step to put a pair in order, but not to tie" {
+  in_order = feeder_over(1000)
+  expect changes_of(in_order) == ["B0 0 1000 As near as it can get to waiting for F1 at 1,000 A."]
+  expect check_all(in_order.proposed, Margins {})
+    is [Check { margin: some(100), verdict: :too_close, .. }]
+  expect feeder_over(1100).changes.is_empty() and feeder_over(1100).flags_left == 1
+}
+
+test "a breaker that's out of order is slowed only as much as the one below it" {
+  advice = advice_above([breaker(0, 100), Device { ..breaker(1, 0), curve: flat(2000) }], 2000)
+  expect changes_of(advice) == [
+    "B1 0 200 Shortest step that waits for F9 at 500 A.",
+    "B0 100 300 Shortest step that leaves it no further ahead of B1 at 500 A.",
+  ]
+}
+
 test "on any network, a held breaker stays, and names just the unchecked devices below it" (
   sprouts: [Sprout; 8],
 ) {
@@ -105,13 +153,18 @@ fn is_unchecked_couple(network: Network, a: Size, b: Size) -> Bool {
 
 test "on any network, changes run inward, and one that's said to wait does" (sprouts: [Sprout; 8]) {
   advice = Advice(grown(sprouts), Margins {})
-  flagged = check_all(advice.proposed, Margins {}).filter(it => it.verdict.is_flagged)
+  checks = check_all(advice.proposed, Margins {})
   var depths = List<Size>()
   for change in advice.changes {
     at = advice.proposed.position(change.id) else panic("a change is to a device")
     depths.push(advice.proposed.depths[at])
     expect change.reason.starts_with("As near as it can get")
-      == flagged.any(it => it.pair.upper == at)
+      == checks.any(it => it.pair.upper == at and it.verdict == :too_close)
+    for it in checks.filter(check => check.pair.upper == at) {
+      lower = "{advice.proposed.devices[it.pair.lower].name} at {amps_text(it.pair.amps)}."
+      if change.reason.ends_with("waits for {lower}") { expect it.verdict == :clear }
+      if change.reason.ends_with("ahead of {lower}") { expect it.verdict == :out_of_order }
+    }
   }
 
   expect depths == depths.sorted().reversed()

@@ -4,12 +4,15 @@
 // Each device takes the shortest delay that keeps its distance from those below it, working from
 // the ends inward. Alone, that could push a breaker up against a locked one above it, and so trade
 // a small outage for a large one. A first pass outward therefore gives each device a ceiling.
+// A device doesn't chase a pair that would be out of order even there, which would only prolong
+// faults.
 import ./units { Millis }
 
 pub type Gap = Int where -100_000_000 <= it <= 100_000_000
 
-// The delay at `upper` should be at least `gap` longer than the one at `lower`.
-pub data Need { lower: Size, upper: Size, gap: Gap } where upper < lower
+// The delay at `upper` should be at least `gap` longer than the one at `lower`. If it's just `tie`
+// longer, the two devices open together.
+pub data Need { lower: Size, upper: Size, tie: Gap, gap: Gap } where upper < lower and tie < gap
 
 pub type Problem {
   pub readonly present: List<Millis>,
@@ -48,6 +51,15 @@ pub fn Problem.gap_to_keep(self, need: Need, upper_delay: Millis) -> Int {
   require need.lower < @present.size
 
   if Int(upper_delay) - @present[need.lower] >= need.gap { return need.gap }
+  min(Int(need.gap), Int(@present[need.upper]) - @present[need.lower])
+}
+
+// What's worth waiting for, if the delays can be `widest` apart: the whole gap if that puts the
+// pair in order, and otherwise only as much as there is now.
+pub fn Problem.gap_to_seek(self, need: Need, widest: Int) -> Int {
+  require need.lower < @present.size
+
+  if widest > need.tie { return need.gap }
   min(Int(need.gap), Int(@present[need.upper]) - @present[need.lower])
 }
 
@@ -112,24 +124,28 @@ fn Problem.longest_under(self, at: Size, ceilings: [Millis]) -> Millis {
   longest
 }
 
-fn Problem.waits_enough(self, at: Size, step: Millis, delays: [Millis]) -> Bool {
+fn Problem.waits_enough(self, at: Size, step: Millis, delays: [Millis], ceiling: Millis) -> Bool {
   require delays.size == @present.size
 
-  @needs.all(need => need.upper != at or Int(step) - delays[need.lower] >= need.gap)
+  @needs.all(
+    need => need.upper != at
+      or Int(step) - delays[need.lower] >= @gap_to_seek(need, Int(ceiling) - delays[need.lower])
+  )
 }
 
 // If no step up to the ceiling waits long enough, the ceiling comes closest.
 fn Problem.shortest_over(self, at: Size, delays: [Millis], ceiling: Millis) -> Millis {
   require at < @present.size and delays.size == @present.size
   claim result <= ceiling
-  claim result == ceiling or (@choices[at].has(result) and @waits_enough(at, result, delays))
+  claim result == ceiling
+    or (@choices[at].has(result) and @waits_enough(at, result, delays, ceiling))
   claim every step in @choices[at] {
-    if @waits_enough(at, step, delays) { result <= step }
+    if @waits_enough(at, step, delays, ceiling) { result <= step }
   }
 
   var shortest = ceiling
   for step in @choices[at] {
-    if step < shortest and @waits_enough(at, step, delays) { shortest = step }
+    if step < shortest and @waits_enough(at, step, delays, ceiling) { shortest = step }
   }
 
   shortest
@@ -137,6 +153,15 @@ fn Problem.shortest_over(self, at: Size, delays: [Millis], ceiling: Millis) -> M
 
 pub fn Problem.is_in_a_need(self, at: Int) -> Bool {
   @needs.any(need => need.lower == at or need.upper == at)
+}
+
+pub spec fn Problem.has_no_step_to_spare(self, at: Int, delays: [Millis]) -> Bool {
+  every step in @choices[at] {
+    step >= delays[at] or any need in @needs {
+      need.upper == at
+        and step - delays[need.lower] < @gap_to_seek(need, delays[at] - delays[need.lower])
+    }
+  }
 }
 
 pub fn Problem.solve(self) -> List<Millis> {
@@ -148,6 +173,11 @@ pub fn Problem.solve(self) -> List<Millis> {
   }
 
   claim every at in 0..result.size { @is_in_a_need(at) or result[at] == @present[at] }
+
+  // Any shorter step would fall short for a pair that ends up in order, or would shrink a gap.
+  claim every at in 0..result.size {
+    if @is_in_a_need(at) { @has_no_step_to_spare(at, result) }
+  }
 
   // If any allowed delays meet every need, then so do these, and none that's in a need is longer.
   claim every other: List<Millis> {
@@ -184,7 +214,7 @@ pub fn Problem.solve(self) -> List<Millis> {
     }
 
     prove every other: List<Millis> {
-      if @is_solved_by(other) { @waits_enough(at, other[at], delays) }
+      if @is_solved_by(other) { @waits_enough(at, other[at], delays, ceilings[at]) }
     }
 
     delays[at] = if @is_in_a_need(at) {

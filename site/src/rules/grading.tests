@@ -1,7 +1,11 @@
 const tenths: List<Millis> = [0, 100, 200, 300, 400, 500, 600, 700, 800, 900]
 
+// Each pair needs a margin of 500 ms.
 fn chain(upper_gap: Gap, lower_gap: Gap) -> List<Need> {
-  [Need { lower: 1, upper: 0, gap: upper_gap }, Need { lower: 2, upper: 1, gap: lower_gap }]
+  [
+    Need { lower: 1, upper: 0, tie: upper_gap - 500, gap: upper_gap },
+    Need { lower: 2, upper: 1, tie: lower_gap - 500, gap: lower_gap },
+  ]
 }
 
 test "delays add up from the end, each rounded up to a step" {
@@ -22,4 +26,9 @@ test "a device stops short rather than crowd a locked one above it" {
 test "a device whose steps run out takes its longest" {
   problem = Problem([0, 0, 0], [tenths, [0, 100], [0]], chain(300, 550))
   expect problem.solve() == [400, 100, 0]
+}
+
+test "a device isn't slowed if its longest step, or its ceiling, would only tie" {
+  expect Problem([0, 0, 0], [tenths, [0, 100], [0]], chain(300, 600)).solve() == [300, 0, 0]
+  expect Problem([600, 0, 0], [[600], tenths, [0]], chain(300, 800)).solve() == [600, 0, 0]
 }

@@ -49,6 +49,25 @@ spec fn is_in_a_checked_pair(network: Network, margins: Margins, at: Int) -> Boo
   }
 }
 
+// If the device at `at` were `sooner` ms faster than in `after`, a pair below it would be flagged.
+// That pair either is in order in `after`, or would have a smaller gap than it had `before`.
+spec fn needs_its_delay(
+  before: Network,
+  after: Network,
+  margins: Margins,
+  at: Int,
+  sooner: Int,
+) -> Bool {
+  any pair: Pair {
+    is_upstream_pair(before, pair)
+      and pair.upper == at
+      and check(before, margins, pair).margin is some(was)
+      and check(after, margins, pair).margin is some(gap)
+      and gap - sooner < margins.after(before.devices[pair.lower])
+      and (gap > 0 or gap - sooner < was)
+  }
+}
+
 pub fn propose(network: Network, margins: Margins) -> Network {
   claim is_regrading(network, result)
 
@@ -71,6 +90,16 @@ pub fn propose(network: Network, margins: Margins) -> Network {
       after >= margins.after(network.devices[pair.lower])
         or after + result.devices[pair.lower].delay() - network.devices[pair.lower].delay()
           < margins.after(network.devices[pair.lower])
+    }
+  }
+
+  // The harm: faults are never prolonged for a pair that stays out of order, except to keep its
+  // gap.
+  claim every at, device in network.devices {
+    every step in device.choices() {
+      if device.delay() <= step < result.devices[at].delay() {
+        needs_its_delay(network, result, margins, at, result.devices[at].delay() - step)
+      }
     }
   }
 
@@ -199,9 +228,6 @@ fn need_of(network: Network, margins: Margins, pair: Pair) -> Need? {
   lower = network.devices[pair.lower]
   lower_time = try lower.curve.time_at(pair.amps)
   upper_time = try network.devices[pair.upper].curve.time_at(pair.amps)
-  Need {
-    lower: pair.lower,
-    upper: pair.upper,
-    gap: Int(lower_time) + margins.after(lower) - upper_time,
-  }
+  tie = Int(lower_time) - upper_time
+  Need { lower: pair.lower, upper: pair.upper, tie, gap: tie + margins.after(lower) }
 }

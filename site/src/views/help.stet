@@ -32,7 +32,8 @@ pub view Help(on.close) {
       <p>
         "Delays are proposed from the ends inward. Each breaker gets the shortest of its steps that "
         "waits for all below it. One that's locked, or in no checked pair, is left alone. "
-        "One that isn't fully checked against every device below it is never shortened."
+        "One that isn't fully checked against every device below it is never shortened, and "
+        "one isn't slowed for a pair that it can't put in order, except to keep that gap from shrinking."
       </p>
       <h3>"Try this in the example"</h3>
       <ol>
