@@ -99,13 +99,15 @@ fn Problem.ceilings(self) -> List<Millis> {
   ceilings
 }
 
-fn Problem.fits_under(self, at: Size, step: Millis, ceilings: [Millis]) -> Bool {
-  require ceilings.size == @present.size
+// The longest delay that a need's lower device may take.
+fn Problem.most_for(self, need: Need, ceilings: [Millis]) -> Int {
+  require need.lower < @present.size and ceilings.size == @present.size
 
-  @needs.all(
-    need => need.lower != at
-      or Int(ceilings[need.upper]) - step >= @gap_to_keep(need, ceilings[need.upper])
-  )
+  ceilings[need.upper] - @gap_to_keep(need, ceilings[need.upper])
+}
+
+spec fn Problem.fits_under(self, at: Size, step: Millis, ceilings: [Millis]) -> Bool {
+  every need in @needs { need.lower != at or step <= @most_for(need, ceilings) }
 }
 
 fn Problem.longest_under(self, at: Size, ceilings: [Millis]) -> Millis {
@@ -116,21 +118,32 @@ fn Problem.longest_under(self, at: Size, ceilings: [Millis]) -> Millis {
     if @fits_under(at, step, ceilings) { step <= result }
   }
 
+  most = @needs.filter(need => need.lower == at).map(need => @most_for(need, ceilings)).min()
   var longest = @present[at]
   for step in @choices[at] {
-    if step > longest and @fits_under(at, step, ceilings) { longest = step }
+    if longest < step <= (most else step) { longest = step }
   }
 
   longest
 }
 
-fn Problem.waits_enough(self, at: Size, step: Millis, delays: [Millis], ceiling: Millis) -> Bool {
-  require delays.size == @present.size
+// The shortest delay that a need's upper device should take.
+fn Problem.least_for(self, need: Need, delays: [Millis], ceiling: Millis) -> Int {
+  require need.lower < @present.size and delays.size == @present.size
 
-  @needs.all(
-    need => need.upper != at
-      or Int(step) - delays[need.lower] >= @gap_to_seek(need, Int(ceiling) - delays[need.lower])
-  )
+  delays[need.lower] + @gap_to_seek(need, Int(ceiling) - delays[need.lower])
+}
+
+spec fn Problem.waits_enough(
+  self,
+  at: Size,
+  step: Millis,
+  delays: [Millis],
+  ceiling: Millis,
+) -> Bool {
+  every need in @needs {
+    need.upper != at or step >= @least_for(need, delays, ceiling)
+  }
 }
 
 // If no step up to the ceiling waits long enough, the ceiling comes closest.
@@ -143,9 +156,11 @@ fn Problem.shortest_over(self, at: Size, delays: [Millis], ceiling: Millis) -> M
     if @waits_enough(at, step, delays, ceiling) { result <= step }
   }
 
+  least =
+    @needs.filter(need => need.upper == at).map(need => @least_for(need, delays, ceiling)).max()
   var shortest = ceiling
   for step in @choices[at] {
-    if step < shortest and @waits_enough(at, step, delays, ceiling) { shortest = step }
+    if (least else step) <= step < shortest { shortest = step }
   }
 
   shortest

@@ -194,9 +194,29 @@ pub fn is_checked_against(network: Network, upper: Size, lower: Size) -> Bool {
 
   var has_fault = false
   for section in lower..network.branch_end(lower) {
-    for amps in network.devices[section].faults {
-      if margin_of(network, Pair { section, amps, lower, upper }) is none { return false }
-      has_fault = true
+    invariant has_fault == any at in lower..section { not network.devices[at].faults.is_empty() }
+    invariant every pair: Pair {
+      if is_upstream_pair(network, pair)
+          and pair.upper == upper
+          and pair.lower == lower
+          and pair.section < section {
+        margin_of(network, pair) is not none
+      }
+    }
+
+    faults = network.devices[section].faults
+    for amps in faults {
+      pair = Pair { section, amps, lower, upper }
+      prove if network.feeds(upper, lower) { is_upstream_pair(network, pair) }
+      if margin_of(network, pair) is none { return false }
+    }
+
+    if not faults.is_empty() { has_fault = true }
+  }
+
+  prove every section in lower..network.branch_end(lower) {
+    if network.feeds(upper, lower) and network.devices[section].faults.first() is some(amps) {
+      is_upstream_pair(network, Pair { section, amps, lower, upper })
     }
   }
 

@@ -130,6 +130,18 @@ pub fn propose(network: Network, margins: Margins) -> Network {
     is_in_a_checked_pair(network, margins, at) == problem.is_in_a_need(at)
   }
 
+  prove every at, device in network.devices {
+    every step in device.choices() {
+      if device.delay() <= step < proposed.devices[at].delay() {
+        needs_its_delay(network, proposed, margins, at, proposed.devices[at].delay() - step)
+      }
+    }
+  } by {
+    if device.delay() <= step < proposed.devices[at].delay() {
+      a_tight_need_is_a_pair(network, margins, problem, proposed, at, step)
+    }
+  }
+
   prove every other: Network {
     if is_regrading(network, other) and shortens_only_checked(network, other, margins) {
       has_no_flags(other, margins) == problem.is_solved_by(delays_of(other))
@@ -141,6 +153,22 @@ pub fn propose(network: Network, margins: Margins) -> Network {
   }
 
   proposed
+}
+
+proof fn a_tight_need_is_a_pair(
+  network: Network,
+  margins: Margins,
+  problem: Problem,
+  proposed: Network,
+  at: Size,
+  step: Millis,
+) {
+  require is_problem_of(problem, network, margins) and is_regrading(network, proposed)
+  require at < network.size() and problem.has_no_step_to_spare(at, delays_of(proposed))
+  require is_permitted(network, margins, at, step) and step < proposed.devices[at].delay()
+  claim needs_its_delay(network, proposed, margins, at, proposed.devices[at].delay() - step)
+
+  prove problem.choices[at].has(step)
 }
 
 proof fn flags_are_unmet_needs(
