@@ -1,4 +1,6 @@
-import test_tabs { css }
+import json
+import test_tabs { BrowserTab, css }
+import ../rules/study { Study }
 import ./helpers { enter, open_device, outline_names, outline_row, strike, totals }
 
 with test_tabs
@@ -170,4 +172,48 @@ test "a locked device's name, customers and faults can still be changed" {
   enter(tab, "Fault current in its section (A)", "7000")
   strike(tab, "7,000 A fault on Main")
   expect tab.texts(css(".power-count")) == ["0 of 1,570 have power"]
+}
+
+// Each edit has to leave its mark, since one that touched the lock would be refused as a whole.
+test "a locked device is still locked after every other edit, and a reload" {
+  set_time_limit(120s)
+  tab = open_device("Incomer")
+  expect_lock_kept(tab, () => tab.click("Remove 9,000 A"))
+  tab.reload()
+  tab.click(outline_row("Incomer"))
+  expect tab.is_checked("Lock these settings") and tab.count(css(".fault-currents li")) == 0
+
+  expect_lock_kept(tab, () => enter(tab, "Name", "Main"))
+  expect_lock_kept(tab, () => enter(tab, "Customers in its section", "8"))
+  expect_lock_kept(tab, () => enter(tab, "Fault current in its section (A)", "7000"))
+  expect_lock_kept(tab, () => tab.click("Apply 2 changes"))
+  expect_lock_kept(tab, () => tab.click("Add fuse"))
+  expect_lock_kept(tab, () => tab.type("Fed from", "Hill feeder"))
+  expect_lock_kept(tab, () => tab.click("Remove branch"))
+  expect_lock_kept(tab, () => tab.drag(outline_row("Harbor feeder"), outline_row("Ridge Road")))
+  expect_lock_kept(tab, () => tab.click("Add breaker"))
+  expect_lock_kept(tab, () => tab.click("Lock these settings"))
+  expect_lock_kept(tab, () => tab.click("Lock these settings"))
+  expect_lock_kept(tab, () => tab.type("Fed from", "The supply"))
+  expect_lock_kept(tab, () => enter(tab, "Study title", "Renamed"))
+  tab.click(outline_row("Main"))
+  expect_lock_kept(tab, () => tab.type("Fed from", "Breaker 10"))
+  tab.click("All margins")
+  expect_lock_kept(tab, () => enter(tab, "Margin after a breaker (s)", "0.25"))
+  expect_lock_kept(tab, () => enter(tab, "Margin after a fuse (s)", "0.1"))
+
+  tab.reload()
+  tab.click(outline_row("Main"))
+  expect tab.is_checked("Lock these settings") and tab.value("Delay") == "800"
+}
+
+fn expect_lock_kept(tab: BrowserTab, make_edit: fn()) {
+  before = tab.stored(:local, "study")
+  make_edit()
+  saved = tab.stored(:local, "study")
+  expect saved != before
+  expect saved is some(text)
+    and json.try_decode<Study>(text)?.network.device(1) is some(incomer)
+    and incomer.is_locked()
+    and incomer.delay() == 800
 }
