@@ -123,11 +123,14 @@ pub fn Network.devices_on_path(self, section: Size) -> List<Device> {
   @path(section).map(at => @devices[at])
 }
 
-// Each device that was locked, and hasn't been removed, has the settings that it had.
+// Each device that was locked, and hasn't been removed, is still locked and has the settings that
+// it had.
 pub spec fn keeps_locks(was: Network, now: Network) -> Bool {
   every before in was.devices {
     every after in now.devices {
-      if before.is_locked() and after.id == before.id { has_same_settings(before, after) }
+      if before.is_locked() and after.id == before.id {
+        after.is_locked() and has_same_settings(before, after)
+      }
     }
   }
 }
