@@ -4,14 +4,22 @@ import widgets/toasts
 import widgets/tooltips
 import ./state/files
 import ./state/workspace
+import ./views/delay_fields { LockSwitch }
 import ./views/details { Details }
 import ./views/map { NetworkMap }
 import ./views/outline { Outline }
 import ./views/proposal_panel { ProposalPanel }
 import ./views/top_bar { TopBar }
 
-// Only opening another study may go around set_study, which keeps the locks.
-claim never uses workspace.replace_study except [workspace.set_study, files.switch_to]
+// Only opening another study, or a lock's own switch, may go around set_study, which keeps the
+// locks.
+claim never uses workspace.replace_study except [
+  workspace.set_study,
+  workspace.set_lock,
+  files.switch_to,
+]
+
+claim never uses workspace.set_lock except [LockSwitch]
 
 // Nor may any code write the saved study for itself.
 claim never uses Storage.set except [

@@ -43,13 +43,11 @@ pub spec fn has_same_settings(a: Device, b: Device) -> Bool {
   }
 }
 
-// Taking a lock off has to be an edit of its own.
+// Taking a lock off isn't an edit like the others. Only editing.set_lock does that.
 pub fn Device.may_become(self, edited: Device) -> Bool {
-  claim result == (not @is_locked() or has_same_settings(self, edited))
+  claim result == (not @is_locked() or (edited.is_locked() and has_same_settings(self, edited)))
 
-  if not @is_locked() { return true }
-  :breaker(delay) = edited.kind else return false
-  edited.curve == @curve and @kind == :breaker(Delay { ..delay, is_locked: true })
+  not @is_locked() or (edited.curve == @curve and edited.kind == @kind)
 }
 
 // The delays that a proposal may give this device.

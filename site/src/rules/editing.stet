@@ -1,5 +1,5 @@
 // Adds, changes, removes and moves the branches of a network.
-import ./device { Device, has_same_settings }
+import ./device { Delay, Device, has_same_settings }
 import ./network { Network, keeps_locks }
 
 part proofs/editing
@@ -54,7 +54,8 @@ pub fn update(edit network: Network, device: Device) -> Bool {
   spec was = old network
 
   claim result == any present in was.devices {
-    present.id == device.id and (not present.is_locked() or has_same_settings(present, device))
+    present.id == device.id
+      and (not present.is_locked() or (device.is_locked() and has_same_settings(present, device)))
   }
 
   claim keeps_locks(was, network)
@@ -70,6 +71,26 @@ pub fn update(edit network: Network, device: Device) -> Bool {
   rows[at].1 = device
   network = Network(rows)
   true
+}
+
+pub fn set_lock(edit network: Network, id: Int, is_locked: Bool) {
+  spec was = old network
+
+  claim network.depths == was.depths
+  claim every at, present in was.devices {
+    network.devices[at]
+      == if present.id == id and present.kind is :breaker(delay) {
+        Device { ..present, kind: :breaker(Delay { ..delay, is_locked }) }
+      } else {
+        present
+      }
+  }
+
+  at = network.position(id) else return
+  :breaker(delay) = network.devices[at].kind else return
+  var rows = rows_of(network)
+  rows[at].1.kind = :breaker(Delay { ..delay, is_locked })
+  network = Network(rows)
 }
 
 pub fn remove_branch(edit network: Network, top: Size) {

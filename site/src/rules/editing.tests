@@ -24,11 +24,12 @@ test "a branch is removed with all that it feeds" {
   expect sketch(network) == "0 .4 ..5"
 }
 
-test "a lock refuses another delay, steps, type or curve, even as it's taken off" {
+test "a lock refuses another delay, steps, type or curve, and only set_lock takes it off" {
   locked = breaker(1, 300, is_locked: true)
   edited = each(
     breaker(1, 400, is_locked: true),
     breaker(1, 400),
+    breaker(1, 300),
     Device { ..locked, kind: :breaker(Delay { steps: [300], chosen: 300, is_locked: true }) },
     Device { ..locked, kind: :fuse },
     Device { ..locked, curve: flat(50) },
@@ -36,7 +37,9 @@ test "a lock refuses another delay, steps, type or curve, even as it's taken off
   var network = Network([(0, locked)])
   expect not update(edit network, edited)
   expect network.devices == [locked]
-  expect update(edit network, breaker(1, 300)) and update(edit network, edited)
+  set_lock(edit network, 1, false)
+  expect network.devices == [breaker(1, 300)]
+  expect update(edit network, edited)
   expect network.devices == [edited]
 }
 

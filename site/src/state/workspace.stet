@@ -41,13 +41,21 @@ pub fn change_device(id: Int, change: fn(edit Device)) {
   }
 }
 
+// A claim in app.stet lets only a lock's switch use this.
+pub fn set_lock(id: Int, is_locked: Bool) {
+  var changed = copy @network
+  editing.set_lock(edit changed, id, is_locked)
+  replace_study(Study { ..@study, network: changed })
+}
+
 pub fn set_network(changed: Network) {
   proved require keeps_locks(@network, changed)
 
   set_study(Study { ..@study, network: changed })
 }
 
-// Every edit comes through here, so a handler that could alter a locked setting fails its proof.
+// Every other edit comes through here, so a handler that could take a lock off, or alter a locked
+// setting, fails its proof.
 pub fn set_study(changed: Study) {
   proved require keeps_locks(@network, changed.network)
 

@@ -17,12 +17,16 @@ pub view DelayFields(id: Int, delay: Delay) {
     </select>
   </label>
   <StepsField id={id} delay={delay}/>
+  <LockSwitch id={id} is_locked={delay.is_locked}/>
+}
+
+pub view LockSwitch(id: Int, is_locked: Bool) {
   <label class="both-columns">
     <input
       type="checkbox"
       role="switch"
-      checked={delay.is_locked}
-      on.change={change_delay(id, it => Delay { ..it, is_locked: checked })}
+      checked={is_locked}
+      on.change={workspace.set_lock(id, checked)}
     />
     "Lock these settings"
   </label>
