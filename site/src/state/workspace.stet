@@ -33,7 +33,12 @@ pub fn set_margins(margins: Margins) { set_study(Study { ..@study, margins }) }
 pub fn change_device(id: Int, change: fn(edit Device)) {
   var device = @network.device(id) else return
   var changed = copy @network
+  was_locked = device.is_locked()
   change(edit device)
+
+  // Such a change would be refused below. This finds the slip before anyone clicks on it.
+  proved require device.is_locked() or not was_locked
+
   if editing.update(edit changed, device) {
     set_network(changed)
   } else {

@@ -1,10 +1,10 @@
 // The form for one device and its section. Each field takes effect as soon as it's entered.
 import icons { Icon }
 import ../rules/curve { Curve }
-import ../rules/device { Device }
+import ../rules/device { Device, Kind }
 import ../rules/entry { read_amps }
 import ../rules/new_devices { usual_breaker }
-import ../rules/units { amps_text }
+import ../rules/units { Amps, Customers, amps_text }
 import ../state/branches
 import ../state/workspace { change_device }
 import ./chart { CurveChart }
@@ -24,7 +24,7 @@ pub view DevicePanel(device: Device) {
         <input
           inputmode="numeric"
           value={device.customers}
-          on.change={change_device(device.id, it => it.customers = value)}
+          on.change={set_customers(device.id, value)}
         />
       </label>
       if device.kind is :breaker(delay) { <DelayFields id={device.id} delay={delay}/> }
@@ -70,7 +70,7 @@ view NameAndType(device: Device) {
     <input
       id="device-name"
       value={device.name}
-      on.change={if not value.is_blank() { change_device(device.id, it => it.name = value.trim()) }}
+      on.change={if not value.is_blank() { rename(device.id, value.trim()) }}
     />
   </label>
   <label>
@@ -78,10 +78,7 @@ view NameAndType(device: Device) {
     <select
       value={if device.kind is :fuse { "fuse" } else { "breaker" }}
       disabled={device.is_locked()}
-      on.change={change_device(
-        device.id,
-        it => it.kind = if value == "fuse" { :fuse } else { usual_breaker() },
-      )}
+      on.change={set_kind(device.id, if value == "fuse" { :fuse } else { usual_breaker() })}
     >
       <option value="breaker">"Breaker"</option>
       <option value="fuse">"Fuse"</option>
@@ -151,10 +148,7 @@ view FaultCurrents(device: Device) {
             class="plain"
             aria-label="Remove {amps_text(amps)}"
             on.mousedown={event.prevent_default()}
-            on.click={change_device(
-              device.id,
-              it => it.faults = it.faults.filter(other => other != amps),
-            )}
+            on.click={remove_fault(device.id, amps)}
           >
             <Icon name={icons.x}/>
           </button>
@@ -165,4 +159,19 @@ view FaultCurrents(device: Device) {
       <p class="hint">"Add the least and the greatest, so that this section is checked."</p>
     }
   </form>
+}
+
+fn rename(id: Int, name: Str) { change_device(id, it => it.name = name) }
+
+fn set_customers(id: Int, customers: Customers) {
+  change_device(id, it => it.customers = customers)
+}
+
+// The lock is part of a breaker's kind, and would go with it.
+fn set_kind(id: Int, kind: Kind) {
+  change_device(id, it => if not it.is_locked() { it.kind = kind })
+}
+
+fn remove_fault(id: Int, amps: Amps) {
+  change_device(id, it => it.faults = it.faults.filter(other => other != amps))
 }
