@@ -1,5 +1,7 @@
+import json
 import test_tabs { css }
-import ./helpers { open_device, strike, totals }
+import ../rules/example { example }
+import ./helpers { open_device, open_file, strike, totals }
 
 with test_tabs
 
@@ -89,4 +91,21 @@ test "the preview follows what's typed" {
   expect tab.count(css("dialog .level-2 .crossing")) == 1
   tab.type("Amperes and seconds", "100 1\n4000 0.01")
   expect tab.count(css("dialog .level-2 .crossing")) == 2
+}
+
+test "points aren't saved to another study's device, or lost with their own" {
+  set_time_limit(120s)
+  (first, second) = (open_device("Ridge Road"), open_device("Ridge Road"))
+  first.click("Edit curve")
+  first.type("Amperes and seconds", "100 9\n9000 9")
+  why = each("Ridge Road was renamed or replaced", "Ridge Road was removed")
+  if why.ends_with("removed") {
+    second.click("Remove branch")
+  } else {
+    open_file(second, json.encode(example()).replace("Ridge Road", "Mill Lane recloser"))
+  }
+
+  expect first.value("Amperes and seconds") == "100 9\n9000 9"
+  expect first.is_disabled("Save curve") and first.has_text(css("dialog [role=alert]"), why)
+  expect first.stored(:local, "study") is some(saved) and not saved.contains(`"time":9000`)
 }

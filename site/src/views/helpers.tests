@@ -22,3 +22,8 @@ pub fn open_device(name: Str) -> BrowserTab {
   tab.click(outline_row(name))
   tab
 }
+
+pub fn open_file(tab: BrowserTab, bytes: [u8]) {
+  tab.add_file("study.json", "application/json", bytes)
+  tab.type(css("input[type=file]"), "study.json")
+}

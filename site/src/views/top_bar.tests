@@ -1,13 +1,8 @@
 import json
-import test_tabs { BrowserTab, css, open_tab }
-import ./helpers { enter, outline_names, totals }
+import test_tabs { css, open_tab }
+import ./helpers { enter, open_file, outline_names, totals }
 
 with test_tabs
-
-fn open_file(tab: BrowserTab, bytes: [u8]) {
-  tab.add_file("study.json", "application/json", bytes)
-  tab.type(css("input[type=file]"), "study.json")
-}
 
 test "a downloaded study opens as it was" {
   tab = open_tab("/")
