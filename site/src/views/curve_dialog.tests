@@ -1,6 +1,8 @@
 import json
 import test_tabs { css }
 import ../rules/example { example }
+import ../rules/network { Network }
+import ../rules/study { Study }
 import ./helpers { open_device, open_file, strike, totals }
 
 with test_tabs
@@ -108,4 +110,41 @@ test "points aren't saved to another study's device, or lost with their own" {
   expect first.value("Amperes and seconds") == "100 9\n9000 9"
   expect first.is_disabled("Save curve") and first.has_text(css("dialog [role=alert]"), why)
   expect first.stored(:local, "study") is some(saved) and not saved.contains(`"time":9000`)
+}
+
+fn study_of(device: Device) -> Text {
+  json.encode(Study { title: "Theirs", network: Network([(0, device)]) })
+}
+
+test "whichever field another tab changes, the points stay, and only go to the same device" {
+  set_time_limit(120s)
+  ridge = example().network.devices[2]
+  (changed, why) = each(
+    (Device { ..ridge, id: 30 }, "Ridge Road was removed"),
+    (Device { ..ridge, name: "Summit" }, "Ridge Road was renamed or replaced"),
+    (
+      Device { ..ridge, curve: Curve.through([(1, 2), (3, 1)]) },
+      "Ridge Road was given another curve",
+    ),
+    (Device { ..ridge, kind: :fuse }, ""),
+    (Device { ..ridge, customers: 1, faults: [] }, ""),
+  )
+  tab = open_device("Ridge Road")
+  tab.click("Edit curve")
+  tab.type("Amperes and seconds", "100 9\n9000 9")
+  tab.store(:local, "study", study_of(changed))
+  expect tab.value("Amperes and seconds") == "100 9\n9000 9"
+
+  if why.is_empty() {
+    tab.click("Save curve")
+    curve = Curve.through([(100, 9000), (9000, 9000)])
+    expect tab.stored(:local, "study") == study_of(Device { ..changed, curve })
+    expect tab.count(css("dialog")) == 0
+  } else {
+    expect tab.is_disabled("Save curve")
+
+    // Ids and names are reused, so one that looks the same afterward may be another device.
+    tab.store(:local, "study", study_of(ridge))
+    expect tab.is_disabled("Save curve") and tab.has_text(css("dialog [role=alert]"), why)
+  }
 }
