@@ -4,6 +4,7 @@ import widgets/toasts
 import widgets/tooltips
 import ./state/files
 import ./state/workspace
+import ./views/curve_dialog { CurveDialog }
 import ./views/delay_fields { LockSwitch }
 import ./views/details { Details }
 import ./views/map { NetworkMap }
@@ -47,6 +48,7 @@ view Page() {
     <TopBar/>
     <div class="sidebar"><Outline/><ProposalPanel/></div>
     <div class="stage"><NetworkMap/><Details/></div>
+    <CurveDialog/>
     <dialog.ConfirmDialog/>
     <toasts.ToastList/>
     <tooltips.Tooltips/>

@@ -5,15 +5,45 @@ import ../rules/curve { Curve }
 import ../rules/device { Device }
 import ../rules/entry { read_curve, write_curve }
 import ../rules/standard_curves { Dial, Pickup, Shape, standard_curve }
+import ../state/workspace
 import ./chart { CurveChart }
 
 type Reading = curve(Curve) | mistake(Text)
 
-// The curves `above` the device are drawn beside its own, to compare it with.
-pub view CurveDialog(device: Device, above: List<Device>, on.save: Curve, on.close) {
+// The device as it was when its dialog opened.
+var opened: Device? = none
+
+pub fn open(device: Device) { @opened = device }
+
+// This is drawn outside the device's form, so that typed points outlast the device.
+pub view CurveDialog() {
+  if @opened is some(device) {
+    <CurveEditor device={device} key={device.id} on.close={@opened = none}/>
+  }
+}
+
+// Says why points that were typed for `was` don't belong to the device that has its id now.
+fn conflict_between(was: Device, now: Device?) -> Text? {
+  present = now else return "was removed"
+  if present.name != was.name { return "was renamed or replaced" }
+  if present.curve != was.curve { return "was given another curve" }
+  none
+}
+
+view CurveEditor(device: Device, on.close) {
   var typed = write_curve(device.curve)
+  var earlier_conflict: Text? = none
   live reading = reading_of(@typed)
   live is_edited = @typed != write_curve(device.curve)
+  live conflict: Text? =
+    @earlier_conflict else conflict_between(device, workspace.network.device(device.id))
+
+  // Ids and names are reused, so a device that looks the same later may be another.
+  task keep_conflict {
+    restart on @conflict
+
+    @earlier_conflict = @conflict
+  }
 
   task guard_points {
     run while @is_edited
@@ -35,8 +65,22 @@ pub view CurveDialog(device: Device, above: List<Device>, on.save: Curve, on.clo
     }
   }
 
+  fn save() {
+    :curve(curve) = @reading else return
+    if @conflict is not none { return }
+    workspace.change_device(device.id, it => it.curve = curve)
+
+    // If another tab has locked the device, the dialog stays open and keeps what was typed.
+    if workspace.network.device(device.id)?.curve == curve { on.close() }
+  }
+
   <dialog.AlertDialog class="curve-dialog" aria-label="Trip curve" on.close={ask_to_close()}>
     <h2>"Trip curve of {device.name}"</h2>
+    if @conflict is some(conflict) {
+      <p class="alert warning conflict" role="alert">
+        "{device.name} {conflict} while this was open, so these points can't be saved. Copy them before you close it."
+      </p>
+    }
     <StandardCurveForm is_fuse={device.kind is :fuse} on.fill={@typed = write_curve(value)}/>
     <div class="points">
       <div class="stack">
@@ -49,10 +93,7 @@ pub view CurveDialog(device: Device, above: List<Device>, on.save: Curve, on.clo
         </p>
       </div>
       match @reading {
-        :curve(curve) => <CurveChart
-          devices={copy above + [Device { ..device, curve }]}
-          faults={device.faults}
-        />
+        :curve(curve) => if @conflict is none { <Preview id={device.id} curve={curve}/> }
         :mistake(message) => <p class="alert warning" role="status">{message}</p>
       }
     </div>
@@ -60,13 +101,24 @@ pub view CurveDialog(device: Device, above: List<Device>, on.save: Curve, on.clo
       <button class="end" on.click={on.close()}>"Cancel"</button>
       <button
         class="primary"
-        disabled={@reading is :mistake(_)}
-        on.click={if @reading is :curve(curve) { on.save(curve) }}
+        disabled={@reading is :mistake(_) or @conflict is not none}
+        on.click={save()}
       >
         "Save curve"
       </button>
     </footer>
   </dialog.AlertDialog>
+}
+
+// The curves above the device are drawn beside its own, to compare it with.
+view Preview(id: Int, curve: Curve) {
+  at = workspace.network.position(id) else return
+  path = workspace.network.devices_on_path(at)
+
+  <CurveChart
+    devices={path.map(it => if it.id == id { Device { ..it, curve } } else { it })}
+    faults={workspace.network.devices[at].faults}
+  />
 }
 
 fn reading_of(typed: Str) -> Reading {

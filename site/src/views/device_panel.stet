@@ -1,6 +1,5 @@
 // The form for one device and its section. Each field takes effect as soon as it's entered.
 import icons { Icon }
-import ../rules/curve { Curve }
 import ../rules/device { Device, Kind }
 import ../rules/entry { read_amps }
 import ../rules/new_devices { usual_breaker }
@@ -8,7 +7,7 @@ import ../rules/units { Amps, Customers, amps_text }
 import ../state/branches
 import ../state/workspace { change_device }
 import ./chart { CurveChart }
-import ./curve_dialog { CurveDialog }
+import ./curve_dialog
 import ./delay_fields { DelayFields }
 import ./refusal { report_if_refused }
 
@@ -33,7 +32,9 @@ pub view DevicePanel(device: Device) {
     <div class="stack">
       <CurveChart devices={workspace.network.devices_on_path(at)} faults={device.faults}/>
       <div class="row">
-        <EditCurve device={device} at={at}/>
+        <button disabled={device.is_locked()} on.click={curve_dialog.open(device)}>
+          <Icon name={icons.spline}/>"Edit curve"
+        </button>
         <button
           class="ghost danger end"
           on.click={if event.click_count < 2 { branches.remove(device.id) }}
@@ -43,25 +44,6 @@ pub view DevicePanel(device: Device) {
       </div>
     </div>
   </div>
-}
-
-view EditCurve(device: Device, at: Size) {
-  var is_open = false
-
-  fn save(curve: Curve) {
-    change_device(device.id, it => it.curve = curve)
-
-    // If another tab has locked the device, the dialog stays open and keeps what was typed.
-    if workspace.network.device(device.id)?.curve == curve { @is_open = false }
-  }
-
-  <button disabled={device.is_locked()} on.click={@is_open = true}>
-    <Icon name={icons.spline}/>"Edit curve"
-  </button>
-  if @is_open {
-    above = workspace.network.devices_on_path(at).filter(other => other.id != device.id)
-    <CurveDialog device={device} above={above} on.save={save(value)} on.close={@is_open = false}/>
-  }
 }
 
 view NameAndType(device: Device) {
