@@ -26,6 +26,25 @@ test "a file with a delay off its steps is refused, and the study stays" {
   expect tab.has_text(css(".toast"), "That file isn't a study") and tab.is_disabled("Undo")
 }
 
+test "a file with an unknown field is refused by that name, and the study stays" {
+  (good, bad, field) = each(
+    (`"is_locked"`, `"is_lockd"`, "is_lockd"),
+    (`"faults"`, `"fault"`, `.fault"`),
+    (`"margins"`, `"margn"`, "margn"),
+    (`"after_fuse"`, `"after_fuze"`, "after_fuze"),
+    (`"depths"`, `"levels": [], "depths"`, "levels"),
+    (`"points"`, `"shape": 1, "points"`, "shape"),
+    (`"amps"`, `"volts": 1, "amps"`, "volts"),
+    (`"fuse"`, `"fuse", "is_locked": true`, "is_locked"),
+  )
+  tab = open_tab("/")
+  tab.click("Download")
+  open_file(tab, tab.downloads()[0].body.replace(good, bad))
+  expect tab.has_text(css(".toast"), "That file isn't a study")
+    and tab.has_text(css(".toast"), field)
+  expect tab.is_disabled("Undo") and tab.stored(:local, "study") is none
+}
+
 test "Undo brings back the study that a blank one replaced" {
   tab = open_tab("/")
   tab.click("New")
