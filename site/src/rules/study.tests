@@ -10,7 +10,7 @@ const saved = """
   """
 
 test "a file that was saved earlier opens with its lock, margins, customers and faults" {
-  study = json.decode<Study>(saved)
+  study = json.decode_strict<Study>(saved)
   expect study.margins == Margins { after_breaker: 250, after_fuse: 120 }
   expect study.network.devices[0].is_locked() and study.network.devices[0].trip_time(900) == 240
   expect study.network.customers() == 3

@@ -15,7 +15,11 @@ pub action open(file: File) {
   queue if running
 
   text = await Files.read_text(file) else return refuse("it isn't text")
-  study = json.decode<Study>(text) catch e { return refuse("{e}") }
+  study = json.decode_strict<Study>(text) catch e {
+    // The error's own text leaves out an unknown name that isn't a plain word, but its path has it.
+    return refuse(if e.path.is_empty() { "{e}" } else { "\"{e.path}\": {e.reason}" })
+  }
+
   ask_to_switch(study)
 }
 

@@ -30,6 +30,7 @@ test "a file with an unknown field is refused by that name, and the study stays"
   (good, bad, field) = each(
     (`"is_locked"`, `"is_lockd"`, "is_lockd"),
     (`"faults"`, `"fault"`, `.fault"`),
+    (`"faults"`, `"fault currents"`, "fault currents"),
     (`"margins"`, `"margn"`, "margn"),
     (`"after_fuse"`, `"after_fuze"`, "after_fuze"),
     (`"depths"`, `"levels": [], "depths"`, "levels"),
