@@ -62,6 +62,23 @@ test "a saved study that's damaged is owned up to" {
   expect tab.has_text(css(".alert"), "couldn't be read")
 }
 
+test "the warning downloads exactly the text that couldn't be read" {
+  tab = open_tab("/")
+  enter(tab, "Study title", "Ærø “east”")
+  saved = tab.stored(:local, "study") else panic("an edit is saved")
+  damaged: Text = if each(true, false) {
+    saved.first_bytes(saved.size - 3)
+  } else {
+    " not\r\n\tJSON \n"
+  }
+
+  tab.store(:local, "study", damaged)
+  tab.reload()
+  tab.click("Download its text")
+  expect tab.downloads()[0].body.utf8() == damaged
+  expect tab.stored(:local, "study") == damaged
+}
+
 test "one click on New or Open doesn't erase a study that someone has worked on" {
   tab = open_tab("/")
   enter(tab, "Study title", "A week's work")
