@@ -11,6 +11,11 @@ pub fn download() {
   Files.download(File([json.pretty(json.encode(workspace.study))], "{workspace.study.title}.json"))
 }
 
+pub fn download_unreadable() {
+  text = workspace.saved_text() else return
+  Files.download(File([text], "Unreadable study.json"))
+}
+
 pub action open(file: File) {
   queue if running
 

@@ -11,10 +11,12 @@ import ../rules/network { Network, keeps_locks }
 import ../rules/report
 import ../rules/study { Study }
 
+const storage_key = "study"
+
 var history = undo.History<Study>.new(max_steps: 200)
 
 // Once another tab has changed the study, an Undo here would erase its work.
-live store = storage.slot("study", example(), on.outside_change: @history.clear())
+live store = storage.slot(storage_key, example(), on.outside_change: @history.clear())
 
 pub live is_unreadable = @store.is_unreadable
 pub live can_undo = @history.can_undo()
@@ -27,6 +29,8 @@ pub live findings = report.findings(@network, @checks)
 pub live troubled_faults = report.troubled_faults(@findings)
 pub live totals = report.tally(@findings)
 pub live advice = Advice(@network, @study.margins)
+
+pub fn saved_text() -> Text? { Storage.get(:local, storage_key) }
 
 pub fn set_margins(margins: Margins) { set_study(Study { ..@study, margins }) }
 

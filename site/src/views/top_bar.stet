@@ -30,7 +30,9 @@ pub view TopBar() {
     </div>
     if workspace.is_unreadable {
       <p class="alert warning">
-        "The study saved in this browser couldn't be read, so this is the example."
+        "The study saved in this browser couldn't be read, so this is the example. "
+        "Your next edit replaces it. "
+        <button class="link" on.click={files.download_unreadable()}>"Download its text"</button>
       </p>
     }
     if @shows_help { <Help on.close={@shows_help = false}/> }
