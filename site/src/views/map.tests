@@ -1,4 +1,8 @@
-import test_tabs { css, open_tab }
+import json
+import test_tabs { BrowserTab, css, open_tab }
+import ../rules/network { Network }
+import ../rules/new_devices { new_breaker }
+import ../rules/study { Study }
 import ./helpers { strike }
 
 with test_tabs
@@ -38,4 +42,25 @@ test "each lead comes from its parent's row, and is live as far as the open devi
   expect tab.bounding_box(css(".section:has([aria-label='Edit Harbor feeder']) .lead")).height
     == 176.0
   expect tab.bounding_box(css(".section:has([aria-label='Edit Lighthouse']) .lead")).height == 60.0
+}
+
+fn open_feeder(depth: Size, like: Device, window_width: Int) -> BrowserTab {
+  network = Network(List.filled_by(depth, at => (at, Device { ..like, id: at })))
+  tab = open_tab("/")
+  tab.resize(window_width, 768)
+  tab.store(:local, "study", json.encode(Study { title: "Deep", network }))
+  tab
+}
+
+fn recloser() -> Device {
+  Device { ..new_breaker(0), name: "Mill Lane recloser", customers: 1200, faults: [1100, 12_500] }
+}
+
+test "a feeder six deep shows every device, fault and house on a laptop" {
+  tab = open_feeder(6, recloser(), 1366)
+  expect not tab.overflows_horizontally(css(".night .scroller"))
+  expect tab.count(css(".fault")) == 12 and tab.texts(css(".houses")) == List.filled(6, "1,200")
+  expect not tab.overflows_horizontally(css(".section:last-child .place"))
+  (frame, last) = (tab.bounding_box(css(".night")), tab.bounding_box(css(".section:last-child")))
+  expect last.y + last.height <= frame.y + frame.height
 }
