@@ -64,3 +64,18 @@ test "a feeder six deep shows every device, fault and house on a laptop" {
   (frame, last) = (tab.bounding_box(css(".night")), tab.bounding_box(css(".section:last-child")))
   expect last.y + last.height <= frame.y + frame.height
 }
+
+test "whatever makes a feeder wide, it isn't cut off at any width of window" {
+  set_time_limit(120s)
+  (depth, like) = each(
+    (8, recloser()),
+    (6, Device { ..recloser(), name: "WEST MOOR MAIN", customers: 0, faults: [] }),
+    (5, Device { ..recloser(), name: "A", customers: 100_000_000, faults: [] }),
+    (3, Device { ..recloser(), name: "A", faults: [900, 8000, 20_000, 300_000] }),
+  )
+  tab = open_feeder(depth, like, 1100)
+  for width in 1100..=1900 by 50 {
+    tab.resize(width, 768)
+    expect not tab.overflows_horizontally(css(".night .scroller"))
+  }
+}
