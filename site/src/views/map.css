@@ -7,7 +7,6 @@
   background: radial-gradient(120% 140% at 0 0, #1d2b4f, #0d1428 70%);
   border-radius: 12px;
   color: #e8ecf6;
-  container-type: inline-size;
   print-color-adjust: exact;
 }
 
@@ -24,7 +23,10 @@ header {
 .blank { margin: 3rem auto }
 .power-count b { color: var(--window); font-size: 1.15rem }
 
-.scroller { overflow: auto; padding: 0.5rem 1.25rem }
+/* A container query can't read a variable, but it can count in ems. So 20em is the width needed. */
+.frame { container-type: inline-size; font-size: calc((var(--across) + 2.5rem) / 20) }
+
+.scroller { overflow: auto; padding: 0.5rem 1.25rem; font-size: var(--font-size) }
 @media screen { .scroller { max-height: 55vh } }
 
 .sections {
@@ -125,9 +127,11 @@ header {
 .off .houses rect { fill: #0a0f1e; filter: none }
 
 /* Where there's no room to go across, each device takes a row and is indented under its parent. */
-@container (width < 700px) {
-  .scroller { --row-height: 48px; max-height: none; padding-inline: 0.8rem }
+@container (width < 700px) or (width < 20em) {
+  .scroller { --row-height: 48px }
   .sections { grid-auto-columns: minmax(max-content, 1fr) }
   .section { grid-area: auto; margin-left: calc(var(--depth) * 44px) }
   .lead { height: calc(var(--stacked-drop) * var(--row-height) + 2px) }
 }
+
+@container (width < 700px) { .scroller { max-height: none; padding-inline: 0.8rem } }

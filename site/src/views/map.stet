@@ -37,9 +37,11 @@ pub view NetworkMap() {
         <PowerCount/>
       }
     </header>
-    <div class="scroller">
-      <div class="sections">
-        for at, device in workspace.network.devices { <Section at={at} device={device}/> }
+    <div class="frame" style.--across="{map_layout.width_across(workspace.network)}px">
+      <div class="scroller">
+        <div class="sections">
+          for at, device in workspace.network.devices { <Section at={at} device={device}/> }
+        </div>
       </div>
     </div>
   </section>
