@@ -17,6 +17,31 @@ test "every tab fits a phone, and picking a device brings its form into view" {
   expect 0.0 <= tab.bounding_box("Name").y < 800.0
 }
 
+// A line can break at a plain space, but not at a no-break space. Controls' names are in brackets,
+// and aren't drawn.
+fn breakable_units(screen: Str) -> List<Text> {
+  drawn = screen.split('[').list().map(piece => piece.cut(']').1 else piece).join(" ")
+  words = drawn.split(' ').list()
+  var found = List<Text>()
+  for i in 1..words.size {
+    unit = words[i].replace(".", "").replace(",", "")
+    is_after_number = words[i - 1].bytes.last() is some(last) and last.is_digit()
+    if is_after_number and ["s", "A", "customer", "customers"].has(unit) {
+      found.push("{words[i - 1]} {unit}")
+    }
+  }
+
+  found
+}
+
+test "no sentence can break between a number and its unit" {
+  tab = open_tab("/")
+  for name in ["Race", "Device", "All margins", "How it works"] {
+    tab.click(name)
+    expect breakable_units(tab.screen()) == []
+  }
+}
+
 test "random use doesn't break the page" {
   set_time_limit(120s)
   open_tab("/").run_random_steps(80)
