@@ -8,9 +8,9 @@ fn advice_above(upper: [Device], fuse_time: Int) -> Advice {
 
 test "changes run from the ends inward, each with the pair that decided it" {
   expect changes_of(Advice(village(), Margins {})) == [
-    "B1 200 500 Shortest step that waits for F3 at 900 A.",
-    "B4 0 200 Shortest step that waits for F5 at 700 A.",
-    "B0 600 800 Shortest step that waits for B1 at 5,000 A.",
+    "B1 200 500 Shortest step that waits for F3 at 900\u{a0}A.",
+    "B4 0 200 Shortest step that waits for F5 at 700\u{a0}A.",
+    "B0 600 800 Shortest step that waits for B1 at 5,000\u{a0}A.",
   ]
 }
 
@@ -50,7 +50,7 @@ test "a feeder is held above a spur with no fault, though that leaves a flag" {
 
 test "a feeder is shortened once its spur has a fault, or if it feeds nothing" {
   advice = locked_main_over([(2, Device { ..fuse(2, 100), faults: [1000] })])
-  expect changes_of(advice) == ["B1 500 200 Shortest step that waits for F2 at 1,000 A."]
+  expect changes_of(advice) == ["B1 500 200 Shortest step that waits for F2 at 1,000\u{a0}A."]
   expect advice.holds.is_empty() and advice.flags_left == 0
   expect changes_of(locked_main_over([])) == ["B1 500 0 No checked fault makes it wait."]
 }
@@ -82,8 +82,8 @@ test "breakers are graded for the fuse that they can wait for, and not for one t
   ])
   advice = Advice(network, Margins {})
   expect changes_of(advice) == [
-    "B1 0 200 Shortest step that waits for F3 at 1,000 A.",
-    "B0 300 500 Shortest step that waits for B1 at 5,000 A.",
+    "B1 0 200 Shortest step that waits for F3 at 1,000\u{a0}A.",
+    "B0 300 500 Shortest step that waits for B1 at 5,000\u{a0}A.",
   ]
   expect check_all(network, Margins {}).count(it => it.verdict.is_flagged) == 3
   expect advice.flags_left == 2
@@ -100,7 +100,8 @@ fn feeder_over(spur_time: Int) -> Advice {
 
 test "a breaker takes its longest step to put a pair in order, but not to tie" {
   in_order = feeder_over(1000)
-  expect changes_of(in_order) == ["B0 0 1000 As near as it can get to waiting for F1 at 1,000 A."]
+  expect changes_of(in_order)
+    == ["B0 0 1000 As near as it can get to waiting for F1 at 1,000\u{a0}A."]
   expect check_all(in_order.proposed, Margins {})
     is [Check { margin: some(100), verdict: :too_close, .. }]
   expect feeder_over(1100).changes.is_empty() and feeder_over(1100).flags_left == 1
@@ -109,8 +110,8 @@ test "a breaker takes its longest step to put a pair in order, but not to tie" {
 test "a breaker that's out of order is slowed only as much as the one below it" {
   advice = advice_above([breaker(0, 100), Device { ..breaker(1, 0), curve: flat(2000) }], 2000)
   expect changes_of(advice) == [
-    "B1 0 200 Shortest step that waits for F9 at 500 A.",
-    "B0 100 300 Shortest step that leaves it no further ahead of B1 at 500 A.",
+    "B1 0 200 Shortest step that waits for F9 at 500\u{a0}A.",
+    "B0 100 300 Shortest step that leaves it no further ahead of B1 at 500\u{a0}A.",
   ]
 }
 

@@ -9,7 +9,9 @@ const max_steps = 2001
 
 // A comma is only taken where it groups thousands, so that "1,5" isn't read as 15.
 pub fn read_amps(text: Str) -> Amps? {
-  digits = (text.trim().strip_suffix("A") else text).trim()
+  // A current that's copied from the page has a no-break space before its unit.
+  spaced = text.replace("\u{a0}", " ")
+  digits = (spaced.trim().strip_suffix("A") else spaced).trim()
   amps = try digits.replace(",", "").to_int()
   if digits.has(',') and digits != amps.with_commas() { return none }
   Amps.of(amps)
@@ -78,7 +80,7 @@ pub fn read_curve(text: Str) -> Curve {
   for index, line in text.lines() {
     if line.is_blank() { continue }
     point = read_point(line) else fail Mistake {
-      message: "Line {index + 1} needs whole amperes, a space, and a time from 0.001 to 10000 s with up to three decimals.",
+      message: "Line {index + 1} needs whole amperes, a space, and a time from 0.001 to 10000\u{a0}s with up to three decimals.",
     }
 
     points.push(point)
@@ -93,7 +95,7 @@ pub fn read_curve(text: Str) -> Curve {
     amps = units.amps_text(points[i].amps)
     if points[i].amps == points[i - 1].amps {
       fail Mistake {
-        message: "{amps} is there twice. For a sudden drop, use two currents 1 A apart.",
+        message: "{amps} is there twice. For a sudden drop, use two currents 1\u{a0}A apart.",
       }
     }
 

@@ -47,3 +47,7 @@ test "a curve that's short, doubled, rising or garbled is refused" {
 test "a curve reads back as it's written" (curve: Curve) {
   expect read_curve(write_curve(curve)) == curve
 }
+
+test "a current that's copied from the page is read back" (amps: Amps) {
+  expect read_amps(units.amps_text(amps)) == amps
+}

@@ -31,7 +31,7 @@ test "an upset that costs no customers says so, and a tie is described as one" {
   expect outcome_of(network, 1).detail
     == "The wrong device opens, though it cuts off no more customers."
   expect describe(network, check_all(network, Margins {})[0])
-    == "B0 acts together with F1. It should be at least 0.15 s after."
+    == "B0 acts together with F1. It should be at least 0.15\u{a0}s after."
 }
 
 test "a win isn't as it should be while the two devices above it are out of order" {
@@ -49,5 +49,5 @@ test "an upset's count isn't given as certain while a device above it is uncheck
   expect outcome_of(network, 2).headline == "B1 trips before F2"
   expect outcome_of(network, 2).detail
     == "The wrong device opens, though it cuts off no more customers. The count isn't certain, since "
-      + "500 A is beyond what's entered for B0, which might act sooner."
+      + "500\u{a0}A is beyond what's entered for B0, which might act sooner."
 }

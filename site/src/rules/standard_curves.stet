@@ -10,7 +10,7 @@ pub table Shape     | label: Str              | k: F64 | power: F64 {
   fuse              | "Typical fuse"          | 400.0  | 2.0
 }
 
-pub type Pickup = Int where 2 <= it <= 20_000, "Enter a current from 2 to 20,000 A."
+pub type Pickup = Int where 2 <= it <= 20_000, "Enter a current from 2 to 20,000\u{a0}A."
 pub type Dial = Decimal(3) where 0.01 <= it <= 10, "Enter a time dial from 0.01 to 10."
 
 // Where the points go, in tenths of the pickup current.

@@ -38,7 +38,7 @@ view Grid(chart: Chart) {
       <line class.major={tick.is_labeled} x1={tick.at} x2={tick.at} y1={top} y2={bottom}/>
       if tick.is_labeled {
         <text x={tick.at} y={bottom + 16.0}>
-          if tick.value < 1000 { "{tick.value} A" } else { "{tick.value / 1000} kA" }
+          if tick.value < 1000 { "{tick.value}\u{a0}A" } else { "{tick.value / 1000}\u{a0}kA" }
         </text>
       }
     }
@@ -47,7 +47,7 @@ view Grid(chart: Chart) {
     for tick in chart.time.ticks() {
       <line class.major={tick.is_labeled} x1={left} x2={right} y1={tick.at} y2={tick.at}/>
       if tick.is_labeled {
-        <text x={left - 6.0} y={tick.at + 4.0}>"{F64(tick.value) / 1000.0} s"</text>
+        <text x={left - 6.0} y={tick.at + 4.0}>"{F64(tick.value) / 1000.0}\u{a0}s"</text>
       }
     }
   </g>

@@ -21,7 +21,7 @@ test "a rising curve can't be saved, and Escape drops it" {
   tab = open_device("Lighthouse")
   tab.click("Edit curve")
   tab.type("Amperes and seconds", "100 1\n200 2")
-  expect tab.is_visible("The time rises at 200 A, but more current can't take longer.")
+  expect tab.is_visible("The time rises at 200\u{a0}A, but more current can't take longer.")
   expect tab.is_disabled("Save curve")
   tab.press("escape")
   tab.click("Discard")

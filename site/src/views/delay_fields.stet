@@ -1,7 +1,7 @@
 // A breaker's delay, the steps that it can be set to, and its lock.
 import ../rules/device { Delay }
 import ../rules/entry { read_steps, write_steps }
-import ../rules/units { seconds_text }
+import ../rules/units { seconds_number }
 import ../state/workspace
 import ./refusal { report_if_refused }
 
@@ -13,7 +13,9 @@ pub view DelayFields(id: Int, delay: Delay) {
       disabled={delay.is_locked}
       on.change={change_delay(id, it => Delay { ..it, chosen: value })}
     >
-      for i, step in delay.steps key i { <option value="{step}">{seconds_text(step)}</option> }
+      for i, step in delay.steps key i {
+        <option value="{step}">"{seconds_number(step)} s"</option>
+      }
     </select>
   </label>
   <StepsField id={id} delay={delay}/>

@@ -128,7 +128,7 @@ view FaultCurrents(device: Device) {
           <button
             type="button"
             class="plain"
-            aria-label="Remove {amps_text(amps)}"
+            aria-label="Remove {amps.with_commas()} A"
             on.mousedown={event.prevent_default()}
             on.click={remove_fault(device.id, amps)}
           >

@@ -49,7 +49,7 @@ test "a name or a count that's left in its field goes to its own device" {
   expect tab.value("Customers in its section") == "4"
   expect outline_names(tab)[4] == "High Farms"
   tab.click("Race")
-  expect tab.is_visible("413 customers cut off")
+  expect tab.is_visible("413\u{a0}customers cut off")
 }
 
 test "a fault current that's left in its field is checked" {

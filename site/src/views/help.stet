@@ -37,7 +37,7 @@ pub view Help(on.close) {
       </p>
       <h3>"Try this in the example"</h3>
       <ol>
-        <li>"Pick the 1,100 A fault on Orchard Lane, and see who goes dark."</li>
+        <li>"Pick the 1,100\u{a0}A fault on Orchard Lane, and see who goes dark."</li>
         <li>"Apply the proposed delays, and watch it again."</li>
         <li>"Drag Harbor feeder onto Ridge Road, and see why delays can't mend that."</li>
       </ol>

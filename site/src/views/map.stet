@@ -102,7 +102,7 @@ view Section(at: Size, device: Device) {
 view FaultButton(fault: Fault, place: Str) {
   <button
     class="plain fault"
-    aria-label="{amps_text(fault.amps)} fault on {place}"
+    aria-label="{fault.amps.with_commas()} A fault on {place}"
     aria-pressed={selection.fault == fault}
     on.click={selection.choose_fault(fault)}
   >

@@ -7,7 +7,8 @@ import ../state/selection
 import ../state/workspace
 import ./verdict { VerdictIcon }
 
-type MarginSeconds = Seconds where 0.001 <= it <= 10_000, "Enter a margin from 0.001 to 10,000 s."
+type MarginSeconds = Seconds
+  where 0.001 <= it <= 10_000, "Enter a margin from 0.001 to 10,000\u{a0}s."
 
 pub view MarginsPanel() {
   live columns = [

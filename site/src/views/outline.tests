@@ -23,7 +23,7 @@ test "dragging a branch to another feeder rechecks it, and Undo takes it back" {
     "Ridge Road is now fed from Harbor feeder. Rechecked: 5 flagged.",
   )
   strike(tab, "6,000 A fault on Harbor feeder")
-  expect tab.is_visible("1,002 customers cut off")
+  expect tab.is_visible("1,002\u{a0}customers cut off")
 
   tab.click("Undo")
   expect totals(tab) == "3 flagged, 2 unchecked, 30 clear" and tab.is_disabled("Undo")

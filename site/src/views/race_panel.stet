@@ -30,7 +30,7 @@ view Result(race: Race) {
     </header>
     if not playback.is_over and race.winner() is some(winner) {
       <p class="stopwatch" aria-hidden="true">
-        "{(playback.progress * F64(winner.time) / 1000.0).to_fixed(3)} s"
+        "{(playback.progress * F64(winner.time) / 1000.0).to_fixed(3)}\u{a0}s"
       </p>
     }
     <div class="outcome ending" role="status">

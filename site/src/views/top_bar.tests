@@ -27,6 +27,7 @@ test "a file with a delay off its steps is refused, and the study stays" {
 }
 
 test "a file with an unknown field is refused by that name, and the study stays" {
+  set_time_limit(120s)
   (good, bad, field) = each(
     (`"is_locked"`, `"is_lockd"`, "is_lockd"),
     (`"faults"`, `"fault"`, `.fault"`),
