@@ -16,11 +16,13 @@ pages are experimental.
   curve can be typed, pasted from a spreadsheet or filled in from an IEC shape.
 - **Drag a branch** in the outline to another feeder, or use Alt, Shift and an arrow, or "Fed from".
   The margins and the proposal are worked out again.
-- **Proposed delays** gives each change with its reason. Nothing changes until you apply them.
+- **Proposed delays** gives each change with its reason, and names the delays that are held and the
+  pairs that are in the way. Nothing changes until you apply them.
 - **All margins** lists every pair, and sets the margins that they need.
 
 The study is saved in the browser, can be downloaded and opened as a file, and has Undo. The browser
-keeps one study, so New and Open ask first, unless that's blank or the untouched example.
+keeps one study, so New and Open ask first, unless that's blank or the untouched example. If the saved
+study can't be read, a warning offers its exact text to download, until the next edit replaces it.
 
 ## The rules
 
@@ -67,12 +69,16 @@ so is only tested, as is the rest of its wording.
 - It never flags a pair that was clear, and never shrinks the gap of one that was flagged.
 - It never slows a breaker into the margin of a device above it: a pair that's left flagged would be
   flagged even if its lower device had kept its delay.
-- If any allowed delays would clear every flag, the proposal does, and no delay in a checked pair
-  could be shorter. A breaker that's in no checked pair keeps its delay.
+- It never shortens a breaker that isn't fully checked against every device below it.
+- If any delays that this permits would clear every flag, the proposal does, and no delay in a checked
+  pair is longer than in those. A breaker that's in no checked pair keeps its delay.
+- A breaker is only slowed past a step if that step would leave a pair below it flagged, and either
+  the proposal has that pair in order or the step would shrink its gap.
 - The listed changes are exactly those in the proposal, once each, with the right old and new delay.
   The count of flags left is the count that the proposal has.
 
-The changes' order, reasons and warnings are only tested, and so is what's said to be in the way.
+That a breaker gets as near as it can, when some flag can't be cleared, is only tested. So are the
+changes' order, reasons and warnings, and what's said to be held or in the way.
 
 **Edits and locks** (editing.stet, and state/workspace.stet). Proved:
 
@@ -81,19 +87,20 @@ The changes' order, reasons and warnings are only tested, and so is what's said 
   child. Where it lands among its siblings is only tested.
 - Adding a device or removing a branch leaves every other device and its parent as they were.
 - An edit changes only its own device. It's refused exactly when that's gone, or is locked and the
-  edit would change its delay, steps, type or curve.
-- No edit that any handler makes changes those settings of a locked device. This rests on Stet's
-  experimental model of a page. Undo, Redo and opening a study replace the whole study, locks and all.
-  It isn't proved that only its own switch takes a lock off.
+  edit would change its lock, delay, steps, type or curve.
+- No edit that any handler makes changes those settings of a locked device, except that the lock's
+  switch changes one lock and nothing else. That it's the lock of the device on show is only tested.
+  This rests on Stet's experimental model of a page. Undo, Redo and opening a study replace the whole
+  study, locks and all.
 - A study that's found to have work in it is only replaced by another after a yes (app.stet). Finding
   that is only tested.
 
 **Checked whenever a value is made or loaded:** a delay is one of its steps, a curve never rises, a
 section has no fault twice, and the network is a tree with no device in it twice.
 
-**The rest is only tested.** That includes reading what's typed, the standard curves, saving, Undo
-and all that the page draws. It also includes handing each rule the right values, as when Apply
-stores the proposal or a drag names its branch.
+**The rest is only tested.** That includes reading what's typed, the standard curves, saving, Undo,
+refusing a file or a typed curve, and all that the page draws. It also includes handing each rule the
+right values, as when Apply stores the proposal or a drag names its branch.
 
 ## The owner's rules
 
@@ -110,6 +117,11 @@ stores the proposal or a drag names its branch.
 - A moved branch is rechecked with its entered currents, since the page knows no impedances. It says so.
 - A breaker that's made a fuse doesn't keep its steps.
 - A reload loses a field that's still being typed.
+- If a device is removed, or its name or curve changes, while its curve's dialog is open, the dialog
+  refuses to save, says why and keeps the points to be copied.
+- A file with an unknown field is refused, the field is named, and the open study stays. A misspelled
+  `type` is reported as a missing `type`.
+- A number stays on the same line as its unit.
 
 ## Choices where the brief is silent
 
@@ -120,6 +132,14 @@ stores the proposal or a drag names its branch.
 - The backup is the next device to act if the winner fails, even if it's below the winner.
 - A current below a curve's first point is unchecked too, and isn't taken to mean "never trips".
 - A change says which devices, above or below, it wasn't fully checked against.
+- A delay is said to be held if it stays, but would be shortened if every breaker could be.
+- The longest step that a breaker may take is the longest that crowds no device above it. Whether
+  that puts a pair in order goes by the lower device's proposed delay.
+- A curve's dialog goes on refusing even if its device comes back, since ids and names are reused.
+- A file is also refused if it has a field twice, or a null.
+- When the diagram wouldn't fit across, each device takes a row, indented under its parent. Its width
+  is estimated, so an unusually wide font can still leave a little to scroll, as can a feeder that's
+  too deep even to indent.
 - Steps such as "0,5" are refused, since the comma could be a decimal mark.
 - A lock also stops the device's delay, steps, type and curve from being edited by hand. A locked
   device can still be renamed, and its customers and faults changed.
