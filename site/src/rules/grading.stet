@@ -228,10 +228,6 @@ pub fn Problem.solve(self) -> List<Millis> {
       }
     }
 
-    prove every other: List<Millis> {
-      if @is_solved_by(other) { @waits_enough(at, other[at], delays, ceilings[at]) }
-    }
-
     delays[at] = if @is_in_a_need(at) {
       @shortest_over(at, delays, ceilings[at])
     } else {

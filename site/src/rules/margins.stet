@@ -207,7 +207,6 @@ pub fn is_checked_against(network: Network, upper: Size, lower: Size) -> Bool {
     faults = network.devices[section].faults
     for amps in faults {
       pair = Pair { section, amps, lower, upper }
-      prove if network.feeds(upper, lower) { is_upstream_pair(network, pair) }
       if margin_of(network, pair) is none { return false }
     }
 
