@@ -104,6 +104,26 @@ right values, as when Apply stores the proposal or a drag names its branch.
 
 ## The owner's rules
 
+- A breaker may have relay settings in place of points: an IEC shape, a pickup and a time dial. A new
+  breaker is a very inverse relay, at 250 A and 0.1. Old studies and the example keep their points.
+- At or below its pickup, a relay doesn't see the fault, and never opens. Above that, its time is the
+  formula's, to the nearest millisecond, plus its delay. Above 30 times pickup, or where the formula
+  passes 10,000 s, the current is beyond its curve.
+- A relay may have an instantaneous element, with a current above the pickup and a time from 0.001 to
+  1 s. From that current up it opens in that time, unless its curve plus delay is sooner. Beyond the
+  curve stays unchecked.
+- Beyond either curve, a pair is unchecked. Otherwise it's below pickup, which isn't a flag, if its
+  upper device doesn't see the fault. If only the lower doesn't, it's out of order, with no gap.
+- A relay that doesn't see the fault casts no doubt on the race. If it's the nearest and another
+  opens, the race is out of order. A race lists each unchecked device once.
+- A fault with no unchecked device above it is at risk if none sees it, or only one of two or more
+  does. It's marked, has a row and a total, and is never "as it should".
+- Only delays are proposed, for the pairs with two times, and a breaker in none of those keeps its
+  delay. None is slowed past the step at which it stops helping. A pickup or an instantaneous element
+  that's in the way is named.
+- Locks, Undo, saving, files and refusing a stale curve all cover relay settings.
+- The settings sheet has a row for each device, in outline order. What doesn't apply is empty.
+- At 1,366 by 800 pixels, the diagram shows all of the town study without scrolling inside it.
 - A breaker is shortened only if it's fully checked against every device below it, at any depth: some
   entered fault passes through both, and none of their pairs is unchecked. Otherwise it may stay or be
   lengthened. Where this holds a delay back, the proposal says so and names the devices to check.
