@@ -45,8 +45,9 @@ pub fn Scale.ticks(self) -> List<Tick> {
 pub data Chart { amps: Scale, time: Scale }
 
 pub fn Chart.new(devices: [Device]) -> Chart {
-  currents = devices.flat_map(device => device.curve.points.map(it => Int(it.amps)))
-  times = devices.flat_map(device => device.curve.points.map(it => Int(it.time) + device.delay()))
+  currents = devices.flat_map(device => device.curve.to_points().map(it => Int(it.amps)))
+  times =
+    devices.flat_map(device => device.curve.to_points().map(it => Int(it.time) + device.delay()))
   Chart { amps: Scale.around(currents, left, right), time: Scale.around(times, bottom, top) }
 }
 
@@ -59,7 +60,7 @@ pub fn Chart.spot(self, device: Device, amps: Amps) -> (F64, F64)? {
 // A delay bends the line between two entered points, so it's drawn in several pieces.
 pub fn Chart.line(self, device: Device) -> List<(F64, F64)> {
   pieces = 6
-  points = device.curve.points
+  points = device.curve.to_points()
   var currents: List<Amps> = [points[0].amps]
   for i in 1..points.size {
     (from, to) = (points[i - 1].amps, points[i].amps)

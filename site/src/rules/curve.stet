@@ -1,5 +1,7 @@
 // A trip curve says how long a device takes to open at each current.
 import json { Json }
+import ./relay { InstantTime, Relay }
+import ./standard_curves { standard_points }
 import ./units { Amps, Millis }
 
 // Zero has no place on a logarithmic scale.
@@ -32,37 +34,107 @@ proof fn order_carries_on(points: [Point]) {
   if points.size > 1 { order_carries_on(points[..points.size - 1]) }
 }
 
-pub data Curve is Json { points: List<Point> } where points.size >= 2 and is_in_order(points)
+pub type Points = List<Point> where it.size >= 2 and is_in_order(it)
 
-pub fn Curve.least_amps(self) -> Amps { @points[0].amps }
+pub type Curve = points(Points) | relay(Relay)
 
-pub fn Curve.most_amps(self) -> Amps { @points[@points.size - 1].amps }
+// A curve is saved with one of these two fields. Studies from before there were relays have the
+// first.
+pub data SavedCurve is Json { points: List<Point>? = none, relay: Relay? = none }
+
+pub Curve is StandIn {
+  fn stand_in(self) -> SavedCurve {
+    match self {
+      :points(points) => SavedCurve { points }
+      :relay(relay) => SavedCurve { relay }
+    }
+  }
+
+  rejection = "must have either a relay, or two or more points that never rise"
+
+  fn from_stand_in(take saved: SavedCurve) -> Curve? {
+    match (saved.points, saved.relay) {
+      (some(points), none) => Curve.points(try Points.of(points))
+      (none, some(relay)) => Curve.relay(relay)
+      else => none
+    }
+  }
+}
+
+// A relay gives the points that its shape would fill in, which leave out any instantaneous element.
+pub fn Curve.to_points(self) -> Points {
+  match self {
+    :points(points) => points
+    :relay(relay) => standard_points(relay.shape, relay.pickup, relay.dial)
+  }
+}
+
+// Only a relay is known not to see a current. Points say nothing of what's below their first.
+pub fn Curve.is_below_pickup(self, amps: Amps) -> Bool {
+  claim result == (self is :relay(relay) and amps <= relay.pickup)
+
+  self is :relay(relay) and amps <= relay.pickup
+}
+
+pub fn Curve.is_beyond(self, amps: Amps) -> Bool {
+  claim result == match self {
+    :points(points) => amps < points[0].amps or amps > points[points.size - 1].amps
+    :relay(relay) => relay.is_beyond(amps)
+  }
+
+  @time_at(amps) is none and not @is_below_pickup(amps)
+}
+
+// Returns none for a current that's below pickup or beyond the curve.
+pub fn Curve.time_at(self, amps: Amps) -> TripTime? {
+  match self {
+    :points(points) => time_along(points, amps)
+    :relay(relay) => relay.time_at(amps)
+  }
+}
+
+// How soon a device opens at one current. A delay adds to `on_curve`, and not to `instant`.
+pub data Timing { on_curve: TripTime, instant: InstantTime? = none }
+
+pub fn Timing.with_delay(self, delay: Millis) -> Int {
+  time = Int(@on_curve) + delay
+  if @instant is some(instant) and instant < time { instant } else { time }
+}
+
+pub fn Curve.timing_at(self, amps: Amps) -> Timing? {
+  on_curve = try @time_at(amps)
+  if self is :relay(relay) and relay.instantaneous is some(element) and amps >= element.amps {
+    return Timing { on_curve, instant: element.time }
+  }
+
+  Timing { on_curve }
+}
 
 // Returns none for a current beyond either end, since a curve is never extended by guessing.
-pub fn Curve.time_at(self, amps: Amps) -> TripTime? {
-  claim (result is none) == (amps < @points[0].amps or amps > @points[@points.size - 1].amps)
-  claim every point in @points {
+fn time_along(points: Points, amps: Amps) -> TripTime? {
+  claim (result is none) == (amps < points[0].amps or amps > points[points.size - 1].amps)
+  claim every point in points {
     if amps == point.amps { result == point.time }
   }
 
-  claim every i in 1..@points.size {
-    if @points[i - 1].amps < amps < @points[i].amps {
-      result == time_between(@points[i - 1], @points[i], amps)
+  claim every i in 1..points.size {
+    if points[i - 1].amps < amps < points[i].amps {
+      result == time_between(points[i - 1], points[i], amps)
     }
   }
 
   // The harm: a reading never contradicts an entered point, by being slower at more current or
   // faster at less.
   claim if result is some(time) {
-    every point in @points {
+    every point in points {
       if point.amps <= amps { time <= point.time } else { time >= point.time }
     }
   }
 
-  proof order_carries_on(@points)
-  if amps < @least_amps() { return none }
-  for i in 1..@points.size {
-    if amps <= @points[i].amps { return time_between(@points[i - 1], @points[i], amps) }
+  proof order_carries_on(points)
+  if amps < points[0].amps { return none }
+  for i in 1..points.size {
+    if amps <= points[i].amps { return time_between(points[i - 1], points[i], amps) }
   }
 
   none
@@ -84,5 +156,5 @@ fn time_between(left: Point, right: Point, amps: Amps) -> TripTime {
 
 // Builds a curve from pairs of amperes and milliseconds that are written in the source.
 pub fn Curve.through(pairs: [(Amps, TripTime)]) -> Curve {
-  Curve { points: pairs.map(((amps, time)) => Point { amps, time }) }
+  :points(pairs.map(((amps, time)) => Point { amps, time }))
 }

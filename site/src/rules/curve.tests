@@ -21,24 +21,26 @@ test "an entered point gives exactly its time" (a: Point, b: Point) {
     (min(a.amps, b.amps), max(a.time, b.time)),
     (max(a.amps, b.amps), min(a.time, b.time)),
   ])
-  for point in curve.points { expect curve.time_at(point.amps) == point.time }
+  for point in curve.to_points() { expect curve.time_at(point.amps) == point.time }
 }
 
 // A hundred and one currents, from one end of the curve to the other.
-fn currents_along(curve: Curve) -> List<Amps> {
-  span = curve.most_amps() - curve.least_amps()
-  List.filled_by(101, i => curve.least_amps() + span * i / 100)
+fn currents_along(points: Points) -> List<Amps> {
+  span = points[points.size - 1].amps - points[0].amps
+  List.filled_by(101, i => points[0].amps + span * i / 100)
 }
 
-test "more current never reads as slower" (curve: Curve) {
-  times = currents_along(curve).filter_map(amps => curve.time_at(amps))
+test "more current never reads as slower" (points: Points) {
+  curve = Curve.points(points)
+  times = currents_along(points).filter_map(amps => curve.time_at(amps))
   expect times.size == 101 and times == times.sorted().reversed()
 }
 
-test "any reading is within half a millisecond of the line on log-log paper" (curve: Curve) {
-  for i in 1..curve.points.size {
-    (left, right) = (curve.points[i - 1], curve.points[i])
-    for amps in currents_along(Curve { points: [left, right] }) {
+test "any reading is within half a millisecond of the line on log-log paper" (points: Points) {
+  curve = Curve.points(points)
+  for i in 1..points.size {
+    (left, right) = (points[i - 1], points[i])
+    for amps in currents_along([left, right]) {
       // On the paper, each end weighs as much as the current is far from the other.
       from_left = F64(amps).ln() - F64(left.amps).ln()
       from_right = F64(right.amps).ln() - F64(amps).ln()
@@ -60,4 +62,11 @@ test "a saved curve that's too short or rises isn't read" {
   expect json.try_decode<Curve>(json.encode(steep)) == steep
   expect json.try_decode<Curve>(`{"points":[{"amps":1,"time":5}]}`) is none
   expect json.try_decode<Curve>(`{"points":[{"amps":1,"time":5},{"amps":2,"time":6}]}`) is none
+}
+
+test "a saved curve has points or a relay, and not both or neither" {
+  relay = `"relay":{"shape":"very_inverse","pickup":200,"dial":0.1}`
+  expect json.try_decode<Curve>("\{{relay}}") is some(:relay(_))
+  expect json.try_decode<Curve>(json.encode(steep).replace(`"points"`, relay + `,"points"`)) is none
+  expect json.try_decode<Curve>(`{}`) is none
 }

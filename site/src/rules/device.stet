@@ -1,6 +1,7 @@
 // A breaker or a fuse, with the section of line that runs from it to the next devices.
 import json { Json }
 import ./curve { Curve }
+import ./relay { Element }
 import ./units { Amps, Customers, Millis }
 
 // How long a breaker waits on top of its curve. It can only be set to one of its steps.
@@ -19,7 +20,7 @@ pub data Device is Json {
   curve: Curve,
   customers: Customers = 0,
   faults: FaultCurrents = [],
-}
+} where kind is :breaker(_) or curve is :points(_), "is a fuse, which can't have relay settings"
 
 pub fn Device.delay(self) -> Millis {
   match @kind {
@@ -68,17 +69,45 @@ pub fn Device.with_delay(self, chosen: Millis) -> Device {
   Device { ..self, kind: :breaker(Delay { ..delay, chosen }) }
 }
 
-// Returns none if the current is beyond the device's curve.
+// Returns none if the current is below the device's pickup, or beyond its curve.
 pub fn Device.trip_time(self, amps: Amps) -> Int? {
-  claim (result is none) == (@curve.time_at(amps) is none)
+  claim (result is none) == (@curve.is_below_pickup(amps) or @curve.is_beyond(amps))
   claim if @curve.time_at(amps) is some(on_curve) {
     result is some(time) and match @kind {
       :fuse => time == on_curve
-      :breaker(delay) => time == on_curve + delay.chosen
+      :breaker(delay) => time == match reached_element(@curve, amps) {
+        some(element) => min(Int(element.time), on_curve + delay.chosen)
+        none => on_curve + delay.chosen
+      }
     }
   }
 
-  Int(try @curve.time_at(amps)) + @delay()
+  // The harm: no element makes a relay open at or below its pickup, or gives it a time where its
+  // curve has none.
+  claim if @curve is :relay(relay) and (amps <= relay.pickup or relay.is_beyond(amps)) {
+    result is none
+  }
+
+  (try @curve.timing_at(amps)).with_delay(@delay())
+}
+
+spec fn reached_element(curve: Curve, amps: Amps) -> Element? {
+  :relay(relay) = curve else return none
+  element = try relay.instantaneous
+  if amps >= element.amps { element } else { none }
+}
+
+// Whether its time at this current is its instantaneous element's.
+pub fn Device.is_instant(self, amps: Amps) -> Bool {
+  claim result
+    == (reached_element(@curve, amps) is some(element) and @trip_time(amps) == Int(element.time))
+
+  @curve.timing_at(amps)?.instant is some(instant) and @trip_time(amps) == Int(instant)
+}
+
+// A fuse can't be a relay, so it's left with the points of the relay's shape.
+pub fn Device.with_kind(take self, kind: Kind) -> Device {
+  Device { ..self, kind, curve: if kind is :fuse { :points(@curve.to_points()) } else { @curve } }
 }
 
 // Returns the delay with other steps, set to the one nearest its old setting.

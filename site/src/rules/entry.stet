@@ -104,7 +104,7 @@ pub fn read_curve(text: Str) -> Curve {
     }
   }
 
-  Curve { points }
+  :points(points)
 }
 
 fn read_point(line: Str) -> Point? {
@@ -116,5 +116,5 @@ fn read_point(line: Str) -> Point? {
 }
 
 pub fn write_curve(curve: Curve) -> Text {
-  curve.points.map(point => "{point.amps}".pad_end(8) + write_seconds(point.time)).join("\n")
+  curve.to_points().map(point => "{point.amps}".pad_end(8) + write_seconds(point.time)).join("\n")
 }

@@ -44,8 +44,8 @@ test "a curve that's short, doubled, rising or garbled is refused" {
   expect read_curve(text) fails Mistake { .. }
 }
 
-test "a curve reads back as it's written" (curve: Curve) {
-  expect read_curve(write_curve(curve)) == curve
+test "a curve reads back as it's written" (points: curve.Points) {
+  expect read_curve(write_curve(:points(points))) == :points(points)
 }
 
 test "a current that's copied from the page is read back" (amps: Amps) {

@@ -2,6 +2,8 @@
 import ./curve { Curve, TripTime }
 import ./device { Delay, Device }
 import ./network { Network }
+import ./relay { Element, Relay }
+import ./standard_curves { Pickup }
 import ./units { Millis }
 
 // The same time from 100 A to 10,000 A, which makes answers easy to work out by hand.
@@ -15,6 +17,17 @@ pub fn fuse(id: Int, time: TripTime) -> Device {
 pub fn breaker(id: Int, chosen: Millis, is_locked: Bool = false) -> Device {
   steps: List<Millis> = List.filled_by(11, i => i * 100)
   Device { id, name: "B{id}", kind: :breaker(Delay { steps, chosen, is_locked }), curve: flat(100) }
+}
+
+// A very inverse relay with a dial of 0.1, and the same steps.
+pub fn relay_breaker(
+  id: Int,
+  pickup: Pickup,
+  chosen: Millis = 0,
+  element: Element? = none,
+) -> Device {
+  relay = Relay { shape: :very_inverse, pickup, dial: 0.1, instantaneous: element }
+  Device { ..breaker(id, chosen), curve: :relay(relay) }
 }
 
 // Each device's id is its position, and its section has ten times the customers of the one before.
@@ -53,7 +66,7 @@ pub fn grown(sprouts: [Sprout]) -> Network {
       breaker(100 - at, sprout.tenths * 100, sprout.is_locked)
     }
 
-    time = device.curve.points[0].time
+    time = device.curve.to_points()[0].time
     if sprout.has_short_curve { device.curve = Curve.through([(100, time), (1000, time)]) }
     if sprout.has_low_fault { device.faults = [500] }
     if sprout.has_high_fault { device.faults = device.faults + [5000] }

@@ -137,9 +137,7 @@ pub fn check_all(network: Network, margins: Margins) -> List<Check> {
   pairs(network).map(pair => check(network, margins, pair))
 }
 
-pub spec fn is_beyond(device: Device, amps: Amps) -> Bool {
-  amps < device.curve.least_amps() or amps > device.curve.most_amps()
-}
+pub spec fn is_beyond(device: Device, amps: Amps) -> Bool { device.curve.is_beyond(amps) }
 
 pub proof fn verdicts_are_right(network: Network, margins: Margins, pair: Pair) {
   require is_upstream_pair(network, pair)

@@ -1,5 +1,6 @@
 // Curves to start from, for someone who has no data sheet at hand.
-import ./curve { Curve, Point }
+import json { Json }
+import ./curve { Curve, Point, Points }
 
 // The inverse shapes are those of IEC 60255: t = dial × k / ((I / pickup)^power − 1). The fuse is a
 // teaching curve of the same form, and matches no maker's link.
@@ -10,6 +11,8 @@ pub table Shape     | label: Str              | k: F64 | power: F64 {
   fuse              | "Typical fuse"          | 400.0  | 2.0
 }
 
+pub Shape is Json
+
 pub type Pickup = Int where 2 <= it <= 20_000, "Enter a current from 2 to 20,000\u{a0}A."
 pub type Dial = Decimal(3) where 0.01 <= it <= 10, "Enter a time dial from 0.01 to 10."
 
@@ -18,16 +21,18 @@ const relay_tenths: List<Int> = [15, 20, 30, 50, 70, 100, 150, 200, 300]
 const fuse_tenths: List<Int> = [20, 30, 50, 100, 200, 300, 500]
 
 pub fn standard_curve(shape: Shape, pickup: Pickup, dial: Dial = 0.1) -> Curve {
+  :points(standard_points(shape, pickup, dial))
+}
+
+pub fn standard_points(shape: Shape, pickup: Pickup, dial: Dial) -> Points {
   multiples = if shape == :fuse { fuse_tenths } else { relay_tenths }
-  points = multiples.map(tenths => {
+  multiples.map(tenths => {
     amps = pickup * tenths / 10
 
     // The dial's units are thousandths, so this comes out in milliseconds.
     time = F64(dial.units) * shape.k / ((F64(amps) / F64(pickup)).pow(shape.power) - 1.0)
     Point { amps, time: time.round().to_int_clamped(1, 10_000_000) }
   })
-
-  Curve { points }
 }
 
 test "at ten times pickup and a dial of 1, the shapes give their published times" {
@@ -41,7 +46,7 @@ test "any settings give a curve that begins above the pickup" (
   pickup: Pickup,
   dial: Dial,
 ) {
-  expect standard_curve(shape, pickup, dial).least_amps() > pickup
+  expect standard_points(shape, pickup, dial)[0].amps > pickup
 }
 
 test "an odd pickup's first point has the time for its own current" {
@@ -53,7 +58,7 @@ test "with any settings, each point's time gives back its own current" (
   pickup: Pickup,
   dial: Dial,
 ) {
-  for point in standard_curve(shape, pickup, dial).points {
+  for point in standard_points(shape, pickup, dial) {
     // The formula is solved for the current, just over half a millisecond to each side.
     bounds = [0.501, -0.501].map(slack => {
       F64(pickup)

@@ -151,7 +151,7 @@ fn set_customers(id: Int, customers: Customers) {
 
 // The lock is part of a breaker's kind, and would go with it.
 fn set_kind(id: Int, kind: Kind) {
-  change_device(id, it => if not it.is_locked() { it.kind = kind })
+  change_device(id, it => if not it.is_locked() { it = it.with_kind(kind) })
 }
 
 fn remove_fault(id: Int, amps: Amps) {
