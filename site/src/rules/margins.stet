@@ -91,14 +91,15 @@ fn ordered_couples(path: [Size]) -> List<(Size, Size)> {
 }
 
 // The worst comes first. A tie is out of order, since the upper device opens too.
-pub table Verdict | label: Str     | is_flagged: Bool {
-  out_of_order    | "Out of order" | true
-  too_close       | "Too close"    | true
-  unchecked       | "Unchecked"    | false
-  clear           | "Clear"        | false
+pub table Verdict | label: Str     | is_flagged: Bool | is_trouble: Bool {
+  out_of_order    | "Out of order" | true             | true
+  too_close       | "Too close"    | true             | true
+  unchecked       | "Unchecked"    | false            | true
+  below_pickup    | "Below pickup" | false            | false
+  clear           | "Clear"        | false            | false
 }
 
-// `margin` is how long after the lower device the upper one would act.
+// `margin` is how long after the lower device the upper one would act, if both have a time.
 pub data Check { pair: Pair, margin: Int?, needed: Margin, verdict: Verdict }
 
 pub fn check(network: Network, margins: Margins, pair: Pair) -> Check {
@@ -108,13 +109,20 @@ pub fn check(network: Network, margins: Margins, pair: Pair) -> Check {
   needed = margins.after(network.devices[pair.lower])
   margin = margin_of(network, pair)
   verdict: Verdict = match margin {
-    none => :unchecked
+    none if is_unchecked(network, pair) => :unchecked
+    none if network.devices[pair.upper].curve.is_below_pickup(pair.amps) => :below_pickup
+    none => :out_of_order
     some(gap) if gap <= 0 => :out_of_order
     some(gap) if gap < needed => :too_close
     else => :clear
   }
 
   Check { pair, margin, needed, verdict }
+}
+
+fn is_unchecked(network: Network, pair: Pair) -> Bool {
+  network.devices[pair.upper].curve.is_beyond(pair.amps)
+    or network.devices[pair.lower].curve.is_beyond(pair.amps)
 }
 
 fn margin_of(network: Network, pair: Pair) -> Int? {
@@ -147,9 +155,18 @@ pub proof fn verdicts_are_right(network: Network, margins: Margins, pair: Pair) 
   spec verdict = check(network, margins, pair).verdict
 
   claim (verdict == :unchecked) == (is_beyond(lower, pair.amps) or is_beyond(upper, pair.amps))
+  claim (verdict == :below_pickup)
+    == (upper.curve.is_below_pickup(pair.amps) and not is_beyond(lower, pair.amps))
+  claim if lower.curve.is_below_pickup(pair.amps) and upper.trip_time(pair.amps) is not none {
+    verdict == :out_of_order
+  }
+
+  claim (check(network, margins, pair).margin is none)
+    == (lower.trip_time(pair.amps) is none or upper.trip_time(pair.amps) is none)
   claim if lower.trip_time(pair.amps) is some(first) and upper.trip_time(pair.amps) is some(next) {
     check(network, margins, pair).margin == some(next - first)
       and verdict.is_flagged == (next - first < margins.after(lower))
+      and (verdict == :clear) == (next - first >= margins.after(lower))
       and (verdict == :out_of_order) == (next <= first)
   }
 
@@ -198,14 +215,14 @@ pub fn is_checked_against(network: Network, upper: Size, lower: Size) -> Bool {
           and pair.upper == upper
           and pair.lower == lower
           and pair.section < section {
-        margin_of(network, pair) is not none
+        not is_unchecked(network, pair)
       }
     }
 
     faults = network.devices[section].faults
     for amps in faults {
       pair = Pair { section, amps, lower, upper }
-      if margin_of(network, pair) is none { return false }
+      if is_unchecked(network, pair) { return false }
     }
 
     if not faults.is_empty() { has_fault = true }

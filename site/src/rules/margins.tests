@@ -1,4 +1,4 @@
-import ./helpers { breaker, fuse, village }
+import ./helpers { breaker, fuse, relay_breaker, village }
 
 fn verdict_of(upper: Device, lower: Device, amps: Amps = 500) -> Verdict {
   network = Network([(0, upper), (1, Device { ..lower, faults: [amps] })])
@@ -42,6 +42,28 @@ test "the lower device decides which margin is needed" {
 test "a current beyond a curve is unchecked" {
   expect verdict_of(breaker(0, 900), fuse(1, 10), amps: 99) == :unchecked
   expect verdict_of(breaker(0, 900), fuse(1, 10), amps: 10_001) == :unchecked
+}
+
+test "a pair is below pickup if its upper relay doesn't see the fault, whatever the lower does" {
+  expect verdict_of(relay_breaker(0, 500), relay_breaker(1, 200)) == :below_pickup
+  expect verdict_of(relay_breaker(0, 500), relay_breaker(1, 600)) == :below_pickup
+  expect verdict_of(relay_breaker(0, 499), relay_breaker(1, 200)) == :clear
+}
+
+test "a pair is out of order, with no gap, if only its lower relay doesn't see the fault" {
+  network = Network([(0, breaker(0, 900)), (1, Device { ..relay_breaker(1, 500), faults: [500] })])
+  expect check_all(network, Margins {}) is [Check { margin: none, verdict: :out_of_order, .. }]
+}
+
+test "beyond either curve, a pair is unchecked though the other is below pickup" {
+  expect verdict_of(relay_breaker(0, 600), relay_breaker(1, 10)) == :unchecked
+  expect verdict_of(relay_breaker(0, 10), relay_breaker(1, 600)) == :unchecked
+}
+
+test "a pair that isn't unchecked counts toward being fully checked" {
+  (lower_pickup, is_checked) = each((200, true), (700, true), (10, false))
+  lower = Device { ..relay_breaker(1, lower_pickup), faults: [500, 650] }
+  expect is_checked_against(Network([(0, relay_breaker(0, 600)), (1, lower)]), 0, 1) == is_checked
 }
 
 expect check_all(Network([]), Margins {}).is_empty()

@@ -64,6 +64,7 @@ spec fn is_headline(outcome: Outcome, first: Str) -> Bool {
   match outcome.verdict {
     :clear => outcome.headline == "{first} trips first, as it should"
     :too_close => outcome.headline == "{first} trips first, but a margin is too small"
+    :below_pickup => false
     :unchecked => outcome.headline == "{first} is first, of those that can be checked"
     :out_of_order => outcome.headline.starts_with("{first} trips before ")
       or outcome.headline.starts_with("{first} trips together with ")

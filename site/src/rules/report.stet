@@ -41,6 +41,7 @@ pub fn findings(network: Network, checks: [Check]) -> List<Finding> {
 
   claim tally(result).flagged == checks.count(it => it.verdict.is_flagged)
   claim tally(result).clear == checks.count(it => it.verdict == :clear)
+  claim tally(result).below_pickup == checks.count(it => it.verdict == :below_pickup)
   claim tally(result).unchecked
     == checks.count(it => it.verdict == :unchecked) + unpaired_count(network)
 
@@ -71,7 +72,7 @@ fn unpaired_findings(network: Network) -> List<Finding> {
   var found = List<Finding>()
   for at, device in network.devices {
     for amps in device.faults {
-      if network.depths[at] > 0 or device.trip_time(amps) is not none { continue }
+      if network.depths[at] > 0 or not device.curve.is_beyond(amps) { continue }
       fault = Fault { device_id: device.id, amps }
       found.push(Finding {
         id: "{at} {amps}",
@@ -107,19 +108,20 @@ spec fn unpaired_at(network: Network, at: Int) -> Int {
   network.devices[at].faults.count(amps => is_beyond(network.devices[at], amps))
 }
 
-// Returns the worst verdict of each fault that isn't clear.
+// Returns the worst verdict of each fault that's in trouble.
 pub fn troubled_faults(rows: [Finding]) -> Map<Fault, Verdict> {
   claim every row in rows {
-    row.verdict == :clear or (result.get(row.fault) is some(mark) and Int(mark) <= Int(row.verdict))
+    not row.verdict.is_trouble
+      or (result.get(row.fault) is some(mark) and Int(mark) <= Int(row.verdict))
   }
 
   claim every fault, mark in result {
-    mark != :clear and any row in rows { row.fault == fault and row.verdict == mark }
+    mark.is_trouble and any row in rows { row.fault == fault and row.verdict == mark }
   }
 
   var worst = Map<Fault, Verdict>()
   for row in rows {
-    if Int(row.verdict) < Int(worst.get(row.fault) else Verdict.clear) {
+    if row.verdict.is_trouble and Int(row.verdict) < Int(worst.get(row.fault) else Verdict.clear) {
       worst[row.fault] = row.verdict
     }
   }
@@ -127,15 +129,16 @@ pub fn troubled_faults(rows: [Finding]) -> Map<Fault, Verdict> {
   worst
 }
 
-pub data Tally { flagged: Size, unchecked: Size, clear: Size }
+pub data Tally { flagged: Size, unchecked: Size, clear: Size, below_pickup: Size = 0 }
 
 pub fn tally(rows: [Finding]) -> Tally {
-  claim result.flagged + result.unchecked + result.clear == rows.size
+  claim result.flagged + result.unchecked + result.clear + result.below_pickup == rows.size
 
   Tally {
     flagged: rows.count(it => it.verdict.is_flagged),
     unchecked: rows.count(it => it.verdict == :unchecked),
     clear: rows.count(it => it.verdict == :clear),
+    below_pickup: rows.count(it => it.verdict == :below_pickup),
   }
 }
 
@@ -162,7 +165,9 @@ pub proof fn every_pair_is_reported(
   // The harm: a pair in trouble never leaves its total at zero, or its fault unmarked.
   claim if found.verdict.is_flagged { tally(rows).flagged > 0 }
   claim if found.verdict == :unchecked { tally(rows).unchecked > 0 }
-  claim if found.verdict != :clear { troubled_faults(rows).has(fault) }
+  claim if found.verdict.is_flagged or found.verdict == :unchecked {
+    troubled_faults(rows).has(fault)
+  }
 }
 
 // This holds whether or not the device at `top` is in a pair.

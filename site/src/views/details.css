@@ -7,4 +7,4 @@ header {
   margin: -0.5rem 0 0.75rem;
 }
 
-.totals { display: flex; gap: 0.35rem }
+.totals { display: flex; flex-wrap: wrap; gap: 0.35rem }

@@ -120,10 +120,11 @@ view FaultCurrents(device: Device) {
     if @mistake is some(mistake) { <p class="danger" role="alert">{mistake}</p> }
     <ul tabindex="-1">
       for amps in device.faults {
-        is_beyond = device.trip_time(amps) is none
+        is_beyond = device.curve.is_beyond(amps)
         <li class="badge" class.warning={is_beyond}>
           {amps_text(amps)}
           if is_beyond { ", beyond its curve" }
+          if device.curve.is_below_pickup(amps) { ", below pickup" }
           // The field keeps the focus, since adding its fault would move this in mid-click.
           <button
             type="button"

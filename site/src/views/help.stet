@@ -3,9 +3,10 @@ import ../rules/margins { Verdict }
 import ./verdict { VerdictIcon }
 
 table meaning(verdict: Verdict) -> Str {
-  :out_of_order => "The upper device acts first, or at the same moment."
+  :out_of_order => "The upper device acts first or at the same moment, or only it sees the fault."
   :too_close    => "The order is right, but the gap is less than the margin."
   :unchecked    => "The current is beyond an entered curve, and the page doesn't guess."
+  :below_pickup => "The upper device is a relay that doesn't see the fault. This isn't a flag."
   :clear        => "The upper device waits for at least the margin."
 }
 

@@ -1,4 +1,12 @@
+import json
 import test_tabs { BrowserTab, css, open_tab, wait }
+import ../rules/device { Device }
+import ../rules/helpers { relay_breaker }
+import ../rules/network { Network }
+import ../rules/relay { Element }
+import ../rules/standard_curves { Pickup }
+import ../rules/study { Study }
+import ../rules/units { Amps, Millis }
 
 // Picks a fault on the diagram, and watches its race to the end.
 pub fn strike(tab: BrowserTab, fault: Str) {
@@ -26,4 +34,26 @@ pub fn open_device(name: Str) -> BrowserTab {
 pub fn open_file(tab: BrowserTab, bytes: [u8]) {
   tab.add_file("study.json", "application/json", bytes)
   tab.type(css("input[type=file]"), "study.json")
+}
+
+// Opens a study in which each device feeds the next.
+pub fn open_chain(devices: [Device]) -> BrowserTab {
+  network = Network(List.filled_by(devices.size, at => (at, devices[at])))
+  tab = open_tab("/")
+  tab.store(:local, "study", json.encode(Study { title: "Relays", network }))
+  tab
+}
+
+// Main and Feeder are very inverse relays with a dial of 0.1, and steps from 0 to 1 s by 0.1.
+pub fn main_relay(pickup: Pickup = 600, delay: Millis = 0, element: Element? = none) -> Device {
+  Device { ..relay_breaker(1, pickup, delay, element), name: "Main", customers: 500 }
+}
+
+pub fn feeder_relay(
+  faults: [Amps],
+  pickup: Pickup = 200,
+  delay: Millis = 0,
+  element: Element? = none,
+) -> Device {
+  Device { ..relay_breaker(2, pickup, delay, element), name: "Feeder", customers: 100, faults }
 }

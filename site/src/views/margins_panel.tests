@@ -1,5 +1,6 @@
 import test_tabs { css, open_tab, wait }
-import ./helpers { enter, open_device, totals }
+import ../rules/device { Device }
+import ./helpers { enter, feeder_relay, main_relay, open_chain, open_device, totals }
 
 with test_tabs
 
@@ -51,4 +52,14 @@ test "the search finds a row by the time that it shows" {
   wait(1s)
   expect tab.count(css("tbody tr")) == rows
   expect tab.texts(css("tbody tr")).all(row => row.contains("{shown} s"))
+}
+
+test "a pair below pickup has a row and a total, but doesn't mark its fault" {
+  middle = Device { ..main_relay(pickup: 300), id: 3, name: "Middle" }
+  tab = open_chain([main_relay(), middle, feeder_relay([500])])
+  tab.click("All margins")
+  expect totals(tab) == "0 flagged, 0 unchecked, 1 clear, 2 below pickup"
+  expect tab.texts(css("tbody tr:nth-child(2) :is(td, th)"))
+    == ["Feeder", "500 A", "Feeder", "Main", "–", "0.30 s", "Below pickup"]
+  expect tab.count(css(":is(.fault, .device-row) .verdict-icon")) == 0
 }

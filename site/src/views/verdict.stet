@@ -6,6 +6,7 @@ pub table tone(verdict: Verdict) -> Literal {
   :out_of_order => "danger"
   :too_close    => "warning"
   :unchecked    => "muted"
+  :below_pickup => "muted"
   :clear        => "success"
 }
 
@@ -15,6 +16,7 @@ pub view VerdictIcon(verdict: Verdict) {
       :out_of_order => <Icon name={icons.circle_x}/>
       :too_close => <Icon name={icons.triangle_alert}/>
       :unchecked => <Icon name={icons.circle_help}/>
+      :below_pickup => <Icon name={icons.circle_minus}/>
       :clear => <Icon name={icons.circle_check}/>
     }
   </span>
