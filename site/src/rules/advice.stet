@@ -153,7 +153,9 @@ fn unchecked_with(network: Network, at: Size) -> List<Text> {
 
 fn obstacle(proposed: Network, flagged: Check) -> Text {
   (upper, lower) = (proposed.devices[flagged.pair.upper], proposed.devices[flagged.pair.lower])
-  margin = flagged.margin else panic("a flagged pair has been timed")
+  margin = flagged.margin
+    else return "{lower.name}'s pickup is in the way at {amps_text(flagged.pair.amps)}. It doesn't see that fault and {upper.name} does, which no delay can change."
+
   can_be_in_order = upper.choices().any(step => margin + step - upper.delay() > 0)
   why = match upper.kind {
     :fuse => "a fuse has no delay to set"

@@ -90,13 +90,16 @@ fn ordered_couples(path: [Size]) -> List<(Size, Size)> {
   couples
 }
 
-// The worst comes first. A tie is out of order, since the upper device opens too.
-pub table Verdict | label: Str     | is_flagged: Bool | is_trouble: Bool {
-  out_of_order    | "Out of order" | true             | true
-  too_close       | "Too close"    | true             | true
-  unchecked       | "Unchecked"    | false            | true
-  below_pickup    | "Below pickup" | false            | false
-  clear           | "Clear"        | false            | false
+// The worst comes first. A tie is out of order, since the upper device opens too. A risk is said of
+// a whole fault, and never of a pair.
+pub table Verdict | label: Str                  | is_flagged: Bool | is_risk: Bool | is_trouble: Bool {
+  not_cleared     | "Nothing clears this fault" | false            | true          | true
+  out_of_order    | "Out of order"              | true             | false         | true
+  no_backup       | "No backup"                 | false            | true          | true
+  too_close       | "Too close"                 | true             | false         | true
+  unchecked       | "Unchecked"                 | false            | false         | true
+  below_pickup    | "Below pickup"              | false            | false         | false
+  clear           | "Clear"                     | false            | false         | false
 }
 
 // `margin` is how long after the lower device the upper one would act, if both have a time.
@@ -170,7 +173,7 @@ pub proof fn verdicts_are_right(network: Network, margins: Margins, pair: Pair) 
       and (verdict == :out_of_order) == (next <= first)
   }
 
-  claim verdict.is_flagged == (verdict is :out_of_order | :too_close)
+  claim verdict.is_flagged == (verdict is :out_of_order | :too_close) and not verdict.is_risk
 
   // The harm: a pair is never called clear if the upper device might open with the lower or sooner.
   claim if verdict == :clear {

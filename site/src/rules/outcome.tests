@@ -1,6 +1,6 @@
 import ./curve { Curve }
 import ./device { Device }
-import ./helpers { breaker, fuse, village }
+import ./helpers { breaker, fuse, relay_breaker, village }
 import ./margins { Margins, check_all, checks_of }
 
 fn outcome_of(network: Network, section: Size) -> Outcome {
@@ -50,4 +50,32 @@ test "an upset's count isn't given as certain while a device above it is uncheck
   expect outcome_of(network, 2).detail
     == "The wrong device opens, though it cuts off no more customers. The count isn't certain, since "
       + "500\u{a0}A is beyond what's entered for B0, which might act sooner."
+}
+
+// Each relay feeds the next. At 500 A, a pickup of 10 is beyond its curve and one of 600 isn't
+// reached.
+fn outcome_under(pickups: [Int]) -> Outcome {
+  rows: List<(Size, Device)> = List.filled_by(
+    pickups.size,
+    at => (at, Device { ..relay_breaker(at, pickups[at]), faults: [500] }),
+  )
+  outcome_of(Network(rows), pickups.size - 1)
+}
+
+test "a fault is only at risk if no device above it is unchecked" {
+  expect outcome_under([600, 600]).verdict == :not_cleared
+  expect outcome_under([600, 200]).verdict == :no_backup
+  expect outcome_under([10, 600, 200]).verdict == :unchecked
+  expect outcome_under([10, 600]).detail
+    == "500\u{a0}A is beyond what's entered for B0, and no other device sees it."
+}
+
+test "a relay that doesn't see the fault casts no doubt, unless one above it does see it" {
+  expect outcome_under([600, 300, 200]).headline == "B2 trips first, as it should"
+  expect outcome_under([300, 600, 200]).verdict == :too_close
+}
+
+test "a race is out of order if the nearest doesn't see the fault and another opens" {
+  expect outcome_under([10, 300, 600]).headline == "B1 trips instead of B2"
+  expect outcome_under([10, 300, 600]).detail.contains("The count isn't certain")
 }

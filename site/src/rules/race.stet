@@ -1,13 +1,19 @@
 // Races the devices that carry one fault, to find which opens and who loses power.
-import ./margins { Margins, Pair, check }
+import ./margins { Margins, Pair, Verdict, check, is_beyond }
 import ./network { Network }
 import ./units { Amps }
 
 pub data Finisher { at: Size, time: Int }
 
 // `finishers` has the fastest first. The devices whose curves don't reach the current are
-// `unchecked`, and any of them might really be faster.
-pub data Race { section: Size, amps: Amps, finishers: List<Finisher>, unchecked: List<Size> }
+// `unchecked`, and any of them might really be faster. Those that are `below_pickup` never open.
+pub data Race {
+  section: Size,
+  amps: Amps,
+  finishers: List<Finisher>,
+  unchecked: List<Size>,
+  below_pickup: List<Size>,
+}
 
 pub fn Race.new(network: Network, section: Size, amps: Amps) -> Race {
   require section < network.size()
@@ -19,7 +25,13 @@ pub fn Race.new(network: Network, section: Size, amps: Amps) -> Race {
 
   claim every at in 0..network.size() {
     result.unchecked.has(at)
-      == (network.feeds(at, section) and network.devices[at].trip_time(amps) is none)
+      == (network.feeds(at, section) and is_beyond(network.devices[at], amps))
+  }
+
+  claim every at in result.below_pickup { network.feeds(at, section) }
+  claim every at in 0..network.size() {
+    result.below_pickup.has(at)
+      == (network.feeds(at, section) and network.devices[at].curve.is_below_pickup(amps))
   }
 
   claim every at in 0..network.size() {
@@ -33,15 +45,19 @@ pub fn Race.new(network: Network, section: Size, amps: Amps) -> Race {
     every earlier in 0..later { is_ahead(result.finishers[earlier], result.finishers[later]) }
   }
 
-  var finishers = List<Finisher>(), unchecked = List<Size>()
+  var finishers = List<Finisher>(), unchecked = List<Size>(), below_pickup = List<Size>()
   path = network.path(section)
   for i, at in path {
     invariant finishers.all_distinct(it => it.at)
     invariant every it in finishers { path[..i].has(it.at) }
 
-    // Each device that's done is in one list or the other.
+    // Each device that's done is in one of the lists.
     invariant every done in path[..i] {
-      if network.devices[done].trip_time(amps) is none { unchecked.has(done) }
+      if is_beyond(network.devices[done], amps) { unchecked.has(done) }
+    }
+
+    invariant every done in path[..i] {
+      if network.devices[done].curve.is_below_pickup(amps) { below_pickup.has(done) }
     }
 
     invariant every done in path[..i] {
@@ -52,12 +68,13 @@ pub fn Race.new(network: Network, section: Size, amps: Amps) -> Race {
 
     match network.devices[at].trip_time(amps) {
       some(time) => finishers.push(Finisher { at, time })
+      none if network.devices[at].curve.is_below_pickup(amps) => below_pickup.push(at)
       none => unchecked.push(at)
     }
   }
 
   finishers.sort_by(it => (it.time, it.at))
-  Race { section, amps, finishers, unchecked }
+  Race { section, amps, finishers, unchecked, below_pickup }
 }
 
 spec fn is_ahead(a: Finisher, b: Finisher) -> Bool {
@@ -68,6 +85,15 @@ pub fn Race.winner(self) -> Finisher? { @finishers.first() }
 
 // The device that clears the fault if the winner fails to open.
 pub fn Race.backup(self) -> Finisher? { @finishers.get(1) }
+
+pub fn Race.risk(self) -> Verdict? {
+  if not @unchecked.is_empty() { return none }
+  match @finishers.size {
+    0 => Verdict.not_cleared
+    1 if not @below_pickup.is_empty() => Verdict.no_backup
+    else => none
+  }
+}
 
 pub fn Race.time_of(self, at: Size) -> Int? { @finishers.first_where(it => it.at == at)?.time }
 
@@ -158,6 +184,42 @@ pub proof fn outages_add_up(network: Network, section: Size, amps: Amps) {
 
     prove race.needless_outage(network)
       == sections.sum(at => between(network, winner.at, section, at))
+  }
+}
+
+spec fn sees(network: Network, section: Size, amps: Amps, at: Int) -> Bool {
+  network.feeds(at, section) and not network.devices[at].curve.is_below_pickup(amps)
+}
+
+pub spec fn is_all_checked(network: Network, section: Size, amps: Amps) -> Bool {
+  every top in 0..=section {
+    if network.feeds(top, section) { not is_beyond(network.devices[top], amps) }
+  }
+}
+
+pub proof fn risks_are_right(network: Network, section: Size, amps: Amps) {
+  require section < network.size()
+
+  spec race = Race(network, section, amps)
+  spec is_checked = is_all_checked(network, section, amps)
+  spec is_seen = any at in 0..=section { sees(network, section, amps, at) }
+  spec is_seen_twice = any lower in 0..=section {
+    any upper in 0..lower {
+      sees(network, section, amps, lower) and sees(network, section, amps, upper)
+    }
+  }
+
+  spec has_two = any upper in 0..section { network.feeds(upper, section) }
+
+  claim (race.risk() == Verdict.not_cleared) == (is_checked and not is_seen)
+  claim (race.risk() == Verdict.no_backup)
+    == (is_checked and has_two and is_seen and not is_seen_twice)
+  claim if race.risk() is some(risk) { risk is :not_cleared | :no_backup }
+  claim if race.risk() == Verdict.not_cleared { race.customers_off(network) == 0 }
+
+  // The harm: a relay is never shown to open at or below its pickup.
+  claim every at, device in network.devices {
+    if device.curve is :relay(relay) and amps <= relay.pickup { not race.opens(at) }
   }
 }
 

@@ -41,15 +41,12 @@ view Result(race: Race) {
       for at in workspace.network.path(race.section) { <Lane race={race} at={at}/> }
     </ol>
     <dl class="podium ending">
-      <Place title="Winner" finisher={race.winner()} is_sure={race.unchecked.is_empty()}/>
-      <Place
-        title="Backup, if that fails"
-        finisher={race.backup()}
-        is_sure={race.unchecked.is_empty()}
-      />
+      <Place title="Winner" finisher={race.winner()} race={race}/>
+      <Place title="Backup, if that fails" finisher={race.backup()} race={race}/>
     </dl>
     <ul class="findings ending">
-      for i, check in @checks.filter(it => it.verdict != :clear) key i {
+      for at in workspace.network.path(race.section) { <ElementNote race={race} at={at}/> }
+      for i, check in @checks.filter(it => it.verdict.is_trouble) key i {
         <li><VerdictIcon verdict={check.verdict}/>{describe(workspace.network, check)}</li>
       }
     </ul>
@@ -67,6 +64,9 @@ view Lane(race: Race, at: Size) {
       percent = 100.0 * playback.progress * F64(winner.time) / F64(time)
       <span class="track"><span class="travel" style.width="{percent.round_to(1)}%"></span></span>
       <span class="time" class.won={playback.is_over and race.opens(at)}>{seconds_text(time)}</span>
+    } else if race.below_pickup.has(at) {
+      <span class="track"></span>
+      <span class="time">"Below pickup"</span>
     } else {
       <span class="track beyond"></span>
       <span class="time">"Unchecked"</span>
@@ -74,7 +74,22 @@ view Lane(race: Race, at: Size) {
   </li>
 }
 
-view Place(title: Str, finisher: Finisher?, is_sure: Bool) {
+view ElementNote(race: Race, at: Size) {
+  device = workspace.network.devices.get(at) else return
+  time = race.time_of(at) else return
+  verb = if race.opens(at) { "opens" } else { "would open" }
+
+  if device.is_instant(race.amps) {
+    <li>
+      <span class="verdict-icon muted"><Icon name={icons.zap}/></span>
+      "{device.name} {verb} in {seconds_text(time)}, by its instantaneous element."
+    </li>
+  }
+}
+
+view Place(title: Str, finisher: Finisher?, race: Race) {
+  is_sure = race.unchecked.is_empty()
+
   <div>
     <dt class="hint">{title}</dt>
     if finisher is some(it) {
@@ -85,7 +100,11 @@ view Place(title: Str, finisher: Finisher?, is_sure: Bool) {
     } else {
       <dd>
         <b>
-          if is_sure { "None in this study" } else { "Unknown" }
+          match race.risk() {
+            some(:no_backup) => "No backup"
+            some(_) => "None"
+            none => if is_sure { "None in this study" } else { "Unknown" }
+          }
         </b>
       </dd>
     }

@@ -1,5 +1,6 @@
 import test_tabs { css, open_tab, wait }
-import ./helpers { enter, open_device, strike }
+import ../rules/relay { Element }
+import ./helpers { enter, feeder_relay, main_relay, open_chain, open_device, strike }
 
 with test_tabs
 
@@ -64,4 +65,66 @@ test "a winner and a backup aren't given as certain while a device is unchecked"
   strike(tab, "9,000 A fault on Lighthouse")
   expect tab.texts(css(".podium dd"))
     == ["Incomer (not certain)", "1,562 customers cut off", "Unknown"]
+}
+
+test "a lone relay clears what's above its pickup, up to 30 times that" {
+  tab = open_chain([feeder_relay([200, 201, 250, 2000, 6000, 6001])])
+  tab.set_reduced_motion(true)
+  for (amps, time, headline) in [
+    ("200", "Below pickup", "Nothing clears this fault"),
+    ("201", "270.00 s", "Feeder trips first, as it should"),
+    ("250", "5.40 s", "Feeder trips first, as it should"),
+    ("2,000", "0.15 s", "Feeder trips first, as it should"),
+    ("6,000", "0.047 s", "Feeder trips first, as it should"),
+    ("6,001", "Unchecked", "This fault can't be checked"),
+  ] {
+    tab.click("{amps} A fault on Feeder")
+    expect tab.texts(css(".lane .time")) == [time] and tab.texts(css(".outcome h2")) == [headline]
+  }
+}
+
+test "a fault that neither relay sees cuts off nobody, and one that one sees has no backup" {
+  tab = open_chain([main_relay(delay: 500), feeder_relay([150, 500, 3600])])
+  strike(tab, "150 A fault on Feeder")
+  expect tab.is_visible("Nothing clears this fault")
+  expect tab.texts(css(".power-count")) == ["600 of 600 have power"]
+
+  strike(tab, "500 A fault on Feeder")
+  expect tab.is_visible("Feeder trips, but has no backup")
+  expect tab.texts(css(".lane .time")) == ["Below pickup", "0.90 s"]
+  expect tab.texts(css(".podium dd")) == ["Feeder", "100 customers cut off", "No backup"]
+  expect tab.texts(css(".power-count")) == ["500 of 600 have power"]
+  expect tab.count(css(".race .findings li")) == 0
+
+  strike(tab, "3,600 A fault on Feeder")
+  expect tab.is_visible("Feeder trips first, as it should")
+  expect tab.texts(css(".lane .time")) == ["0.77 s", "0.079 s"]
+}
+
+test "a fault that only the upper relay sees is out of order, with no backup" {
+  tab = open_chain([main_relay(pickup: 300), feeder_relay([400, 3000], pickup: 500)])
+  strike(tab, "400 A fault on Feeder")
+  expect tab.texts(css(".outcome:has([aria-label='Out of order']) > *")) == [
+    "Main trips instead of Feeder",
+    "The wrong device opens, and cuts off 500 customers needlessly.",
+  ]
+  expect tab.texts(css(".lane .time")) == ["4.05 s", "Below pickup"]
+  expect tab.texts(css(".podium dd")) == ["Main", "600 customers cut off", "No backup"]
+  expect tab.texts(css(".race .findings li"))
+    == ["Main sees this fault, but it's below the pickup of Feeder, which should act first."]
+}
+
+test "the race says when an instantaneous element acts, and not when the curve is sooner" {
+  tab = open_chain([
+    main_relay(delay: 500, element: Element { amps: 5500, time: 400 }),
+    feeder_relay([1500, 5000, 6000], element: Element { amps: 5000, time: 50 }),
+  ])
+  strike(tab, "1,500 A fault on Feeder")
+  expect tab.count(css(".race .findings li")) == 0
+  strike(tab, "5,000 A fault on Feeder")
+  expect tab.texts(css(".race .findings li"))
+    == ["Feeder opens in 0.05 s, by its instantaneous element."]
+  strike(tab, "6,000 A fault on Feeder")
+  expect tab.texts(css(".race .findings li"))
+    == ["Main would open in 0.40 s, by its instantaneous element."]
 }
