@@ -76,3 +76,29 @@ pub fn grown(sprouts: [Sprout]) -> Network {
 
   Network(rows)
 }
+
+// `pickup` and `element` choose settings for a breaker, so that each of the two faults can be below
+// pickup, beyond the curve, or on either side of the element.
+pub data RelaySprout { sprout: Sprout, pickup: Tenths, element: Tenths }
+
+pub fn grown_with_relays(sprouts: [RelaySprout]) -> Network {
+  network = grown(sprouts.map(it => it.sprout))
+  var rows = List<(Size, Device)>()
+  for at, device in network.devices {
+    RelaySprout { pickup: pickup_choice, element: element_choice, .. } = sprouts[at]
+    pickup: Pickup = [200, 200, 250, 250, 300, 200, 250, 100, 500, 600, 5000][pickup_choice]
+    amps = if element_choice % 3 == 0 { pickup + 1 } else { max(pickup + 1, 5000) }
+    element: Element? = if element_choice < 3 {
+      none
+    } else {
+      Element { amps, time: (element_choice - 2) * 100 }
+    }
+
+    curve = relay_breaker(0, pickup, element: element).curve
+    rows.push(
+      (network.depths[at], if device.kind is :fuse { device } else { Device { ..device, curve } })
+    )
+  }
+
+  Network(rows)
+}

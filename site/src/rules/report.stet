@@ -1,7 +1,9 @@
 // The study's results as rows to read, and their totals.
 import fields
+import ./device { Device }
 import ./margins { Check, Margins, Pair, Verdict, check, check_all, is_beyond, is_upstream_pair }
 import ./network { Network }
+import ./race { Race }
 import ./study { Fault }
 import ./units { Amps, Seconds }
 
@@ -33,8 +35,8 @@ spec fn shows(row: Finding, network: Network, found: Check) -> Bool {
 }
 
 pub fn findings(network: Network, checks: [Check]) -> List<Finding> {
-  claim result.size == checks.size + unpaired_count(network)
-  claim reports_unpaired(result, network)
+  claim result.size == checks.size + unpaired_count(network) + risk_count(network)
+  claim reports_unpaired(result, network) and reports_risks(result, network)
   claim every found in checks {
     any row in result { shows(row, network, found) }
   }
@@ -42,10 +44,13 @@ pub fn findings(network: Network, checks: [Check]) -> List<Finding> {
   claim tally(result).flagged == checks.count(it => it.verdict.is_flagged)
   claim tally(result).clear == checks.count(it => it.verdict == :clear)
   claim tally(result).below_pickup == checks.count(it => it.verdict == :below_pickup)
+  claim tally(result).at_risk == checks.count(it => it.verdict.is_risk) + risk_count(network)
   claim tally(result).unchecked
     == checks.count(it => it.verdict == :unchecked) + unpaired_count(network)
 
-  unpaired_findings(network) + checks.map(found => finding_of(network, found))
+  unpaired_findings(network)
+    + risk_findings(network)
+    + checks.map(found => finding_of(network, found))
 }
 
 fn finding_of(network: Network, found: Check) -> Finding {
@@ -73,18 +78,17 @@ fn unpaired_findings(network: Network) -> List<Finding> {
   for at, device in network.devices {
     for amps in device.faults {
       if network.depths[at] > 0 or not device.curve.is_beyond(amps) { continue }
-      fault = Fault { device_id: device.id, amps }
-      found.push(Finding {
-        id: "{at} {amps}",
-        fault,
-        section: device.name,
-        lower: device.name,
-        verdict: :unchecked,
-      })
+      found.push(fault_finding(at, device, amps, :unchecked))
     }
   }
 
   found
+}
+
+// A row about a whole fault, and not a pair.
+fn fault_finding(at: Size, device: Device, amps: Amps, verdict: Verdict) -> Finding {
+  fault = Fault { device_id: device.id, amps }
+  Finding { id: "{at} {amps}", fault, section: device.name, lower: device.name, verdict }
 }
 
 spec fn reports_unpaired(rows: [Finding], network: Network) -> Bool {
@@ -108,6 +112,49 @@ spec fn unpaired_at(network: Network, at: Int) -> Int {
   network.devices[at].faults.count(amps => is_beyond(network.devices[at], amps))
 }
 
+fn risk_findings(network: Network) -> List<Finding> {
+  claim every row in result { row.verdict is :not_cleared | :no_backup }
+  claim result.size == risk_count(network)
+  claim reports_risks(result, network)
+
+  var found = List<Finding>()
+  for at, device in network.devices {
+    for amps in device.faults {
+      risk = risk_of(network, at, amps) else continue
+      found.push(fault_finding(at, device, amps, risk))
+    }
+  }
+
+  found
+}
+
+fn risk_of(network: Network, section: Size, amps: Amps) -> Verdict? {
+  require section < network.size()
+
+  Race(network, section, amps).risk()
+}
+
+spec fn reports_risks(rows: [Finding], network: Network) -> Bool {
+  every at, device in network.devices {
+    every amps in device.faults {
+      if risk_of(network, at, amps) is some(risk) {
+        any row in rows {
+          row.fault == Fault { device_id: device.id, amps } and row.verdict == risk
+        }
+      }
+    }
+  }
+}
+
+spec fn risk_count(network: Network) -> Int {
+  range_list(0, network.size()).sum(at => risks_at(network, at))
+}
+
+spec fn risks_at(network: Network, at: Int) -> Int {
+  device = network.devices.get(at) else return 0
+  device.faults.count(amps => risk_of(network, at, amps) is not none)
+}
+
 // Returns the worst verdict of each fault that's in trouble.
 pub fn troubled_faults(rows: [Finding]) -> Map<Fault, Verdict> {
   claim every row in rows {
@@ -129,16 +176,24 @@ pub fn troubled_faults(rows: [Finding]) -> Map<Fault, Verdict> {
   worst
 }
 
-pub data Tally { flagged: Size, unchecked: Size, clear: Size, below_pickup: Size = 0 }
+pub data Tally {
+  flagged: Size,
+  unchecked: Size,
+  clear: Size,
+  below_pickup: Size = 0,
+  at_risk: Size = 0,
+}
 
 pub fn tally(rows: [Finding]) -> Tally {
-  claim result.flagged + result.unchecked + result.clear + result.below_pickup == rows.size
+  claim result.flagged + result.unchecked + result.clear + result.below_pickup + result.at_risk
+    == rows.size
 
   Tally {
     flagged: rows.count(it => it.verdict.is_flagged),
     unchecked: rows.count(it => it.verdict == :unchecked),
     clear: rows.count(it => it.verdict == :clear),
     below_pickup: rows.count(it => it.verdict == :below_pickup),
+    at_risk: rows.count(it => it.verdict.is_risk),
   }
 }
 
@@ -191,4 +246,21 @@ pub proof fn currents_beyond_a_curve_are_reported(
     upper = if top == section { parent } else { top }
     every_pair_is_reported(rows, network, margins, Pair { section, amps, lower: section, upper })
   }
+}
+
+// The harm: a fault that's at risk never leaves its total at zero, or goes unmarked.
+pub proof fn risks_are_reported(
+  rows: [Finding],
+  network: Network,
+  margins: Margins,
+  section: Size,
+  amps: Amps,
+) {
+  require are_findings(rows, network, margins)
+  require section < network.size() and network.devices[section].faults.has(amps)
+  require Race(network, section, amps).risk() is not none
+
+  spec fault = Fault { device_id: network.devices[section].id, amps }
+
+  claim tally(rows).at_risk > 0 and troubled_faults(rows).has(fault)
 }

@@ -63,3 +63,22 @@ test "a pair below pickup has a row and a total, but doesn't mark its fault" {
     == ["Feeder", "500 A", "Feeder", "Main", "–", "0.30 s", "Below pickup"]
   expect tab.count(css(":is(.fault, .device-row) .verdict-icon")) == 0
 }
+
+test "each fault at risk has a row, a mark and a place in the totals" {
+  tab = open_chain([main_relay(delay: 500), feeder_relay([150, 500, 3600])])
+  tab.click("All margins")
+  expect totals(tab) == "0 flagged, 0 unchecked, 1 clear, 2 below pickup, 2 at risk"
+  expect tab.texts(css("tbody :is(td, th)")).chunks(7).map(cells => cells.join(" | "))[..2] == [
+    "Feeder | 150 A | Feeder | – | – | – | Nothing clears this fault",
+    "Feeder | 500 A | Feeder | – | – | – | No backup",
+  ]
+  expect tab.texts(css(".fault:has([aria-label='Nothing clears this fault'])")) == ["150 A"]
+  expect tab.texts(css(".fault:has([aria-label='No backup'])")) == ["500 A"]
+  expect tab.texts(css(".device-row:has([aria-label='Nothing clears this fault']) .name"))
+    == ["Feeder"]
+}
+
+test "a fault that's both out of order and at risk is counted as both" {
+  tab = open_chain([main_relay(pickup: 300), feeder_relay([400, 3000], pickup: 500)])
+  expect totals(tab) == "2 flagged, 0 unchecked, 0 clear, 1 at risk"
+}
