@@ -88,7 +88,12 @@ pub fn Device.trip_time(self, amps: Amps) -> Int? {
     result is none
   }
 
-  (try @curve.timing_at(amps)).with_delay(@delay())
+  @time_with(@delay(), amps)
+}
+
+// The time that it would have with this delay.
+pub fn Device.time_with(self, delay: Millis, amps: Amps) -> Int? {
+  (try @curve.timing_at(amps)).with_delay(delay)
 }
 
 spec fn reached_element(curve: Curve, amps: Amps) -> Element? {

@@ -5,14 +5,24 @@
 // the ends inward. Alone, that could push a breaker up against a locked one above it, and so trade
 // a small outage for a large one. A first pass outward therefore gives each device a ceiling.
 // A device doesn't chase a pair that would be out of order even there, which would only prolong
-// faults.
+// faults. Nor does it wait longer once its instantaneous element has taken over from its delay.
+import ./curve { Timing }
+import ./margins { Margin }
 import ./units { Millis }
 
-pub type Gap = Int where -100_000_000 <= it <= 100_000_000
+// At one current, the device at `upper` should open at least `margin` after the one at `lower`.
+pub data Need {
+  lower: Size,
+  upper: Size,
+  lower_timing: Timing,
+  upper_timing: Timing,
+  margin: Margin,
+} where upper < lower
 
-// The delay at `upper` should be at least `gap` longer than the one at `lower`. If it's just `tie`
-// longer, the two devices open together.
-pub data Need { lower: Size, upper: Size, tie: Gap, gap: Gap } where upper < lower and tie < gap
+// How long after the lower device the upper one opens, if they have these delays.
+pub fn Need.gap(self, upper_delay: Millis, lower_delay: Millis) -> Int {
+  @upper_timing.with_delay(upper_delay) - @lower_timing.with_delay(lower_delay)
+}
 
 pub type Problem {
   pub readonly present: List<Millis>,
@@ -38,34 +48,34 @@ pub fn Problem.new(
 }
 
 pub spec fn is_met(need: Need, delays: [Millis]) -> Bool {
-  delays[need.upper] - delays[need.lower] >= need.gap
+  need.gap(delays[need.upper], delays[need.lower]) >= need.margin
 }
 
 pub spec fn Problem.allows(self, delays: [Millis]) -> Bool {
   delays.size == @present.size and every at in 0..delays.size { @choices[at].has(delays[at]) }
 }
 
-// What has to be left of a gap: all of it if it's there now, or if giving the upper device
+// What has to be left of a gap: the whole margin if it's there now, or if giving the upper device
 // `upper_delay` would open it, and otherwise as much as there is.
 pub fn Problem.gap_to_keep(self, need: Need, upper_delay: Millis) -> Int {
   require need.lower < @present.size
 
-  if Int(upper_delay) - @present[need.lower] >= need.gap { return need.gap }
-  min(Int(need.gap), Int(@present[need.upper]) - @present[need.lower])
+  if need.gap(upper_delay, @present[need.lower]) >= need.margin { return need.margin }
+  min(Int(need.margin), need.gap(@present[need.upper], @present[need.lower]))
 }
 
-// What's worth waiting for, if the delays can be `widest` apart: the whole gap if that puts the
-// pair in order, and otherwise only as much as there is now.
+// What's worth waiting for, if the gap can be as much as `widest`: the whole margin if that puts
+// the pair in order, and otherwise only as much as there is now.
 pub fn Problem.gap_to_seek(self, need: Need, widest: Int) -> Int {
   require need.lower < @present.size
 
-  if widest > need.tie { return need.gap }
-  min(Int(need.gap), Int(@present[need.upper]) - @present[need.lower])
+  if widest > 0 { return need.margin }
+  min(Int(need.margin), need.gap(@present[need.upper], @present[need.lower]))
 }
 
 pub spec fn Problem.is_harmless(self, delays: [Millis]) -> Bool {
   @allows(delays) and every need in @needs {
-    delays[need.upper] - delays[need.lower] >= @gap_to_keep(need, delays[need.upper])
+    need.gap(delays[need.upper], delays[need.lower]) >= @gap_to_keep(need, delays[need.upper])
   }
 }
 
@@ -103,7 +113,12 @@ fn Problem.ceilings(self) -> List<Millis> {
 fn Problem.most_for(self, need: Need, ceilings: [Millis]) -> Int {
   require need.lower < @present.size and ceilings.size == @present.size
 
-  ceilings[need.upper] - @gap_to_keep(need, ceilings[need.upper])
+  ceiling = ceilings[need.upper]
+  latest = need.upper_timing.with_delay(ceiling) - @gap_to_keep(need, ceiling)
+
+  // If its instantaneous element is soon enough, so is any delay.
+  if need.lower_timing.instant is some(instant) and instant <= latest { return Int.max_value() }
+  latest - need.lower_timing.on_curve
 }
 
 spec fn Problem.fits_under(self, at: Size, step: Millis, ceilings: [Millis]) -> Bool {
@@ -131,7 +146,11 @@ fn Problem.longest_under(self, at: Size, ceilings: [Millis]) -> Millis {
 fn Problem.least_for(self, need: Need, delays: [Millis], ceiling: Millis) -> Int {
   require need.lower < @present.size and delays.size == @present.size
 
-  delays[need.lower] + @gap_to_seek(need, Int(ceiling) - delays[need.lower])
+  gap = @gap_to_seek(need, need.gap(ceiling, delays[need.lower]))
+  wanted = need.lower_timing.with_delay(delays[need.lower]) + gap
+
+  // A shorter step may open it as late as its ceiling does, if its instantaneous element acts.
+  min(wanted, need.upper_timing.with_delay(ceiling)) - need.upper_timing.on_curve
 }
 
 spec fn Problem.waits_enough(
@@ -146,7 +165,7 @@ spec fn Problem.waits_enough(
   }
 }
 
-// If no step up to the ceiling waits long enough, the ceiling comes closest.
+// The ceiling always waits enough, since no need asks for more than it gives.
 fn Problem.shortest_over(self, at: Size, delays: [Millis], ceiling: Millis) -> Millis {
   require at < @present.size and delays.size == @present.size
   claim result <= ceiling
@@ -174,7 +193,9 @@ pub spec fn Problem.has_no_step_to_spare(self, at: Int, delays: [Millis]) -> Boo
   every step in @choices[at] {
     step >= delays[at] or any need in @needs {
       need.upper == at
-        and step - delays[need.lower] < @gap_to_seek(need, delays[at] - delays[need.lower])
+        and need.gap(step, delays[need.lower]) < need.gap(delays[at], delays[need.lower])
+        and need.gap(step, delays[need.lower])
+          < @gap_to_seek(need, need.gap(delays[at], delays[need.lower]))
     }
   }
 }
@@ -184,12 +205,13 @@ pub fn Problem.solve(self) -> List<Millis> {
 
   // A need that the lower device's present delay would meet isn't spoiled by slowing that device.
   claim every need in @needs {
-    if result[need.upper] - @present[need.lower] >= need.gap { is_met(need, result) }
+    if need.gap(result[need.upper], @present[need.lower]) >= need.margin { is_met(need, result) }
   }
 
   claim every at in 0..result.size { @is_in_a_need(at) or result[at] == @present[at] }
 
-  // Any shorter step would fall short for a pair that ends up in order, or would shrink a gap.
+  // Any shorter step would narrow a gap, and so fall short for a pair that ends up in order, or
+  // leave less than there was.
   claim every at in 0..result.size {
     if @is_in_a_need(at) { @has_no_step_to_spare(at, result) }
   }
@@ -206,14 +228,14 @@ pub fn Problem.solve(self) -> List<Millis> {
   ceilings = @ceilings()
   var delays = ceilings
   for at in reverse 0..@present.size {
-    // This is why no harm is done. A device either waits long enough, or is at its ceiling while
-    // those below it are at most at theirs.
+    // This is why no harm is done. A device either waits long enough, or opens as late as at its
+    // ceiling while those below it are at most at theirs.
     invariant every i in 0..@present.size { delays[i] <= ceilings[i] }
 
     // So each gap that's to be kept is kept, below the devices that are done.
     invariant every need in @needs {
       if need.upper > at {
-        delays[need.upper] - delays[need.lower] >= @gap_to_keep(need, delays[need.upper])
+        need.gap(delays[need.upper], delays[need.lower]) >= @gap_to_keep(need, delays[need.upper])
       }
     }
 

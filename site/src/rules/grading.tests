@@ -1,11 +1,20 @@
 const tenths: List<Millis> = [0, 100, 200, 300, 400, 500, 600, 700, 800, 900]
 
 // Each pair needs a margin of 500 ms.
-fn chain(upper_gap: Gap, lower_gap: Gap) -> List<Need> {
-  [
-    Need { lower: 1, upper: 0, tie: upper_gap - 500, gap: upper_gap },
-    Need { lower: 2, upper: 1, tie: lower_gap - 500, gap: lower_gap },
-  ]
+fn chain(upper_gap: Int, lower_gap: Int) -> List<Need> {
+  [need_for(1, upper_gap), need_for(2, lower_gap)]
+}
+
+// The device above `lower` needs a delay that's `gap` longer.
+fn need_for(lower: Size, gap: Int) -> Need {
+  lower_timing = Timing { on_curve: 500 + gap }
+  Need {
+    lower,
+    upper: lower - 1,
+    lower_timing,
+    upper_timing: Timing { on_curve: 1000 },
+    margin: 500,
+  }
 }
 
 test "delays add up from the end, each rounded up to a step" {

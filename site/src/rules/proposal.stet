@@ -2,7 +2,7 @@
 import ./device { Delay, Device }
 import ./grading { Need, Problem, is_met }
 import ./margins {
-  Margins, Pair, check, is_checked_couple, is_upstream_pair, pairs, unchecked_below,
+  Check, Margins, Pair, check, is_checked_couple, is_upstream_pair, pairs, unchecked_below,
 }
 import ./network { Network }
 import ./units { Millis }
@@ -41,30 +41,45 @@ pub spec fn has_no_flags(network: Network, margins: Margins) -> Bool {
   }
 }
 
-spec fn is_in_a_checked_pair(network: Network, margins: Margins, at: Int) -> Bool {
-  any pair: Pair {
-    is_upstream_pair(network, pair)
-      and (pair.lower == at or pair.upper == at)
-      and check(network, margins, pair).verdict != :unchecked
+// A pair is timed if both of its devices have a time. No delay changes the verdict of any other.
+spec fn is_timed_flag(found: Check) -> Bool {
+  found.margin is not none and found.verdict.is_flagged
+}
+
+spec fn has_no_timed_flags(network: Network, margins: Margins) -> Bool {
+  every pair: Pair {
+    if is_upstream_pair(network, pair) { not is_timed_flag(check(network, margins, pair)) }
   }
 }
 
-// If the device at `at` were `sooner` ms faster than in `after`, a pair below it would be flagged.
-// That pair either is in order in `after`, or would have a smaller gap than it had `before`.
+spec fn is_in_a_timed_pair(network: Network, margins: Margins, at: Int) -> Bool {
+  any pair: Pair {
+    is_upstream_pair(network, pair)
+      and (pair.lower == at or pair.upper == at)
+      and check(network, margins, pair).margin is not none
+  }
+}
+
+// If the device at `at` had `step` for its delay, a pair below it would be flagged, with a smaller
+// gap than in `after`. That pair either is in order in `after`, or would have a smaller gap than it
+// had `before`.
 spec fn needs_its_delay(
   before: Network,
   after: Network,
   margins: Margins,
   at: Int,
-  sooner: Int,
+  step: Millis,
 ) -> Bool {
   any pair: Pair {
     is_upstream_pair(before, pair)
       and pair.upper == at
       and check(before, margins, pair).margin is some(was)
       and check(after, margins, pair).margin is some(gap)
-      and gap - sooner < margins.after(before.devices[pair.lower])
-      and (gap > 0 or gap - sooner < was)
+      and before.devices[at].time_with(step, pair.amps) is some(next)
+      and after.devices[pair.lower].trip_time(pair.amps) is some(first)
+      and next - first < gap
+      and next - first < margins.after(before.devices[pair.lower])
+      and (gap > 0 or next - first < was)
   }
 }
 
@@ -83,39 +98,46 @@ pub fn propose(network: Network, margins: Margins) -> Network {
     }
   }
 
+  claim every pair: Pair {
+    if is_upstream_pair(network, pair) and check(network, margins, pair).margin is none {
+      check(result, margins, pair) == check(network, margins, pair)
+    }
+  }
+
   // The harm: a breaker is never slowed into the margin of a device above it. So a pair that's left
   // flagged would be flagged even if its lower device had kept its old delay.
   claim every pair: Pair {
     if is_upstream_pair(network, pair) and check(result, margins, pair).margin is some(after) {
       after >= margins.after(network.devices[pair.lower])
-        or after + result.devices[pair.lower].delay() - network.devices[pair.lower].delay()
-          < margins.after(network.devices[pair.lower])
+        or (result.devices[pair.upper].trip_time(pair.amps) is some(next)
+          and network.devices[pair.lower].trip_time(pair.amps) is some(first)
+          and next - first < margins.after(network.devices[pair.lower]))
     }
   }
 
   // The harm: faults are never prolonged for a pair that stays out of order, except to keep its
-  // gap.
+  // gap, nor by a step that doesn't help.
   claim every at, device in network.devices {
     every step in device.choices() {
       if device.delay() <= step < result.devices[at].delay() {
-        needs_its_delay(network, result, margins, at, result.devices[at].delay() - step)
+        needs_its_delay(network, result, margins, at, step)
       }
     }
   }
 
   // The harm: a delay that someone chose is never changed with nothing to go on.
   claim every at in 0..network.size() {
-    is_in_a_checked_pair(network, margins, at) or result.devices[at] == network.devices[at]
+    is_in_a_timed_pair(network, margins, at) or result.devices[at] == network.devices[at]
   }
 
-  // If any permitted settings clear every flag, then so does the proposal, with no delay in a
-  // checked pair longer.
+  // If any permitted settings clear every timed flag, then so does the proposal, with no delay in a
+  // timed pair longer.
   claim every other: Network {
     if is_regrading(network, other)
         and shortens_only_checked(network, other, margins)
-        and has_no_flags(other, margins) {
-      has_no_flags(result, margins) and every at in 0..network.size() {
-        if is_in_a_checked_pair(network, margins, at) {
+        and has_no_timed_flags(other, margins) {
+      has_no_timed_flags(result, margins) and every at in 0..network.size() {
+        if is_in_a_timed_pair(network, margins, at) {
           result.devices[at].delay() <= other.devices[at].delay()
         }
       }
@@ -127,13 +149,13 @@ pub fn propose(network: Network, margins: Margins) -> Network {
   proposed = network.with_delays(delays)
   prove is_regrading(network, proposed) and delays_of(proposed) == delays
   prove every at in 0..network.size() {
-    is_in_a_checked_pair(network, margins, at) == problem.is_in_a_need(at)
+    is_in_a_timed_pair(network, margins, at) == problem.is_in_a_need(at)
   }
 
   prove every at, device in network.devices {
     every step in device.choices() {
       if device.delay() <= step < proposed.devices[at].delay() {
-        needs_its_delay(network, proposed, margins, at, proposed.devices[at].delay() - step)
+        needs_its_delay(network, proposed, margins, at, step)
       }
     }
   } by {
@@ -144,7 +166,7 @@ pub fn propose(network: Network, margins: Margins) -> Network {
 
   prove every other: Network {
     if is_regrading(network, other) and shortens_only_checked(network, other, margins) {
-      has_no_flags(other, margins) == problem.is_solved_by(delays_of(other))
+      has_no_timed_flags(other, margins) == problem.is_solved_by(delays_of(other))
     }
   } by {
     if is_regrading(network, other) and shortens_only_checked(network, other, margins) {
@@ -166,7 +188,7 @@ proof fn a_tight_need_is_a_pair(
   require is_problem_of(problem, network, margins) and is_regrading(network, proposed)
   require at < network.size() and problem.has_no_step_to_spare(at, delays_of(proposed))
   require is_permitted(network, margins, at, step) and step < proposed.devices[at].delay()
-  claim needs_its_delay(network, proposed, margins, at, proposed.devices[at].delay() - step)
+  claim needs_its_delay(network, proposed, margins, at, step)
 
   prove problem.choices[at].has(step)
 }
@@ -179,7 +201,7 @@ proof fn flags_are_unmet_needs(
 ) {
   require is_problem_of(problem, network, margins) and is_regrading(network, other)
   require shortens_only_checked(network, other, margins)
-  claim has_no_flags(other, margins) == problem.is_solved_by(delays_of(other))
+  claim has_no_timed_flags(other, margins) == problem.is_solved_by(delays_of(other))
 
   prove problem.allows(delays_of(other))
   prove every pair: Pair {
@@ -188,7 +210,7 @@ proof fn flags_are_unmet_needs(
 
   prove every pair: Pair {
     if is_upstream_pair(network, pair) {
-      check(other, margins, pair).verdict.is_flagged
+      is_timed_flag(check(other, margins, pair))
         == (need_of(network, margins, pair) is some(need) and not is_met(need, delays_of(other)))
     }
   }
@@ -249,13 +271,18 @@ fn needs_of(network: Network, margins: Margins) -> List<Need> {
   pairs(network).filter_map(pair => need_of(network, margins, pair))
 }
 
-// A pair that can't be checked asks for nothing.
+// A pair that isn't timed asks for nothing.
 fn need_of(network: Network, margins: Margins, pair: Pair) -> Need? {
   require pair.upper < pair.lower < network.size()
 
   lower = network.devices[pair.lower]
-  lower_time = try lower.curve.time_at(pair.amps)
-  upper_time = try network.devices[pair.upper].curve.time_at(pair.amps)
-  tie = Int(lower_time) - upper_time
-  Need { lower: pair.lower, upper: pair.upper, tie, gap: tie + margins.after(lower) }
+  lower_timing = try lower.curve.timing_at(pair.amps)
+  upper_timing = try network.devices[pair.upper].curve.timing_at(pair.amps)
+  Need {
+    lower: pair.lower,
+    upper: pair.upper,
+    lower_timing,
+    upper_timing,
+    margin: margins.after(lower),
+  }
 }

@@ -1,5 +1,9 @@
-import ./helpers { Sprout, breaker, fuse, grown, village }
+import ./helpers {
+  RelaySprout, Sprout, breaker, fuse, grown, grown_with_relays, relay_breaker, village,
+}
 import ./margins { check_all }
+import ./relay { Element }
+import ./units { Amps }
 
 test "the village's flags are cleared with the shortest steps" {
   proposed = propose(village(), Margins {})
@@ -70,6 +74,63 @@ test "on any network, a breaker takes any harmless longer step that leaves a fla
       is_in_order = flagged.margin is some(gap) and gap + extra > 0
       crowds = above.any(it => it.margin is some(room) and room - extra < it.needed)
       expect crowds or not is_in_order
+    }
+  }
+
+  expect propose(proposed, Margins {}) == proposed
+}
+
+fn proposed_for(main: Device, feeder: Device, faults: [Amps]) -> List<Millis> {
+  delays_of(propose(Network([(0, main), (1, Device { ..feeder, faults })]), Margins {}))
+}
+
+test "pairs below pickup don't hold a delay, and a breaker in no timed pair keeps its own" {
+  (main, feeder) = (relay_breaker(0, 600, 500), relay_breaker(1, 200))
+  expect proposed_for(main, feeder, [150, 500, 3600]) == [200, 0]
+  expect proposed_for(main, feeder, [500]) == [500, 0]
+}
+
+test "a breaker waits for a lower element only from that element's current up" {
+  var feeder = relay_breaker(1, 200, 200, Element { amps: 5000, time: 50 })
+  feeder.kind = breaker(1, 200, is_locked: true).kind
+  expect proposed_for(relay_breaker(0, 600), feeder, [1500, 5000]) == [200, 200]
+  expect proposed_for(relay_breaker(0, 600), feeder, [1500, 4999, 5000]) == [400, 200]
+}
+
+test "a breaker isn't slowed past the step at which its element takes over" {
+  main = relay_breaker(0, 600, each(0, 100, 700), Element { amps: 4000, time: 250 })
+  expect proposed_for(main, relay_breaker(1, 200), [5000]) == [100, 0]
+}
+
+test "a breaker may be slowed under a locked one, if its element keeps it ahead" {
+  (element, delay) = each((some(Element { amps: 4000, time: 50 }), 300), (none, 0))
+  network = Network([
+    (0, Device { ..relay_breaker(0, 600), kind: breaker(0, 200, is_locked: true).kind }),
+    (1, Device { ..relay_breaker(1, 200, 0, element), faults: [5000] }),
+    (2, Device { ..fuse(2, 1050), faults: [500] }),
+  ])
+  expect delays_of(propose(network, Margins {})) == [200, delay, 0]
+}
+
+test "on any network of relays, a breaker takes any harmless longer step that helps a flagged pair" (
+  sprouts: [RelaySprout; 7],
+) {
+  proposed = propose(grown_with_relays(sprouts), Margins {})
+  checks = check_all(proposed, Margins {})
+  for at, device in proposed.devices {
+    if not checks.any(it => it.pair.upper == at and it.verdict.is_flagged) { continue }
+    for step in device.choices().filter(it => it > device.delay()) {
+      var delays = delays_of(proposed), helps = false, crowds = false
+      delays[at] = step
+      slowed = proposed.with_delays(delays)
+      for was in checks {
+        before = was.margin else continue
+        after = check(slowed, Margins {}, was.pair).margin else panic("it's still timed")
+        if was.verdict.is_flagged and after > max(before, 0) { helps = true }
+        if after < min(before, Int(was.needed)) { crowds = true }
+      }
+
+      expect crowds or not helps
     }
   }
 
