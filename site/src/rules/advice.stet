@@ -1,10 +1,13 @@
 // Explains a proposal: why each delay changes or is held, and what's in the way of the flags that
 // are left.
 import ./device { Device }
-import ./margins { Check, Margins, Pair, check_all, is_checked_against, unchecked_below }
+import ./margins {
+  Check, Margins, Pair, Verdict, check_all, is_checked_against, margin_of, unchecked_below,
+}
 import ./network { Network, keeps_locks }
 import ./proposal { has_no_flags, is_regrading, propose, unheld_delays }
-import ./units { Millis, amps_text }
+import ./relay { Relay }
+import ./units { Millis, amps_text, seconds_text }
 
 // `unchecked_with` names the devices in series with this one that the proposal couldn't allow for.
 pub data Change {
@@ -19,13 +22,16 @@ pub data Change {
 // A breaker that would be shortened, but isn't fully checked against the devices in `to_check`.
 pub data Hold { key id: Int, name: Text, delay: Millis, to_check: List<Text> }
 
+// What's in the way of some flags, with the worst of their verdicts.
+pub data Obstacle { key text: Text, verdict: Verdict }
+
 // The changes are in the order that they were worked out, from the ends inward.
 pub data Advice {
   proposed: Network,
   changes: List<Change>,
   holds: List<Hold>,
   flags_left: Size,
-  obstacles: List<Text>,
+  obstacles: List<Obstacle>,
 }
 
 spec fn describes(change: Change, before: Device, after: Device) -> Bool {
@@ -70,14 +76,23 @@ pub fn Advice.new(network: Network, margins: Margins) -> Advice {
     every it in checks { not it.verdict.is_flagged }
   }
 
-  var obstacles = List<Text>()
-  for check in flagged {
-    text = obstacle(proposed, check)
-    if not obstacles.has(text) { obstacles.push(text) }
-  }
-
+  obstacles = obstacles_of(proposed, checks, flagged)
   holds = holds_of(network, proposed, margins)
   Advice { proposed, changes, holds, flags_left: flagged.size, obstacles }
+}
+
+fn obstacles_of(proposed: Network, checks: [Check], flagged: [Check]) -> List<Obstacle> {
+  claim result.is_empty() == flagged.is_empty()
+
+  // These are the only pairs in which a longer delay can run into an element above it.
+  under_elements = checks.filter(it => upper_instant(proposed, it.pair) is not none)
+  var worst = Map<Text, Verdict>()
+  for check in flagged {
+    text = obstacle(proposed, check, under_elements)
+    if worst.get(text) != Verdict.out_of_order { worst[text] = check.verdict }
+  }
+
+  worst.map((text, verdict) => Obstacle { text, verdict })
 }
 
 fn holds_of(network: Network, proposed: Network, margins: Margins) -> List<Hold> {
@@ -120,11 +135,13 @@ fn change_at(network: Network, proposed: Network, checks: [Check], at: Size) -> 
   }
 }
 
-// The pair with the least to spare is the one that decided the delay.
+// The pair that would fare worst at the next shorter step is the one that decided the delay.
 fn reason(network: Network, proposed: Network, checks: [Check], at: Size) -> Text {
+  device = proposed.devices[at]
+  shorter = device.choices().filter(step => step < device.delay()).max()
   slacks = checks
     .filter(it => it.pair.upper == at)
-    .filter_map(it => slack_of(network, proposed, it).map(slack => (slack, it)))
+    .filter_map(it => slack_of(network, proposed, it, shorter).map(slack => (slack, it)))
   (_, tightest) = slacks.min_by(((slack, it)) => (slack, it.verdict.is_flagged))
     else return "No checked fault makes it wait."
   lower = "{proposed.devices[tightest.pair.lower].name} at {amps_text(tightest.pair.amps)}"
@@ -135,14 +152,17 @@ fn reason(network: Network, proposed: Network, checks: [Check], at: Size) -> Tex
   }
 }
 
-// A pair that stays out of order only has to keep the gap that it had.
-fn slack_of(network: Network, proposed: Network, check: Check) -> Int? {
-  if check.verdict != :out_of_order { return (try check.margin) - check.needed }
-  delay_apart(proposed, check.pair) - delay_apart(network, check.pair)
-}
+// Returns what the pair would have to spare if its upper device took the `shorter` step, or none if
+// that device's delay makes no difference to it.
+fn slack_of(network: Network, proposed: Network, check: Check, shorter: Millis?) -> Int? {
+  (upper, amps) = (proposed.devices[check.pair.upper], check.pair.amps)
+  time = try upper.time_with(shorter else upper.delay(), amps)
+  if upper.is_instant(amps) and upper.trip_time(amps) == time { return none }
+  gap = time - (try proposed.devices[check.pair.lower].trip_time(amps))
 
-fn delay_apart(network: Network, pair: Pair) -> Int {
-  Int(network.devices[pair.upper].delay()) - network.devices[pair.lower].delay()
+  // A pair that stays out of order only has to keep the gap that it had.
+  gap
+    - if check.verdict == :out_of_order { try margin_of(network, check.pair) } else { check.needed }
 }
 
 fn unchecked_with(network: Network, at: Size) -> List<Text> {
@@ -151,10 +171,15 @@ fn unchecked_with(network: Network, at: Size) -> List<Text> {
   (above + unchecked_below(network, at)).map(other => network.devices[other].name)
 }
 
-fn obstacle(proposed: Network, flagged: Check) -> Text {
+fn obstacle(proposed: Network, flagged: Check, under_elements: [Check]) -> Text {
   (upper, lower) = (proposed.devices[flagged.pair.upper], proposed.devices[flagged.pair.lower])
   margin = flagged.margin
     else return "{lower.name}'s pickup is in the way at {amps_text(flagged.pair.amps)}. It doesn't see that fault and {upper.name} does, which no delay can change."
+
+  first = lower.trip_time(flagged.pair.amps) else panic("a pair with a gap has two times")
+  if upper_instant(proposed, flagged.pair) is some(instant) and instant - first < flagged.needed {
+    return "{upper.name} can't wait long enough for {lower.name}, since its instantaneous element opens it within {seconds_text(instant)}."
+  }
 
   can_be_in_order = upper.choices().any(step => margin + step - upper.delay() > 0)
   why = match upper.kind {
@@ -162,11 +187,36 @@ fn obstacle(proposed: Network, flagged: Check) -> Text {
     :breaker(delay) if delay.is_locked => "it's locked"
     :breaker(delay) if delay.steps.max() == delay.chosen => "it has no longer step"
     _ if not can_be_in_order => "even its longest step would leave them out of order"
-    else => "that would crowd a device above it"
+    else => "that would crowd {crowded(proposed, flagged.pair.upper, margin, under_elements)}"
   }
 
   // A breaker that's left out of order may have longer steps that wouldn't help.
   has_spare_steps = margin <= 0 and upper.choices().max() != upper.delay()
   how_long = if has_spare_steps { "long enough" } else { "longer" }
   "{upper.name} can't wait {how_long} for {lower.name}, since {why}."
+}
+
+// Says what the breaker at `at` would crowd, at the first longer step that leaves `gap` in order.
+fn crowded(proposed: Network, at: Size, gap: Int, under_elements: [Check]) -> Text {
+  device = proposed.devices[at]
+  next = device.choices().filter(step => step - device.delay() > max(-gap, 0)).min()
+    else panic("a breaker that's only stopped by crowding has such a step")
+  for above in under_elements {
+    if above.pair.lower == at
+        and above.margin is some(room)
+        and upper_instant(proposed, above.pair) is some(instant)
+        and device.time_with(next, above.pair.amps) is some(time)
+        and instant - time < min(room, Int(above.needed)) {
+      return "the instantaneous element of {proposed.devices[above.pair.upper].name}"
+    }
+  }
+
+  "a device above it"
+}
+
+// The time of the upper device's instantaneous element, if the pair's current reaches that.
+fn upper_instant(network: Network, pair: Pair) -> Int? {
+  device = network.devices[pair.upper]
+  if device.curve is not :relay(Relay { instantaneous: some(_), .. }) { return none }
+  Int(try device.curve.timing_at(pair.amps)?.instant)
 }

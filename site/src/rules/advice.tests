@@ -1,5 +1,8 @@
 import ./device { Delay }
-import ./helpers { Sprout, breaker, flat, fuse, grown, village }
+import ./helpers {
+  RelaySprout, Sprout, breaker, flat, fuse, grown, grown_with_relays, relay_breaker, village,
+}
+import ./relay { Element }
 
 fn advice_above(upper: [Device], fuse_time: Int) -> Advice {
   chain = upper + [Device { ..fuse(9, fuse_time), faults: [500] }]
@@ -15,19 +18,22 @@ test "changes run from the ends inward, each with the pair that decided it" {
 }
 
 test "each flag that's left has its reason" {
-  expect advice_above([fuse(0, 100)], 90).obstacles
+  expect advice_above([fuse(0, 100)], 90).obstacles.map(it => it.text)
     == ["F0 can't wait longer for F9, since a fuse has no delay to set."]
-  expect advice_above([breaker(0, 0)], 1000).obstacles
+  expect advice_above([breaker(0, 0)], 1000).obstacles.map(it => it.text)
     == ["B0 can't wait longer for F9, since it has no longer step."]
-  expect advice_above([breaker(0, 0)], 2000).obstacles == [
+  expect advice_above([breaker(0, 0)], 2000).obstacles.map(it => it.text) == [
     "B0 can't wait long enough for F9, since even its longest step would leave them out of order.",
   ]
   expect advice_above([breaker(0, 500, is_locked: true), breaker(1, 0)], 200).obstacles
+      .map(it => it.text)
     == ["B1 can't wait longer for F9, since that would crowd a device above it."]
-  expect advice_above([breaker(0, 500, is_locked: true), breaker(1, 0)], 600).obstacles == [
-    "B0 can't wait longer for F9, since it's locked.",
-    "B1 can't wait long enough for F9, since that would crowd a device above it.",
-  ]
+  expect advice_above([breaker(0, 500, is_locked: true), breaker(1, 0)], 600).obstacles
+      .map(it => it.text)
+    == [
+      "B0 can't wait longer for F9, since it's locked.",
+      "B1 can't wait long enough for F9, since that would crowd a device above it.",
+    ]
 }
 
 fn changes_of(advice: Advice) -> List<Text> {
@@ -87,7 +93,7 @@ test "breakers are graded for the fuse that they can wait for, and not for one t
   ]
   expect check_all(network, Margins {}).count(it => it.verdict.is_flagged) == 3
   expect advice.flags_left == 2
-  expect advice.obstacles == [
+  expect advice.obstacles.map(it => it.text) == [
     "B0 can't wait long enough for F2, since even its longest step would leave them out of order.",
     "B1 can't wait long enough for F2, since even its longest step would leave them out of order.",
   ]
@@ -169,4 +175,53 @@ test "on any network, changes run inward, and one that's said to wait does" (spr
   }
 
   expect depths == depths.sorted().reversed()
+}
+
+test "an obstacle has the worst verdict of its pairs" {
+  lower = Device { ..relay_breaker(1, 200), faults: each([500, 5000], [5000, 500]) }
+  expect Advice(Network([(0, fuse(0, 200)), (1, lower)]), Margins {}).obstacles == [
+    Obstacle {
+      text: "F0 can't wait longer for B1, since a fuse has no delay to set.",
+      verdict: :out_of_order,
+    },
+  ]
+}
+
+test "a pair that the element times isn't given as the reason for a longer delay" {
+  network = Network([
+    (0, relay_breaker(0, 600, 0, Element { amps: 4000, time: 250 })),
+    (1, Device { ..relay_breaker(1, 200), faults: [3600, 5000] }),
+  ])
+  expect changes_of(Advice(network, Margins {}))
+    == ["B0 0 200 Shortest step that waits for B1 at 3,600\u{a0}A."]
+}
+
+test "an element is named if it stops the breaker below it from waiting, and not otherwise" {
+  (time, crowded) = each((400, "the instantaneous element of B0"), (900, "a device above it"))
+  main = relay_breaker(0, 600, 0, Element { amps: 4000, time })
+  network = Network([
+    (0, Device { ..main, kind: breaker(0, 300, is_locked: true).kind }),
+    (1, Device { ..relay_breaker(1, 200), faults: [5000] }),
+    (2, Device { ..fuse(2, 1050), faults: [500] }),
+  ])
+  expect Advice(network, Margins {}).obstacles.map(it => it.text)
+    == ["B1 can't wait long enough for F2, since that would crowd {crowded}."]
+}
+
+test "on any network of relays, a longer delay names a pair that a shorter step would flag" (
+  sprouts: [RelaySprout; 7],
+) {
+  advice = Advice(grown_with_relays(sprouts), Margins {})
+  for change in advice.changes.filter(it => it.to > it.from) {
+    at = advice.proposed.position(change.id) else panic("a change is to a device")
+    var delays = advice.proposed.devices.map(device => device.delay())
+    delays[at] -= 100
+    expect check_all(advice.proposed.with_delays(delays), Margins {}).any(it => {
+      lower = "{advice.proposed.devices[it.pair.lower].name} at {amps_text(it.pair.amps)}."
+      is_helped = it.margin != margin_of(advice.proposed, it.pair)
+      it.pair.upper == at and it.verdict.is_flagged and is_helped and change.reason.ends_with(lower)
+    })
+  }
+
+  expect advice.holds.all(hold => not hold.to_check.is_empty())
 }

@@ -128,7 +128,7 @@ fn is_unchecked(network: Network, pair: Pair) -> Bool {
     or network.devices[pair.lower].curve.is_beyond(pair.amps)
 }
 
-fn margin_of(network: Network, pair: Pair) -> Int? {
+pub fn margin_of(network: Network, pair: Pair) -> Int? {
   upper_time = try network.devices[pair.upper].trip_time(pair.amps)
   lower_time = try network.devices[pair.lower].trip_time(pair.amps)
   upper_time - lower_time

@@ -34,9 +34,10 @@ pub view Help(on.close) {
       </ul>
       <p>
         "Delays are proposed from the ends inward. Each breaker gets the shortest of its steps that "
-        "waits for all below it. One that's locked, or in no checked pair, is left alone. "
+        "waits for all below it. One that's locked, or in no pair with two times, is left alone. "
         "One that isn't fully checked against every device below it is never shortened, and "
-        "one isn't slowed for a pair that it can't put in order, except to keep that gap from shrinking."
+        "one isn't slowed for a pair that it can't put in order, except to keep that gap from shrinking. "
+        "Nor is one slowed past the step at which its instantaneous element takes over."
       </p>
       <h3>"Try this in the example"</h3>
       <ol>

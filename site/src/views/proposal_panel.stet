@@ -25,7 +25,9 @@ pub view ProposalPanel() {
     }
     <ul class="findings">
       for hold in advice.holds { <HoldRow hold={hold}/> }
-      for obstacle in advice.obstacles { <li><VerdictIcon verdict={:too_close}/>{obstacle}</li> }
+      for obstacle in advice.obstacles {
+        <li><VerdictIcon verdict={obstacle.verdict}/>{obstacle.text}</li>
+      }
     </ul>
   </section>
 }
@@ -41,6 +43,8 @@ fn summary(advice: Advice, flags_now: Size) -> Text {
     "Delays are graded once a fault has two devices above it."
   } else if changes == 0 and flags_now == 0 and not advice.holds.is_empty() {
     "Nothing is flagged, and no delay can be shortened until more is checked."
+  } else if changes == 0 and flags_now == 0 and workspace.totals.below_pickup > 0 {
+    "Nothing is flagged, and no unlocked delay in a pair with two times can be shorter."
   } else if changes == 0 and flags_now == 0 {
     "Nothing is flagged, and no unlocked delay in a checked pair can be shorter."
   } else if changes == 0 {

@@ -1,5 +1,6 @@
-import test_tabs { css, open_tab, wait }
-import ./helpers { open_device, outline_row, totals }
+import test_tabs { BrowserTab, css, open_tab, wait }
+import ../rules/relay { Element }
+import ./helpers { feeder_relay, main_relay, open_chain, open_device, outline_row, strike, totals }
 
 with test_tabs
 
@@ -87,4 +88,58 @@ test "delays that are set before any fault is entered aren't offered for zeroing
 
   expect tab.texts(css(".summary")) == ["Delays are graded once a fault has two devices above it."]
   expect tab.texts(css(".delays")).is_empty()
+}
+
+fn obstacles(tab: BrowserTab, mark: Str) -> List<Text> {
+  tab.texts(css(".proposal .findings li:has([aria-label='{mark}'])"))
+}
+
+test "a relay is shortened past pairs below pickup, but not if those are all that it has" {
+  tab = open_chain([main_relay(delay: 500), feeder_relay([150, 500, 3600])])
+  expect tab.texts(css(".change > b, .delays")) == ["Main", "0.50 → 0.20 s"]
+  tab.click(outline_row("Feeder"))
+  tab.click("Remove 150 A")
+  tab.click("Remove 3,600 A")
+  expect tab.count(css(".change, .hold")) == 0
+  expect tab.texts(css(".summary"))
+    == ["Nothing is flagged, and no unlocked delay in a pair with two times can be shorter."]
+}
+
+test "a pickup that's in the way is named, with the mark for out of order" {
+  tab = open_chain([main_relay(pickup: 300), feeder_relay([400, 3000], pickup: 500)])
+  expect tab.texts(css(".change > b, .delays")) == ["Main", "0.00 → 0.50 s"]
+  expect obstacles(tab, "Out of order") == [
+    "Feeder's pickup is in the way at 400 A. It doesn't see that fault and Main does, which no delay can change.",
+  ]
+  tab.click("Apply 1 change")
+  expect totals(tab) == "1 flagged, 0 unchecked, 1 clear, 1 at risk"
+}
+
+test "an element that beats the device below it is named, and the other pair is cleared" {
+  main = main_relay(element: Element { amps: 4000, time: 50 })
+  tab = open_chain([main, feeder_relay([3600, 5000])])
+  strike(tab, "5,000 A fault on Feeder")
+  expect tab.texts(css(".lane .time")) == ["0.05 s", "0.056 s"]
+  expect tab.texts(css(".change > b, .delays")) == ["Main", "0.00 → 0.20 s"]
+  expect tab.texts(css(".change p")) == ["Shortest step that waits for Feeder at 3,600 A."]
+  expect obstacles(tab, "Out of order") == [
+    "Main can't wait long enough for Feeder, since its instantaneous element opens it within 0.05 s.",
+  ]
+  tab.click("Apply 1 change")
+  expect totals(tab) == "1 flagged, 0 unchecked, 1 clear"
+}
+
+test "a relay is slowed as far as its element, and no further" {
+  tab = open_chain([main_relay(element: Element { amps: 4000, time: 250 }), feeder_relay([5000])])
+  expect tab.texts(css(".lane .time")) == ["0.184 s", "0.056 s"]
+  expect tab.has_text(css(".race .findings"), "Main acts 0.128")
+  expect tab.texts(css(".change > b, .delays")) == ["Main", "0.00 → 0.10 s"]
+  expect obstacles(tab, "Too close") == [
+    "Main can't wait long enough for Feeder, since its instantaneous element opens it within 0.25 s.",
+  ]
+  tab.click("Apply 1 change")
+  wait(2s)
+  expect tab.texts(css(".race .findings li:has([aria-label='Too close'])"))
+    == ["Main acts 0.194 s after Feeder. It should be at least 0.30 s after."]
+  expect tab.count(css(".change")) == 0
 }
