@@ -1,5 +1,8 @@
 // Works out a time-current chart, which is logarithmic along both sides.
+import ../rules/curve { Points }
 import ../rules/device { Device }
+import ../rules/new_devices { usual_breaker }
+import ../rules/relay { Relay }
 import ../rules/units { Amps }
 
 pub const width = 460.0
@@ -44,10 +47,20 @@ pub fn Scale.ticks(self) -> List<Tick> {
 
 pub data Chart { amps: Scale, time: Scale }
 
-pub fn Chart.new(devices: [Device]) -> Chart {
-  currents = devices.flat_map(device => device.curve.to_points().map(it => Int(it.amps)))
-  times =
-    devices.flat_map(device => device.curve.to_points().map(it => Int(it.time) + device.delay()))
+// A fault that's below a relay's pickup is given room too, to show how far short it falls.
+pub fn Chart.new(devices: [Device], faults: [Amps]) -> Chart {
+  var currents = List<Int>(), times = List<Int>()
+  for device in devices {
+    for amps in currents_along(device, faults) {
+      currents.push(amps)
+      times.push(device.trip_time(amps) else panic("a line only goes where there's a time"))
+    }
+
+    for amps in faults {
+      if device.curve.is_below_pickup(amps) { currents.push(amps) }
+    }
+  }
+
   Chart { amps: Scale.around(currents, left, right), time: Scale.around(times, bottom, top) }
 }
 
@@ -57,20 +70,49 @@ pub fn Chart.spot(self, device: Device, amps: Amps) -> (F64, F64)? {
   (@amps.place(amps), @time.place(try device.trip_time(amps)))
 }
 
+pub fn Chart.line(self, device: Device, faults: [Amps]) -> List<(F64, F64)> {
+  currents_along(device, faults).filter_map(amps => @spot(device, amps))
+}
+
+// Returns the currents that a device's line is drawn through, from left to right.
+fn currents_along(device: Device, faults: [Amps]) -> List<Amps> {
+  match device.curve {
+    :points(points) => currents_between(points)
+    :relay(relay) => relay_currents(relay, faults)
+  }
+}
+
 // A delay bends the line between two entered points, so it's drawn in several pieces.
-pub fn Chart.line(self, device: Device) -> List<(F64, F64)> {
-  pieces = 6
-  points = device.curve.to_points()
+fn currents_between(points: Points) -> List<Amps> {
   var currents: List<Amps> = [points[0].amps]
   for i in 1..points.size {
-    (from, to) = (points[i - 1].amps, points[i].amps)
-    for piece in 1..=pieces {
-      amps = F64(from) * (F64(to) / F64(from)).pow(F64(piece) / F64(pieces))
-      currents.push(amps.round().to_int_clamped(from, to))
-    }
+    currents.append(spread(points[i - 1].amps, points[i].amps, 6))
   }
 
-  currents.filter_map(amps => @spot(device, amps))
+  currents
+}
+
+// A relay's time soars near its pickup, so its line starts a tenth above that, unless a fault or
+// its instantaneous element is nearer. An element makes a drop between two currents that are 1 A
+// apart.
+fn relay_currents(relay: Relay, faults: [Amps]) -> List<Amps> {
+  var marks: List<Amps> = faults + [relay.pickup + relay.pickup.ceil_div(10)]
+  if relay.instantaneous is some(element) { marks.extend([element.amps - 1, element.amps]) }
+  marks.retain(amps => relay.time_at(amps) is not none)
+  first = marks.min() else panic("every relay has a time at a tenth above its pickup")
+
+  // The pieces are spread by how far they are above the pickup, so they're closest where it bends.
+  excesses = spread(first - relay.pickup, relay.most_amps() - relay.pickup, 48)
+  marks.append(excesses.map(excess => excess + relay.pickup))
+  marks.sorted()
+}
+
+// Returns where each piece ends, if the pieces take the same room on a logarithmic scale.
+fn spread(from: Amps, to: Amps, pieces: Size) -> List<Amps> {
+  List.filled_by(pieces, i => {
+    amps = F64(from) * (F64(to) / F64(from)).pow(F64(i + 1) / F64(pieces))
+    amps.round().to_int_clamped(from, to)
+  })
 }
 
 test "each tenfold step takes the same room" {
@@ -80,6 +122,20 @@ test "each tenfold step takes the same room" {
     == [100, 200, 500, 1000, 2000, 5000, 10_000]
 }
 
-test "any device's line stays inside the frame" (device: Device) {
-  for (x, y) in Chart([device]).line(device) { expect left <= x <= right and top <= y <= bottom }
+test "any device's line stays inside the frame" (device: Device, faults: List<Amps>) {
+  for (x, y) in Chart([device], faults).line(device, faults) {
+    expect left <= x <= right and top <= y <= bottom
+  }
+}
+
+test "any relay's line passes through each fault that it times, and never rises" (relay: Relay) {
+  device = Device { id: 1, name: "Relay", kind: usual_breaker(), curve: :relay(relay) }
+  faults: List<Amps> = [relay.pickup, relay.pickup + 1, relay.pickup * 7, relay.most_amps()]
+  chart = Chart([device], faults)
+  line = chart.line(device, faults)
+  expect faults.all(amps => chart.shows(amps))
+  expect faults.filter_map(amps => chart.spot(device, amps)).all(spot => line.has(spot))
+  for i in 1..line.size {
+    expect line[i - 1].0 <= line[i].0 and top <= line[i - 1].1 <= line[i].1
+  }
 }

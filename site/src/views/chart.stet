@@ -4,7 +4,7 @@ import ../rules/units { Amps, amps_text }
 
 // Draws the curves of a path's devices, from the supply down, with their delays added.
 pub view CurveChart(devices: List<Device>, faults: List<Amps>) {
-  live chart = Chart(devices)
+  live chart = Chart(devices, faults)
 
   <figure>
     <svg viewBox="0 0 {width} {height}" role="img" aria-label="Trip time against current">
@@ -19,7 +19,7 @@ pub view CurveChart(devices: List<Device>, faults: List<Amps>) {
       }
       for depth, device in devices {
         <g class="level-{depth % 6}">
-          <polyline points={@chart.line(device).map(((x, y)) => "{x},{y}").join(" ")}/>
+          <polyline points={@chart.line(device, faults).map(((x, y)) => "{x},{y}").join(" ")}/>
           for i, (x, y) in faults.filter_map(amps => @chart.spot(device, amps)) key i {
             <circle class="crossing" cx={x} cy={y} r="4.5"/>
           }
