@@ -1,5 +1,8 @@
-// Reads the currents, steps and curves that people type or paste, and writes them back.
+// Reads the currents, steps, curves and relay settings that people type or paste, and writes them
+// back.
 import ./curve { Curve, Point, TripTime }
+import ./relay { Element, InstantTime, Relay, RelayShape }
+import ./standard_curves { Dial, Pickup, Thousandths }
 import ./units { Amps, Millis, Seconds }
 
 pub data Mistake { message: Text }
@@ -23,7 +26,7 @@ fn read_seconds(text: Str) -> Millis? {
   Millis.of((try Seconds.read(number)).units)
 }
 
-fn write_seconds(millis: Int) -> Text { "{F64(millis) / 1000.0}" }
+pub fn write_seconds(millis: Int) -> Text { "{F64(millis) / 1000.0}" }
 
 // Reads a list such as "0, 0.1, 0.25", in which an item may be a run such as "0 to 1 by 0.05".
 pub fn read_steps(text: Str) -> List<Millis> {
@@ -117,4 +120,55 @@ fn read_point(line: Str) -> Point? {
 
 pub fn write_curve(curve: Curve) -> Text {
   curve.to_points().map(point => "{point.amps}".pad_end(8) + write_seconds(point.time)).join("\n")
+}
+
+// A relay's settings as they stand in their fields, where any of them may be half typed.
+pub data RelayEntry {
+  shape: RelayShape,
+  pickup: Text,
+  dial: Text,
+  has_element: Bool,
+  element_amps: Text,
+  element_time: Text,
+}
+
+pub fn read_relay(entry: RelayEntry) -> Relay {
+  pickup = read_pickup(entry.pickup)
+    else fail Mistake { message: "Enter a pickup from 2 to 20,000\u{a0}A." }
+  dial = read_dial(entry.dial) else fail Mistake { message: "Enter a time dial from 0.01 to 10." }
+  if not entry.has_element { return Relay { shape: entry.shape, pickup, dial } }
+
+  amps = read_amps(entry.element_amps) else fail Mistake {
+    message: "Enter an instantaneous current in whole amperes, above the pickup and up to 1,000,000\u{a0}A.",
+  }
+
+  if amps <= pickup {
+    fail Mistake {
+      message: "The instantaneous current has to be above the pickup, which is {units.amps_text(pickup)}.",
+    }
+  }
+
+  time = read_instant_time(entry.element_time)
+    else fail Mistake { message: "Enter an instantaneous time from 0.001 to 1\u{a0}s." }
+  Relay { shape: entry.shape, pickup, dial, instantaneous: Element { amps, time } }
+}
+
+fn read_pickup(text: Str) -> Pickup? { Pickup.of(try read_amps(text)) }
+
+// A dial is in thousandths, as a time is.
+fn read_dial(text: Str) -> Dial? { Dial.of(Thousandths.units(try read_seconds(text))) }
+
+fn read_instant_time(text: Str) -> InstantTime? { InstantTime.of(try read_seconds(text)) }
+
+pub fn write_dial(dial: Dial) -> Text { write_seconds(dial.units) }
+
+pub fn write_relay(relay: Relay) -> RelayEntry {
+  RelayEntry {
+    shape: relay.shape,
+    pickup: "{relay.pickup}",
+    dial: write_dial(relay.dial),
+    has_element: relay.instantaneous is not none,
+    element_amps: relay.instantaneous.map(it => "{it.amps}") else "",
+    element_time: write_seconds(relay.instantaneous?.time else 50),
+  }
 }

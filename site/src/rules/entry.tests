@@ -51,3 +51,31 @@ test "a curve reads back as it's written" (points: curve.Points) {
 test "a current that's copied from the page is read back" (amps: Amps) {
   expect read_amps(units.amps_text(amps)) == amps
 }
+
+test "a relay's settings read back as they're written" (relay: Relay) {
+  expect read_relay(write_relay(relay)) == relay
+}
+
+const typed_relay = RelayEntry {
+  shape: :very_inverse,
+  pickup: "2,000",
+  dial: ".1",
+  has_element: true,
+  element_amps: "2001",
+  element_time: "1",
+}
+
+test "a relay's settings are refused outside their limits" {
+  expect read_relay(typed_relay).instantaneous == Element { amps: 2001, time: 1000 }
+  entry = each(
+    RelayEntry { ..typed_relay, pickup: "1" },
+    RelayEntry { ..typed_relay, pickup: "20001", has_element: false },
+    RelayEntry { ..typed_relay, pickup: "2001" },
+    RelayEntry { ..typed_relay, dial: "0.009" },
+    RelayEntry { ..typed_relay, dial: "10.001" },
+    RelayEntry { ..typed_relay, element_amps: "" },
+    RelayEntry { ..typed_relay, element_time: "0" },
+    RelayEntry { ..typed_relay, element_time: "1.001" },
+  )
+  expect read_relay(entry) fails Mistake { .. }
+}

@@ -14,7 +14,8 @@ pub table Shape     | label: Str              | k: F64 | power: F64 {
 pub Shape is Json
 
 pub type Pickup = Int where 2 <= it <= 20_000, "Enter a current from 2 to 20,000\u{a0}A."
-pub type Dial = Decimal(3) where 0.01 <= it <= 10, "Enter a time dial from 0.01 to 10."
+pub type Thousandths = Decimal(3)
+pub type Dial = Thousandths where 0.01 <= it <= 10, "Enter a time dial from 0.01 to 10."
 
 // Where the points go, in tenths of the pickup current.
 const relay_tenths: List<Int> = [15, 20, 30, 50, 70, 100, 150, 200, 300]

@@ -1,5 +1,6 @@
 .curve-dialog { width: 52rem; max-width: calc(100vw - 1.5rem) }
 h2, .conflict { margin-bottom: 0.75rem }
+.form-choice { max-width: 14rem; margin-bottom: 0.75rem }
 
 .standard {
   display: flex;

@@ -1,14 +1,33 @@
-// Edits a trip curve. A curve is only valid as a whole, so nothing is stored until it's saved.
+// Edits a trip curve, as points or as a relay's settings. A curve is only valid as a whole, so
+// nothing is stored until it's saved.
 import router
 import widgets/dialog
 import ../rules/curve { Curve }
 import ../rules/device { Device }
-import ../rules/entry { read_curve, write_curve }
+import ../rules/entry { RelayEntry, read_curve, read_relay, write_curve, write_relay }
+import ../rules/new_devices { usual_relay }
 import ../rules/standard_curves { Dial, Pickup, Shape, standard_curve }
 import ../state/workspace
 import ./chart { CurveChart }
+import ./relay_fields { RelayFields }
 
 type Reading = curve(Curve) | mistake(Text)
+
+table Form | label: Str       | noun: Str {
+  relay    | "Relay settings" | "settings"
+  points   | "Points"         | "points"
+}
+
+// Both forms keep what's typed in them while the other is on show.
+data Draft { form: Form, points: Text, relay: RelayEntry }
+
+fn Draft.new(curve: Curve) -> Draft {
+  points = write_curve(curve)
+  match curve {
+    :points(_) => Draft { form: :points, points, relay: write_relay(usual_relay) }
+    :relay(relay) => Draft { form: :relay, points, relay: write_relay(relay) }
+  }
+}
 
 // The device as it was when its dialog opened.
 var opened: Device? = none
@@ -22,7 +41,7 @@ pub view CurveDialog() {
   }
 }
 
-// Says why points that were typed for `was` don't belong to the device that has its id now.
+// Says why a curve that was typed for `was` doesn't belong to the device that has its id now.
 fn conflict_between(was: Device, now: Device?) -> Text? {
   present = now else return "was removed"
   if present.name != was.name { return "was renamed or replaced" }
@@ -31,10 +50,10 @@ fn conflict_between(was: Device, now: Device?) -> Text? {
 }
 
 view CurveEditor(device: Device, on.close) {
-  var typed = write_curve(device.curve)
+  var draft = Draft(device.curve)
   var earlier_conflict: Text? = none
-  live reading = reading_of(@typed)
-  live is_edited = @typed != write_curve(device.curve)
+  live reading = reading_of(@draft, workspace.network.device(device.id))
+  live is_edited = @draft != Draft(device.curve)
   live conflict: Text? =
     @earlier_conflict else conflict_between(device, workspace.network.device(device.id))
 
@@ -48,7 +67,7 @@ view CurveEditor(device: Device, on.close) {
   task guard_points {
     run while @is_edited
 
-    await router.ask_before_leaving("Discard these points?")
+    await router.ask_before_leaving("Discard these {@draft.form.noun}?")
   }
 
   action ask_to_close() {
@@ -56,7 +75,7 @@ view CurveEditor(device: Device, on.close) {
 
     if not @is_edited
         or await dialog.confirm(
-          "Discard these points?",
+          "Discard these {@draft.form.noun}?",
           accept: "Discard",
           decline: "Keep editing",
           is_destructive: true,
@@ -78,20 +97,28 @@ view CurveEditor(device: Device, on.close) {
     <h2>"Trip curve of {device.name}"</h2>
     if @conflict is some(conflict) {
       <p class="alert warning conflict" role="alert">
-        "{device.name} {conflict} while this was open, so these points can't be saved. Copy them before you close it."
+        "{device.name} {conflict} while this was open, so these {@draft.form.noun} can't be saved. Copy them before you close it."
       </p>
     }
-    <StandardCurveForm is_fuse={device.kind is :fuse} on.fill={@typed = write_curve(value)}/>
+    if device.kind is :breaker(_) {
+      <label class="form-choice">
+        "Set by"
+        <select value={edit @draft.form}>
+          for form in Form.all { <option value={form.name}>{form.label}</option> }
+        </select>
+      </label>
+    }
+    if @draft.form == :points {
+      <StandardCurveForm
+        is_fuse={device.kind is :fuse}
+        on.fill={@draft.points = write_curve(value)}
+      />
+    }
     <div class="points">
-      <div class="stack">
-        <label>
-          "Amperes and seconds"
-          <textarea autofocus spellcheck="false" value={edit @typed}></textarea>
-        </label>
-        <p class="hint">
-          "Put one point on each line, without the delay. You can paste two columns from a spreadsheet."
-        </p>
-      </div>
+      match @draft.form {
+        :relay => <RelayFields entry={edit @draft.relay}/>
+        :points => <PointsField typed={edit @draft.points}/>
+      }
       match @reading {
         :curve(curve) => if @conflict is none { <Preview id={device.id} curve={curve}/> }
         :mistake(message) => <p class="alert warning" role="status">{message}</p>
@@ -110,6 +137,18 @@ view CurveEditor(device: Device, on.close) {
   </dialog.AlertDialog>
 }
 
+view PointsField(edit typed: Text) {
+  <div class="stack">
+    <label>
+      "Amperes and seconds"
+      <textarea autofocus spellcheck="false" value={edit @typed}></textarea>
+    </label>
+    <p class="hint">
+      "Put one point on each line, without the delay. You can paste two columns from a spreadsheet."
+    </p>
+  </div>
+}
+
 // The curves above the device are drawn beside its own, to compare it with.
 view Preview(id: Int, curve: Curve) {
   at = workspace.network.position(id) else return
@@ -121,8 +160,18 @@ view Preview(id: Int, curve: Curve) {
   />
 }
 
-fn reading_of(typed: Str) -> Reading {
-  Reading.curve(read_curve(typed)) catch e { :mistake(e.message) }
+// Another tab can make the device a fuse while its dialog is open.
+fn reading_of(draft: Draft, present: Device?) -> Reading {
+  if draft.form == :relay and present?.kind is some(:fuse) {
+    return :mistake("This device is now a fuse, which can't have relay settings.")
+  }
+
+  Reading.curve(match draft.form {
+    :relay => :relay(read_relay(draft.relay))
+    :points => read_curve(draft.points)
+  }) catch e {
+    :mistake(e.message)
+  }
 }
 
 view StandardCurveForm(is_fuse: Bool, on.fill: Curve) {

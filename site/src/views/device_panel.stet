@@ -10,6 +10,7 @@ import ./chart { CurveChart }
 import ./curve_dialog
 import ./delay_fields { DelayFields }
 import ./refusal { report_if_refused }
+import ./relay_fields { RelaySummary }
 
 pub view DevicePanel(device: Device) {
   at = workspace.network.position(device.id) else return
@@ -26,6 +27,7 @@ pub view DevicePanel(device: Device) {
           on.change={set_customers(device.id, value)}
         />
       </label>
+      if device.curve is :relay(relay) { <RelaySummary relay={relay}/> }
       if device.kind is :breaker(delay) { <DelayFields id={device.id} delay={delay}/> }
       <FaultCurrents device={device}/>
     </div>

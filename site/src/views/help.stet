@@ -24,6 +24,11 @@ pub view Help(on.close) {
         "A device's time is its curve at that current, plus its delay. Every pair above a fault is "
         "checked at each current that you enter, and at no others."
       </p>
+      <p>
+        "A breaker's curve is either points or a relay's settings. A relay doesn't see a fault at or "
+        "below its pickup. Its instantaneous element, if it has one, opens it in a fixed time from a "
+        "given current up, unless its curve plus its delay is sooner."
+      </p>
       <ul class="findings">
         for verdict in Verdict.all {
           <li>
