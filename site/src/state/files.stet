@@ -5,6 +5,7 @@ import widgets/dialog
 import widgets/toasts
 import ../rules/example { example }
 import ../rules/study { Study }
+import ../rules/town { town }
 import ./workspace
 
 pub fn download() {
@@ -62,5 +63,5 @@ pub fn switch_to(study: Study) {
 }
 
 pub fn would_lose_work(next: Study) -> Bool {
-  not [next, example(), Study.blank()].has(workspace.study)
+  not [next, example(), town(), Study.blank()].has(workspace.study)
 }

@@ -57,3 +57,10 @@ pub fn feeder_relay(
 ) -> Device {
   Device { ..relay_breaker(2, pickup, delay, element), name: "Feeder", customers: 100, faults }
 }
+
+pub fn open_town() -> BrowserTab {
+  tab = open_tab("/")
+  tab.click("New")
+  tab.click("Town study")
+  tab
+}

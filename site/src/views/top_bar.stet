@@ -3,6 +3,7 @@ import uploads
 import widgets/menus
 import ../rules/example { example }
 import ../rules/study { Study }
+import ../rules/town { town }
 import ../state/files
 import ../state/workspace
 import ./help { Help }
@@ -65,6 +66,7 @@ view FileButtons() {
     view label() { "New" }
     <menus.MenuItem on.click={files.ask_to_switch(Study.blank())}>"Blank study"</menus.MenuItem>
     <menus.MenuItem on.click={files.ask_to_switch(example())}>"Example study"</menus.MenuItem>
+    <menus.MenuItem on.click={files.ask_to_switch(town())}>"Town study"</menus.MenuItem>
   </menus.Menu>
   <uploads.FileButton
     class="ghost"

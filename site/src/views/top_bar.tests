@@ -1,6 +1,6 @@
 import json
 import test_tabs { css, open_tab }
-import ./helpers { enter, open_file, outline_names, totals }
+import ./helpers { enter, open_file, open_town, outline_names, strike, totals }
 
 with test_tabs
 
@@ -85,7 +85,7 @@ test "one click on New or Open doesn't erase a study that someone has worked on"
   enter(tab, "Study title", "A week's work")
 
   second = open_tab("/")
-  match each("Blank study", "Example study", "file") {
+  match each("Blank study", "Example study", "Town study", "file") {
     "file" => open_file(second, json.encode(Study { ..example(), title: "A colleague's" }))
     item => {
       second.click("New")
@@ -104,4 +104,31 @@ test "Cancel keeps the study, and Replace opens the file" {
   open_file(tab, json.encode(Study { ..example(), title: "Theirs" }))
   tab.click(answer)
   expect tab.value("Study title") == title
+}
+
+test "New offers the town study, whose proposal clears its flags" {
+  set_time_limit(120s)
+  tab = open_town()
+  expect totals(tab) == "20 flagged, 2 unchecked, 46 clear, 28 below pickup"
+  strike(tab, "420 A fault on Quarry spur")
+  expect tab.texts(css(".podium b")) == ["Quarry spur", "Quarry recloser"]
+  expect not tab.screen().contains("certain")
+  expect tab.texts(css(".lane .time"))
+    == ["Below pickup", "14.34 s", "1.342 s", "0.552 s", "0.366 s"]
+  expect tab.texts(css(".change > b, .delays b")).chunks(2).map(cells => cells.join(" ")) == [
+    "Quarry recloser 0.05 s",
+    "Mill Lane recloser 0.30 s",
+    "North feeder 0.55 s",
+    "South feeder 0.10 s",
+    "T1 11 kV incomer 0.80 s",
+  ]
+  tab.click("Apply 5 changes")
+  expect totals(tab) == "0 flagged, 2 unchecked, 66 clear, 28 below pickup"
+}
+
+test "the untouched town study is replaced without a question" {
+  tab = open_town()
+  tab.click("New")
+  tab.click("Blank study")
+  expect outline_names(tab).is_empty()
 }
