@@ -129,6 +129,10 @@ header {
 /* Where there's no room to go across, each device takes a row and is indented under its parent. */
 @container (width < 700px) or (width < 20em) {
   .scroller { --row-height: 48px }
+
+  /* That takes more rows, so there's room for a dozen. */
+  @media screen { .scroller { max-height: max(55vh, 12 * var(--row-height) + 1rem) } }
+
   .sections { grid-auto-columns: minmax(max-content, 1fr) }
   .section { grid-area: auto; margin-left: calc(var(--depth) * 44px) }
   .lead { height: calc(var(--stacked-drop) * var(--row-height) + 2px) }

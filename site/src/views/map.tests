@@ -3,7 +3,7 @@ import test_tabs { BrowserTab, css, open_tab }
 import ../rules/network { Network }
 import ../rules/new_devices { new_breaker }
 import ../rules/study { Study }
-import ./helpers { strike }
+import ./helpers { open_town, strike }
 
 with test_tabs
 
@@ -78,4 +78,15 @@ test "whatever makes a feeder wide, it isn't cut off at any width of window" {
     tab.resize(width, 768)
     expect not tab.overflows_horizontally(css(".night .scroller"))
   }
+}
+
+test "all eleven of the town's sections show on a laptop, with no scrolling inside the diagram" {
+  set_time_limit(120s)
+  tab = open_town()
+  tab.resize(1366, 800)
+  (frame, last) = (tab.bounding_box(css(".scroller")), tab.bounding_box(css(".section:last-child")))
+  expect tab.count(css(".section")) == 11 and not tab.overflows_horizontally(css(".scroller"))
+
+  // The frame has 8 pixels of padding, which would scroll too.
+  expect last.y + last.height + 8.0 <= min(frame.y + frame.height, 800.0)
 }
