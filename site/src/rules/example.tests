@@ -16,5 +16,7 @@ test "the example has flags that a proposal clears, and a fault that stays unche
 const old_file: [u8] = embed "golden/example_before_relays.json"
 
 test "a file of the example from before there were relays opens as the example" {
-  expect json.decode_strict<Study>(old_file) == example()
+  study = json.decode_strict<Study>(old_file)
+  expect study == example()
+  expect propose(study.network, study.margins).devices[1..3].map(it => it.delay()) == [550, 300]
 }

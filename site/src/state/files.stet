@@ -4,12 +4,17 @@ import json
 import widgets/dialog
 import widgets/toasts
 import ../rules/example { example }
+import ../rules/sheet { settings_sheet }
 import ../rules/study { Study }
 import ../rules/town { town }
 import ./workspace
 
 pub fn download() {
   Files.download(File([json.pretty(json.encode(workspace.study))], "{workspace.study.title}.json"))
+}
+
+pub fn download_sheet() {
+  Files.download(File([settings_sheet(workspace.network)], "{workspace.study.title} settings.csv"))
 }
 
 pub fn download_unreadable() {

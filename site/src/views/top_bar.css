@@ -3,7 +3,7 @@ header { grid-area: bar; display: flex; flex-wrap: wrap; align-items: center; ga
 h1 { display: flex; align-items: center; gap: 0.55rem; font-size: 1.3rem }
 
 .logo { display: flex; padding: 6px; border-radius: 8px; background: #16213f; color: #ffd35c }
-.tools { display: flex; gap: 0.15rem; margin-left: auto }
+.tools { display: flex; flex-wrap: wrap; gap: 0.15rem; margin-left: auto }
 
 @media print { .tools { display: none } }
 

@@ -77,4 +77,5 @@ view FileButtons() {
     "Open"
   </uploads.FileButton>
   <button class="ghost" on.click={files.download()}>"Download"</button>
+  <button class="ghost" on.click={files.download_sheet()}>"Settings sheet"</button>
 }

@@ -1,6 +1,7 @@
+import csv
 import json
 import test_tabs { css, open_tab }
-import ./helpers { enter, open_file, open_town, outline_names, strike, totals }
+import ./helpers { enter, open_file, open_town, outline_names, outline_row, strike, totals }
 
 with test_tabs
 
@@ -131,4 +132,47 @@ test "the untouched town study is replaced without a question" {
   tab.click("New")
   tab.click("Blank study")
   expect outline_names(tab).is_empty()
+}
+
+test "a relay's settings outlast a reload and a file, and are on the settings sheet" {
+  set_time_limit(120s)
+  name = `Hospital, "A" wing`
+  tab = open_town()
+  tab.click("Apply 5 changes")
+  tab.click(outline_row("Hospital"))
+  enter(tab, "Name", name)
+  tab.click("Edit curve")
+  tab.click("Instantaneous element")
+  tab.type("Instantaneous current (A)", "3000")
+  tab.type("Instantaneous time (s)", "0.04")
+  tab.click("Save curve")
+  tab.click("Lock these settings")
+  if each("reload", "file") == "reload" {
+    tab.reload()
+  } else {
+    tab.click("Download")
+    tab.click("New")
+    tab.click("Blank study")
+    tab.click("Replace")
+    open_file(tab, tab.downloads()[0].body)
+  }
+
+  tab.click(css(".section:nth-child(9) .place"))
+  expect tab.value("Name") == name and tab.is_checked("Lock these settings")
+  expect tab.texts(css(".relay-summary dd"))
+    == ["IEC very inverse", "200 A", "0.1", "0.04 s from 3,000 A"]
+
+  tab.click("Settings sheet")
+  sheet = tab.downloads().last() else panic("the sheet is downloaded")
+  rows = csv.rows(sheet.body.utf8_lossy(), ',')[1..].map(row => row.join("|"))
+  expect sheet.name == "Town study settings.csv" and rows.size == 11
+  expect rows[0] == "T1 11 kV incomer|the supply|breaker|standard inverse|1200|0.1|||0.8|unlocked"
+  expect rows[6] == "Church spur|Mill Lane recloser|fuse|Points||||||"
+  expect rows[8] == "{name}|South feeder|breaker|very inverse|200|0.1|3000|0.04|0|locked"
+}
+
+test "a file with a misspelled relay setting is refused by that name" {
+  tab = open_tab("/")
+  open_file(tab, json.encode(town()).replace(`"dial"`, `"instant": 1, "dial"`))
+  expect tab.has_text(css(".toast"), "relay.instant") and tab.is_disabled("Undo")
 }
