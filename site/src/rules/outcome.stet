@@ -131,12 +131,12 @@ fn unchecked_names(network: Network, race: Race) -> Text {
 }
 
 pub fn describe(network: Network, found: Check) -> Text {
-  (lower, upper) = (network.devices[found.pair.lower].name, network.devices[found.pair.upper].name)
-  if found.verdict.is_flagged and found.margin is none {
-    return "{upper} sees this fault, but it's below the pickup of {lower}, which should act first."
-  }
+  require found.verdict.is_flagged
 
-  gap = found.margin else return "{upper} can't be checked against {lower}."
+  (lower, upper) = (network.devices[found.pair.lower].name, network.devices[found.pair.upper].name)
+  gap = found.margin
+    else return "{upper} sees this fault, but it's below the pickup of {lower}, which should act first."
+
   timing = match gap {
     0 => "together with"
     _ if gap < 0 => "{seconds_text(-gap)} before"

@@ -46,8 +46,14 @@ view Result(race: Race) {
     </dl>
     <ul class="findings ending">
       for at in workspace.network.path(race.section) { <ElementNote race={race} at={at}/> }
-      for i, check in @checks.filter(it => it.verdict.is_trouble) key i {
+      for i, check in @checks.filter(it => it.verdict.is_flagged) key i {
         <li><VerdictIcon verdict={check.verdict}/>{describe(workspace.network, check)}</li>
+      }
+      for at in race.unchecked {
+        <li>
+          <VerdictIcon verdict={:unchecked}/>
+          "{workspace.network.devices[at].name} can't be checked, since {amps_text(race.amps)} is beyond its curve."
+        </li>
       }
     </ul>
   </div>

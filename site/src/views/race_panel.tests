@@ -1,6 +1,8 @@
 import test_tabs { css, open_tab, wait }
 import ../rules/relay { Element }
-import ./helpers { enter, feeder_relay, main_relay, open_chain, open_device, strike }
+import ./helpers {
+  enter, feeder_relay, main_relay, open_chain, open_device, open_town, outline_row, strike,
+}
 
 with test_tabs
 
@@ -127,4 +129,17 @@ test "the race says when an instantaneous element acts, and not when the curve i
   strike(tab, "6,000 A fault on Feeder")
   expect tab.texts(css(".race .findings li"))
     == ["Main would open in 0.40 s, by its instantaneous element."]
+}
+
+test "each unchecked device is listed once, however many pairs it's in" {
+  set_time_limit(120s)
+  tab = open_town()
+  tab.click("Apply 5 changes")
+  tab.click(outline_row("Quarry spur"))
+  enter(tab, "Fault current in its section (A)", "3700")
+  strike(tab, "3,700 A fault on Quarry spur")
+  expect tab.texts(css(".race .findings li")) == [
+    "Quarry recloser can't be checked, since 3,700 A is beyond its curve.",
+    "Quarry spur can't be checked, since 3,700 A is beyond its curve.",
+  ]
 }
