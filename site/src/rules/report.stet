@@ -48,9 +48,16 @@ pub fn findings(network: Network, checks: [Check]) -> List<Finding> {
   claim tally(result).unchecked
     == checks.count(it => it.verdict == :unchecked) + unpaired_count(network)
 
-  unpaired_findings(network)
-    + risk_findings(network)
-    + checks.map(found => finding_of(network, found))
+  (unpaired, risks) = (unpaired_findings(network), risk_findings(network))
+  paired = checks.map(found => finding_of(network, found))
+  prove tally(unpaired) == Tally { flagged: 0, unchecked: unpaired.size, clear: 0 }
+  prove tally(risks) == Tally { flagged: 0, unchecked: 0, clear: 0, at_risk: risks.size }
+  prove tally(paired).flagged == checks.count(it => it.verdict.is_flagged)
+  prove tally(paired).clear == checks.count(it => it.verdict == :clear)
+  prove tally(paired).unchecked == checks.count(it => it.verdict == :unchecked)
+  prove tally(paired).below_pickup == checks.count(it => it.verdict == :below_pickup)
+  prove tally(paired).at_risk == checks.count(it => it.verdict.is_risk)
+  unpaired + risks + paired
 }
 
 fn finding_of(network: Network, found: Check) -> Finding {
