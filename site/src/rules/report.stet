@@ -137,6 +137,14 @@ fn risk_findings(network: Network) -> List<Finding> {
 
 fn risk_of(network: Network, section: Size, amps: Amps) -> Verdict? {
   require section < network.size()
+  claim result == Race(network, section, amps).risk()
+
+  // The nearest two devices can time most faults, which saves running their races.
+  if network.parent(section) is some(parent)
+      and network.devices[parent].trip_time(amps) is not none
+      and network.devices[section].trip_time(amps) is not none {
+    return none
+  }
 
   Race(network, section, amps).risk()
 }
