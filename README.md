@@ -13,45 +13,57 @@ pages are experimental.
 - **Pick a fault** on the diagram. The devices above it race, and the lights go out behind the
   winner. The Race tab has the winner, its backup, the customers cut off and the curves.
 - **Click a device** to enter its curve, customers, fault currents, delay, allowed steps and lock. A
-  curve can be typed, pasted from a spreadsheet or filled in from an IEC shape.
+  curve's points can be typed, pasted from a spreadsheet or filled in from an IEC shape. For a breaker,
+  Edit curve also takes a relay's shape, pickup, time dial and instantaneous element.
 - **Drag a branch** in the outline to another feeder, or use Alt, Shift and an arrow, or "Fed from".
   The margins and the proposal are worked out again.
 - **Proposed delays** gives each change with its reason, and names the delays that are held and the
   pairs that are in the way. Nothing changes until you apply them.
-- **All margins** lists every pair, and sets the margins that they need.
+- **All margins** lists every pair and every fault at risk, and sets the margins that pairs need.
+- **New** offers a blank study, the example, and a town that's set with relays.
+- **Settings sheet** downloads every device's present settings as a CSV file.
 
 The study is saved in the browser, can be downloaded and opened as a file, and has Undo. The browser
-keeps one study, so New and Open ask first, unless that's blank or the untouched example. If the saved
-study can't be read, a warning offers its exact text to download, until the next edit replaces it.
+keeps one study, so New and Open ask first, unless that's blank, or the untouched example or town. If
+the saved study can't be read, a warning offers its exact text to download, until the next edit
+replaces it.
 
 ## The rules
 
 The claims are in site/src/rules, and are about calls that return. That nothing panics is only
 tested.
 
-**Times and margins** (curve.stet, device.stet, margins.stet). Proved:
+**Times and margins** (curve.stet, relay.stet, device.stet, margins.stet). Proved:
 
-- A fuse's time is its curve's, and a breaker's is its curve's plus its delay.
-- A curve gives exactly the entered time at each of its points. Between two, it gives a time
-  between theirs, and beyond either end it gives none.
+- A fuse's time is its curve's, and a breaker's is its curve's plus its delay. From an instantaneous
+  element's current up, it's the sooner of that and the element's time.
+- Points give exactly the entered time at each of them. Between two, they give a time between theirs,
+  and beyond either end they give none.
+- A relay has no time exactly when the current is at or below its pickup, is above 30 times that, or
+  takes the formula past 10,000 s, whatever element it has.
 - Every two devices above a fault are checked once at each entered current, and not only neighbors.
-- A pair is unchecked exactly when the current is beyond either end of either curve. Any other pair
-  is flagged exactly when its gap is less than the margin for its lower device's type.
+- A pair is unchecked exactly when the current is beyond either curve. Otherwise it's below pickup
+  exactly when its upper device doesn't see the fault, and is out of order if only the lower doesn't.
+  A pair with two times is flagged exactly when its gap is less than the margin for its lower device's
+  type.
 
-That the time between two points follows the log-log line, and never rises along it, is only tested,
-since it's worked out with logarithms in floating point.
+A relay's formula and its rounding are only tested, since they're worked out in floating point. So is
+that the time between two points follows the log-log line, and never rises along it.
 
 **The race, and who loses power** (network.stet, race.stet, outcome.stet). Proved:
 
 - A race has every device above the fault that can be timed, once each and fastest first. The
   fastest open, and the backup is the fastest after the winner. If a fault's pairs are all clear, no
-  device beats the nearest.
+  device beats the nearest. A relay never opens at or below its pickup.
 - A section goes dark exactly when a device between it and the supply opens.
 - The customers behind a device are those of the sections that it feeds. Those cut off are those of
   the dark sections, and the needless ones are those that the nearest device doesn't feed.
-- The headline is "trips first, as it should" exactly when every device above the fault can be timed
-  and all of its pairs are clear. Then the nearest device opens, and no other. A race is out of order
-  exactly when a device above the nearest is known to act no later than it.
+- A fault is at risk exactly when no device above it is unchecked, and none sees it or only one of two
+  or more does. If none sees it, nobody is cut off.
+- The headline is "trips first, as it should" exactly when no device above the fault is unchecked, none
+  of its pairs is flagged and it isn't at risk. Then the nearest device opens, and no other. A race is
+  out of order exactly when a device above the nearest has a time, and the nearest is no sooner or
+  doesn't see the fault.
 
 An unchecked device sits the race out, so its outage may really be another. That the page then says
 so is only tested, as is the rest of its wording.
@@ -60,20 +72,24 @@ so is only tested, as is the rest of its wording.
 
 - Every pair has a row with its own fault, names, figures and verdict, and is counted once in the
   total for that verdict. A fault with a flagged or unchecked pair is marked.
+- Every fault at risk has a row and a mark, and is counted once in that total.
 - A current beyond the curve of any device that carries it has an unchecked row, even where that
   device is in no pair.
 
-**Proposed delays** (proposal.stet, advice.stet). Proved:
+**Proposed delays** (proposal.stet, advice.stet). A pair is *timed* if both of its devices have a time.
+Proved:
 
 - A proposal changes nothing but the delays of unlocked breakers, and only to their allowed steps.
-- It never flags a pair that was clear, and never shrinks the gap of one that was flagged.
+- It never flags a pair that was clear, and never shrinks the gap of one that was flagged. A pair that
+  isn't timed keeps its verdict.
 - It never slows a breaker into the margin of a device above it: a pair that's left flagged would be
   flagged even if its lower device had kept its delay.
 - It never shortens a breaker that isn't fully checked against every device below it.
-- If any delays that this permits would clear every flag, the proposal does, and no delay in a checked
-  pair is longer than in those. A breaker that's in no checked pair keeps its delay.
-- A breaker is only slowed past a step if that step would leave a pair below it flagged, and either
-  the proposal has that pair in order or the step would shrink its gap.
+- If any delays that this permits would clear the flag of every timed pair, the proposal does, and no
+  delay in a timed pair is longer than in those. A breaker that's in no timed pair keeps its delay.
+- A breaker is only slowed past a step if that step would leave a pair below it flagged, with a smaller
+  gap than the proposal gives it. Either the proposal has that pair in order, or the step would shrink
+  the gap that it had.
 - The listed changes are exactly those in the proposal, once each, with the right old and new delay.
   The count of flags left is the count that the proposal has.
 
@@ -87,7 +103,7 @@ changes' order, reasons and warnings, and what's said to be held or in the way.
   child. Where it lands among its siblings is only tested.
 - Adding a device or removing a branch leaves every other device and its parent as they were.
 - An edit changes only its own device. It's refused exactly when that's gone, or is locked and the
-  edit would change its lock, delay, steps, type or curve.
+  edit would change its lock, delay, steps, type or curve, which includes a relay's settings.
 - No edit that any handler makes changes those settings of a locked device, except that the lock's
   switch changes one lock and nothing else. That it's the lock of the device on show is only tested.
   This rests on Stet's experimental model of a page. Undo, Redo and opening a study replace the whole
@@ -95,12 +111,14 @@ changes' order, reasons and warnings, and what's said to be held or in the way.
 - A study that's found to have work in it is only replaced by another after a yes (app.stet). Finding
   that is only tested.
 
-**Checked whenever a value is made or loaded:** a delay is one of its steps, a curve never rises, a
-section has no fault twice, and the network is a tree with no device in it twice.
+**Checked whenever a value is made or loaded:** a delay is one of its steps, a curve's points never
+rise, only a breaker is a relay, its element's current is above its pickup, a section has no fault
+twice, and the network is a tree with no device in it twice.
 
 **The rest is only tested.** That includes reading what's typed, the standard curves, saving, Undo,
-refusing a file or a typed curve, and all that the page draws. It also includes handing each rule the
-right values, as when Apply stores the proposal or a drag names its branch.
+opening an old file, refusing a file or a typed curve, the settings sheet, and all that the page draws.
+It also includes handing each rule the right values, as when Apply stores the proposal or a drag names
+its branch.
 
 ## The owner's rules
 
@@ -138,14 +156,14 @@ right values, as when Apply stores the proposal or a drag names its branch.
 - A breaker that's made a fuse doesn't keep its steps.
 - A reload loses a field that's still being typed.
 - If a device is removed, or its name or curve changes, while its curve's dialog is open, the dialog
-  refuses to save, says why and keeps the points to be copied.
+  refuses to save, says why and keeps what was typed to be copied.
 - A file with an unknown field is refused, the field is named, and the open study stays. A misspelled
   `type` is reported as a missing `type`.
 - A number stays on the same line as its unit.
 
 ## Choices where the brief is silent
 
-- A device's time is its curve plus its delay. A curve is straight between points on log-log paper,
+- A breaker's delay is added to its curve. A curve is straight between points on log-log paper,
   and is read to the nearest millisecond. A fuse has one curve and no delay.
 - The margin starts at 0.30 s after a breaker and 0.15 s after a fuse. Exactly that is enough.
 - In a tie both devices open, so the pair is out of order and the upper one sets the outage.
@@ -159,8 +177,22 @@ right values, as when Apply stores the proposal or a drag names its branch.
 - A file is also refused if it has a field twice, or a null.
 - When the diagram wouldn't fit across, each device takes a row, indented under its parent. Its width
   is estimated, so an unusually wide font can still leave a little to scroll, as can a feeder that's
-  too deep even to indent.
+  too deep even to indent. It then shows a dozen rows, or more in a tall window, before it scrolls.
 - Steps such as "0,5" are refused, since the comma could be a decimal mark.
+- A relay that's made a fuse gets the points that its shape would fill in, and loses its element. A fuse
+  that's made a breaker keeps its points.
+- Exactly half a millisecond rounds up. If an element's time equals the curve plus delay, the element
+  is said to act.
+- A fault has one mark on the diagram, and a section has one in the outline, which is the worst. The
+  order is nothing clears it, out of order, no backup, too close, unchecked. Below pickup has no mark.
+- A pair that's out of order above the nearest device gets the headline "a margin is too small", even if
+  it has no gap. The line under the race names the pickup.
+- An element is said to be in the way if no delay could get its breaker past the margin, or if the
+  breaker just below can't be slowed without crowding it. Each thing that's in the way has the mark of
+  its worst pair.
+- On the chart, a relay's line starts a tenth above its pickup, or at a fault or element that's nearer.
+- The settings sheet is in amperes and seconds, and a fuse has no delay or lock there. A name that a
+  spreadsheet would run or convert, such as "=A1" or "3-4", has a ' put before it.
 - A lock also stops the device's delay, steps, type and curve from being edited by hand. A locked
   device can still be renamed, and its customers and faults changed.
 
