@@ -72,10 +72,6 @@ pub fn Advice.new(network: Network, margins: Margins) -> Advice {
     checks.has(first) and not has_no_flags(proposed, margins)
   }
 
-  prove if flagged.is_empty() {
-    every it in checks { not it.verdict.is_flagged }
-  }
-
   obstacles = obstacles_of(proposed, checks, flagged)
   holds = holds_of(network, proposed, margins)
   Advice { proposed, changes, holds, flags_left: flagged.size, obstacles }

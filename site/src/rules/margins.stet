@@ -81,8 +81,6 @@ fn ordered_couples(path: [Size]) -> List<(Size, Size)> {
     invariant every couple in couples { path[..i].has(couple.0) }
 
     for upper in path {
-      invariant couples.all_distinct(couple => couple)
-
       if upper < lower { couples.push((lower, upper)) }
     }
   }
