@@ -87,6 +87,10 @@ pub fn Curve.is_beyond(self, amps: Amps) -> Bool {
 
 // Returns none for a current that's below pickup or beyond the curve.
 pub fn Curve.time_at(self, amps: Amps) -> TripTime? {
+  // These carry the claims about points and relays through to a device's time.
+  claim if self is :points(points) { result == time_along(points, amps) }
+  claim if self is :relay(relay) { result == relay.time_at(amps) }
+
   match self {
     :points(points) => time_along(points, amps)
     :relay(relay) => relay.time_at(amps)
