@@ -45,7 +45,9 @@ view Totals() {
     <span class="badge" class.danger={totals.flagged > 0}>"{totals.flagged} flagged"</span>
     <span class="badge" class.warning={totals.unchecked > 0}>"{totals.unchecked} unchecked"</span>
     <span class="badge" class.success={totals.clear > 0}>"{totals.clear} clear"</span>
-    if totals.below_pickup > 0 { <span class="badge">"{totals.below_pickup} below pickup"</span> }
+    if totals.below_pickup > 0 {
+      <span class="badge">"{totals.below_pickup} below pickup"</span>
+    }
     if totals.at_risk > 0 { <span class="badge danger">"{totals.at_risk} at risk"</span> }
   </p>
 }

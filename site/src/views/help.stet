@@ -3,9 +3,9 @@ import ../rules/margins { Verdict }
 import ./verdict { VerdictIcon }
 
 table meaning(verdict: Verdict) -> Str {
-  :not_cleared => "No device above the fault sees it, so it's at risk."
+  :not_cleared  => "No device above the fault sees it, so it's at risk."
   :out_of_order => "The upper device acts first or at the same moment, or only it sees the fault."
-  :no_backup => "Only one of the devices above the fault sees it, so it's at risk."
+  :no_backup    => "Only one of the devices above the fault sees it, so it's at risk."
   :too_close    => "The order is right, but the gap is less than the margin."
   :unchecked    => "The current is beyond an entered curve, and the page doesn't guess."
   :below_pickup => "The upper device is a relay that doesn't see the fault. This isn't a flag."

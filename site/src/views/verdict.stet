@@ -3,9 +3,9 @@ import icons { Icon }
 import ../rules/margins { Verdict }
 
 pub table tone(verdict: Verdict) -> Literal {
-  :not_cleared => "danger"
+  :not_cleared  => "danger"
   :out_of_order => "danger"
-  :no_backup => "warning"
+  :no_backup    => "warning"
   :too_close    => "warning"
   :unchecked    => "muted"
   :below_pickup => "muted"
