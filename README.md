@@ -18,7 +18,8 @@ pages are experimental.
 - **Drag a branch** in the outline to another feeder, or use Alt, Shift and an arrow, or "Fed from".
   The margins and the proposal are worked out again.
 - **Proposed delays** gives each change with its reason, and names the delays that are held and the
-  pairs that are in the way. Nothing changes until you apply them.
+  pairs that are in the way. Nothing changes until you apply the whole list, or one change from its
+  own row.
 - **All margins** lists every pair and every fault at risk, and sets the margins that pairs need.
 - **New** offers a blank study, the example, and a town that's set with relays.
 - **Settings sheet** downloads every device's present settings as a CSV file.
@@ -150,6 +151,13 @@ its branch.
   Where a step can put the pair in order, though too close, the breaker gets as near as it can
   without crowding one above it.
 - When some flag can't be cleared, the fewest flags aren't promised.
+- A row's Apply button gives its own breaker the delay that the row shows, even where two breakers
+  share a name. It's saved like any edit, the chosen fault races again, and one Undo puts the study
+  back exactly as it was. To a screen reader, it's "Apply" and the breaker's name.
+- A double click applies one row. From the keyboard, the focus stays within Proposed delays. At 390
+  pixels wide, a row's name, both delays and its button fit in the panel.
+- With no flag, change or hold, a study that has a pair below pickup says "Nothing is flagged, and no
+  shorter delay is proposed."
 - A lock comes off only by its own switch, or when Undo, Redo or opening a study replaces the whole
   study. A locked device can still be moved or removed.
 - A moved branch is rechecked with its entered currents, since the page knows no impedances. It says so.
