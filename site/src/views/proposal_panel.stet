@@ -44,7 +44,7 @@ fn summary(advice: Advice, flags_now: Size) -> Text {
   } else if changes == 0 and flags_now == 0 and not advice.holds.is_empty() {
     "Nothing is flagged, and no delay can be shortened until more is checked."
   } else if changes == 0 and flags_now == 0 and workspace.totals.below_pickup > 0 {
-    "Nothing is flagged, and no unlocked delay in a pair with two times can be shorter."
+    "Nothing is flagged, and no shorter delay is proposed."
   } else if changes == 0 and flags_now == 0 {
     "Nothing is flagged, and no unlocked delay in a checked pair can be shorter."
   } else if changes == 0 {

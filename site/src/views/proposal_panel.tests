@@ -101,8 +101,7 @@ test "a relay is shortened past pairs below pickup, but not if those are all tha
   tab.click("Remove 150 A")
   tab.click("Remove 3,600 A")
   expect tab.count(css(".change, .hold")) == 0
-  expect tab.texts(css(".summary"))
-    == ["Nothing is flagged, and no unlocked delay in a pair with two times can be shorter."]
+  expect tab.texts(css(".summary")) == ["Nothing is flagged, and no shorter delay is proposed."]
 }
 
 test "a pickup that's in the way is named, with the mark for out of order" {
