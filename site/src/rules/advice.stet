@@ -42,6 +42,26 @@ spec fn describes(change: Change, before: Device, after: Device) -> Bool {
     and change.from != change.to
 }
 
+// Whether its breaker is there, and may take its delay.
+fn Change.fits(self, network: Network) -> Bool {
+  network.device(@id) is some(device) and device.choices().has(@to)
+}
+
+// Makes this change without the others. That can flag a pair which the whole proposal leaves clear.
+pub fn Change.applied_to(self, network: Network) -> Network {
+  require @fits(network)
+  claim every at, device in network.devices {
+    if device.id == @id { result.devices[at].delay() == @to }
+  }
+
+  // The harm: no other device is touched, whatever its name, and nor is any other setting.
+  claim every at, device in network.devices { device.id == @id or result.devices[at] == device }
+  claim is_regrading(network, result) and keeps_locks(network, result)
+
+  delays = network.devices.map(device => if device.id == @id { @to } else { device.delay() })
+  network.with_delays(delays)
+}
+
 pub fn Advice.new(network: Network, margins: Margins) -> Advice {
   claim result.proposed == propose(network, margins) and is_regrading(network, result.proposed)
   claim keeps_locks(network, result.proposed)
@@ -60,6 +80,10 @@ pub fn Advice.new(network: Network, margins: Margins) -> Advice {
   }
 
   claim result.changes.all_distinct(change => change.id)
+
+  // Each can also be applied alone.
+  claim every change in result.changes { change.fits(network) }
+
   claim result.flags_left == check_all(result.proposed, margins).count(it => it.verdict.is_flagged)
   claim (result.flags_left == 0) == has_no_flags(result.proposed, margins)
   claim result.obstacles.is_empty() == (result.flags_left == 0)

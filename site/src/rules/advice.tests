@@ -225,3 +225,19 @@ test "on any network of relays, a longer delay names a pair that a shorter step 
 
   expect advice.holds.all(hold => not hold.to_check.is_empty())
 }
+
+test "a change that's applied alone goes to its own breaker, though all have one name" {
+  rows = village().devices.map(device => Device { ..device, name: "Main" })
+  network = Network(List.filled_by(rows.size, at => (village().depths[at], rows[at])))
+  delays = Advice(network, Margins {}).changes
+    .map(change => change.applied_to(network).devices.map(device => device.delay()))
+  expect delays == [[600, 500, 0, 0, 0, 0], [600, 200, 0, 0, 200, 0], [800, 200, 0, 0, 0, 0]]
+}
+
+test "on any network, the listed changes add up to the proposal" (sprouts: [RelaySprout; 7]) {
+  var network = grown_with_relays(sprouts)
+  advice = Advice(network, Margins {})
+  for change in advice.changes { network = change.applied_to(network) }
+
+  expect network == advice.proposed
+}
