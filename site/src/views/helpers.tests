@@ -38,7 +38,10 @@ pub fn open_file(tab: BrowserTab, bytes: [u8]) {
 
 // Opens a study in which each device feeds the next.
 pub fn open_chain(devices: [Device]) -> BrowserTab {
-  network = Network(List.filled_by(devices.size, at => (at, devices[at])))
+  open_network(Network(List.filled_by(devices.size, at => (at, devices[at]))))
+}
+
+pub fn open_network(network: Network) -> BrowserTab {
   tab = open_tab("/")
   tab.store(:local, "study", json.encode(Study { title: "Relays", network }))
   tab

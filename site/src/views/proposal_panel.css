@@ -5,7 +5,8 @@ ol { margin: 0; padding: 0; counter-reset: change }
 
 .change {
   display: grid;
-  grid-template-columns: auto 1fr auto;
+  grid-template-columns: auto 1fr auto auto;
+  align-items: baseline;
   gap: 0.1rem 0.6rem;
   margin: 0;
   padding-block: 0.55rem;
@@ -16,7 +17,6 @@ ol { margin: 0; padding: 0; counter-reset: change }
   counter-increment: change;
   content: counter(change);
   grid-row: span 2;
-  align-self: start;
   min-width: 1.35rem;
   border-radius: 1rem;
   background: var(--desk);
@@ -25,6 +25,6 @@ ol { margin: 0; padding: 0; counter-reset: change }
   text-align: center;
 }
 
-.change p { grid-column: span 2 }
+.change p { grid-column: span 3 }
 .delays { color: var(--muted-foreground); font-variant-numeric: tabular-nums }
 .delays b { color: var(--foreground) }

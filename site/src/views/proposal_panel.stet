@@ -1,5 +1,6 @@
 // The proposed delays, which follow every edit and change nothing until they're applied.
 import ../rules/advice { Advice, Change, Hold }
+import ../rules/network { Network }
 import ../rules/units { seconds_number, seconds_text }
 import ../state/playback
 import ../state/workspace
@@ -12,7 +13,7 @@ pub view ProposalPanel() {
     <header>
       <h2>"Proposed delays"</h2>
       if not advice.changes.is_empty() {
-        <button class="primary small" on.click={apply()}>
+        <button class="primary small" on.click={apply(workspace.advice.proposed)}>
           "Apply {advice.changes.size.with_noun("change", "changes")}"
         </button>
       }
@@ -32,8 +33,8 @@ pub view ProposalPanel() {
   </section>
 }
 
-fn apply() {
-  workspace.set_network(workspace.advice.proposed)
+fn apply(regraded: Network) {
+  workspace.set_network(regraded)
   playback.play()
 }
 
@@ -62,6 +63,13 @@ view ChangeRow(change: Change) {
   <li class="change">
     <b>{change.name}</b>
     <span class="delays">"{seconds_number(change.from)} → "<b>{seconds_text(change.to)}</b></span>
+    <button
+      class="small"
+      aria-label="Apply {change.name}"
+      on.click={apply(change.applied_to(workspace.network))}
+    >
+      "Apply"
+    </button>
     <p class="hint">
       {change.reason}
       if not change.unchecked_with.is_empty() {

@@ -1,6 +1,14 @@
+import json
 import test_tabs { BrowserTab, css, open_tab, wait }
+import ../rules/device { Device }
+import ../rules/example { example }
+import ../rules/helpers as rule_helpers { breaker, relay_breaker }
 import ../rules/relay { Element }
-import ./helpers { feeder_relay, main_relay, open_chain, open_device, outline_row, strike, totals }
+import ../rules/study { Study }
+import ./helpers {
+  feeder_relay, main_relay, open_chain, open_device, open_network, open_town, outline_row, strike,
+  totals,
+}
 
 with test_tabs
 
@@ -141,4 +149,114 @@ test "a relay is slowed as far as its element, and no further" {
   expect tab.texts(css(".race .findings li:has([aria-label='Too close'])"))
     == ["Main acts 0.194 s after Feeder. It should be at least 0.30 s after."]
   expect tab.count(css(".change")) == 0
+}
+
+fn change_rows(tab: BrowserTab) -> List<Text> {
+  tab.texts(css(".change > b, .delays")).chunks(2).map(cells => cells.join(" "))
+}
+
+// The breakers' delays, in outline order.
+fn settings(tab: BrowserTab) -> List<Text> {
+  tab.texts(css(".device-row .setting")).filter(text => text.starts_with("+"))
+}
+
+fn saved_study(tab: BrowserTab) -> Study {
+  json.decode<Study>(tab.stored(:local, "study") else panic("no study is saved"))
+}
+
+fn row_button(row: Int) -> Text { css(".change:nth-child({row}) button") }
+
+test "a row's button applies that change alone, and the rest is worked out again" {
+  tab = open_tab("/")
+  expect tab.texts(css(".change button")) == ["Apply", "Apply"]
+  tab.click("Apply Hill feeder")
+  expect settings(tab) == ["+0.80 s", "+0.55 s", "+0.00 s", "+0.10 s"]
+  expect totals(tab) == "3 flagged, 2 unchecked, 30 clear"
+  expect change_rows(tab) == ["Ridge Road 0.00 → 0.30 s"] and tab.is_visible("Apply 1 change")
+
+  wait(2s)
+  expect tab.texts(css(".off .place")) == ["Ridge Road", "Orchard Lane", "Hilltop Farms"]
+  tab.click("Apply Ridge Road")
+  expect totals(tab) == "0 flagged, 2 unchecked, 33 clear" and change_rows(tab).is_empty()
+  expect tab.count(css(".race.running")) == 1
+  wait(2s)
+  expect tab.count(css(".race.running")) == 0 and tab.texts(css(".off .place")) == ["Orchard Lane"]
+}
+
+test "each row that's applied is saved, and is one step for Undo" {
+  tab = open_tab("/")
+  tab.click("Apply Hill feeder")
+  after_one = saved_study(tab)
+  tab.click("Apply Ridge Road")
+  tab.click("Undo")
+  expect settings(tab) == ["+0.80 s", "+0.55 s", "+0.00 s", "+0.10 s"]
+  expect saved_study(tab) == after_one
+  tab.click("Undo")
+  expect saved_study(tab) == example() and tab.is_disabled("Undo")
+  tab.click("Redo")
+  tab.reload()
+  expect settings(tab) == ["+0.80 s", "+0.55 s", "+0.00 s", "+0.10 s"]
+}
+
+test "in the town, two rows and then the rest give the same study as the whole list" {
+  set_time_limit(120s)
+  tab = open_town()
+  tab.click("Apply 5 changes")
+  graded = saved_study(tab)
+  tab.click("Undo")
+
+  tab.click("Apply T1 11 kV incomer")
+  expect saved_study(tab).network.device(1)?.delay() == 800
+  expect totals(tab) == "12 flagged, 2 unchecked, 54 clear, 28 below pickup"
+  tab.click("Apply South feeder")
+  expect saved_study(tab).network.device(8)?.delay() == 100
+  expect totals(tab) == "10 flagged, 2 unchecked, 56 clear, 28 below pickup"
+  tab.click("Apply 3 changes")
+  expect totals(tab) == "0 flagged, 2 unchecked, 66 clear, 28 below pickup"
+  expect saved_study(tab) == graded
+  expect tab.texts(css(".summary")) == ["Nothing is flagged, and no shorter delay is proposed."]
+}
+
+test "a row is applied from the keyboard, and the focus stays in the panel" {
+  tab = open_chain([main_relay(delay: 500), feeder_relay([3600])])
+  expect change_rows(tab) == ["Main 0.50 → 0.20 s"]
+  tab.focus("Apply 1 change")
+  tab.press("tab")
+  expect tab.is_focused("Apply Main")
+  tab.press(each("enter", "space"))
+  wait(2s)
+  expect tab.texts(css(".lane .time"))[0] == "0.47 s"
+  expect totals(tab) == "0 flagged, 0 unchecked, 1 clear" and change_rows(tab).is_empty()
+  expect tab.is_focused(css(".proposal"))
+}
+
+fn open_two_mains() -> BrowserTab {
+  locked = breaker(4, 200, is_locked: true).kind
+  open_network(Network([
+    (0, main_relay()),
+    (1, feeder_relay([3600])),
+    (0, Device { ..main_relay(), id: 3 }),
+    (1, Device { ..feeder_relay([5000]), id: 4, kind: locked }),
+  ]))
+}
+
+test "of two breakers with one name, only the row's own is changed" {
+  tab = open_two_mains()
+  expect totals(tab) == "2 flagged, 0 unchecked, 0 clear"
+  expect change_rows(tab) == ["Main 0.00 → 0.20 s", "Main 0.00 → 0.40 s"]
+  expect tab.name_of(row_button(2)) == "Apply Main"
+  tab.click(row_button(2))
+  expect settings(tab) == ["+0.00 s", "+0.00 s", "+0.40 s", "+0.20 s"]
+  expect change_rows(tab) == ["Main 0.00 → 0.20 s"]
+  expect totals(tab) == "1 flagged, 0 unchecked, 1 clear"
+}
+
+test "a row is applied even if, without the others, it flags a pair that was clear" {
+  spur = Device { ..relay_breaker(3, 150), faults: [3000] }
+  tab = open_chain([main_relay(delay: 200), feeder_relay([3600]), spur])
+  expect totals(tab) == "1 flagged, 0 unchecked, 3 clear"
+  expect change_rows(tab) == ["Feeder 0.00 → 0.30 s", "Main 0.20 → 0.50 s"]
+  tab.click("Apply Feeder")
+  expect settings(tab) == ["+0.20 s", "+0.30 s", "+0.00 s"]
+  expect totals(tab) == "2 flagged, 0 unchecked, 2 clear"
 }
