@@ -66,7 +66,10 @@ view ChangeRow(change: Change) {
     <button
       class="small"
       aria-label="Apply {change.name}"
-      on.click={apply(change.applied_to(workspace.network))}
+      on.click={
+        // A row can stay, with another delay, and the rest of a double click would then apply that.
+        if event.click_count <= 1 { apply(change.applied_to(workspace.network)) }
+      }
     >
       "Apply"
     </button>

@@ -5,6 +5,7 @@ import ../rules/example { example }
 import ../rules/helpers as rule_helpers { breaker, relay_breaker }
 import ../rules/relay { Element }
 import ../rules/study { Study }
+import ../rules/town { town }
 import ./helpers {
   feeder_relay, main_relay, open_chain, open_device, open_network, open_town, outline_row, strike,
   totals,
@@ -259,4 +260,38 @@ test "a row is applied even if, without the others, it flags a pair that was cle
   tab.click("Apply Feeder")
   expect settings(tab) == ["+0.20 s", "+0.30 s", "+0.00 s"]
   expect totals(tab) == "2 flagged, 0 unchecked, 2 clear"
+}
+
+// A phone has the panel at the foot of the page, so there the rows above move down instead.
+test "a double click applies one row, and not what moves into its place" {
+  tab = open_two_mains()
+  tab.resize(each(1366, 390), 800)
+  tab.double_click(row_button(1))
+  expect settings(tab) == ["+0.20 s", "+0.00 s", "+0.00 s", "+0.20 s"]
+  expect change_rows(tab) == ["Main 0.00 → 0.40 s"]
+  tab.click("Undo")
+  expect settings(tab) == ["+0.00 s", "+0.00 s", "+0.00 s", "+0.20 s"] and tab.is_disabled("Undo")
+}
+
+test "a double click applies one delay, though its row stays and then shows another" {
+  main = main_relay(pickup: 200, element: Element { amps: 5000, time: 200 })
+  tab = open_chain([main, feeder_relay([]), Device { ..relay_breaker(3, 200), faults: [5000] }])
+  expect change_rows(tab)[0] == "Feeder 0.00 → 0.10 s"
+  tab.double_click("Apply Feeder")
+  expect settings(tab) == ["+0.00 s", "+0.10 s", "+0.00 s"]
+  expect change_rows(tab)[0] == "Feeder 0.10 → 0.20 s"
+  tab.click("Apply Feeder")
+  expect settings(tab) == ["+0.00 s", "+0.20 s", "+0.00 s"]
+}
+
+test "on a phone, a double click on any of the town's rows changes just that breaker" {
+  set_time_limit(120s)
+  (row, id, delay) = each((1, 4, 50), (2, 3, 300), (3, 2, 550), (4, 8, 100), (5, 1, 800))
+  tab = open_town()
+  tab.resize(390, 800)
+  tab.double_click(row_button(row))
+  expect saved_study(tab).network.devices
+    == town().network.devices.map(it => if it.id == id { it.with_delay(delay) } else { it })
+  tab.click("Undo")
+  expect saved_study(tab) == town()
 }
