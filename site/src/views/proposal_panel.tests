@@ -1,6 +1,6 @@
 import json
 import test_tabs { BrowserTab, css, open_tab, wait }
-import ../rules/device { Device }
+import ../rules/device { Delay, Device, Kind }
 import ../rules/example { example }
 import ../rules/helpers as rule_helpers { breaker, relay_breaker }
 import ../rules/relay { Element }
@@ -231,6 +231,16 @@ test "a row is applied from the keyboard, and the focus stays in the panel" {
   expect tab.is_focused(css(".proposal"))
 }
 
+test "the keyboard goes on to the rows that are left, and a second Enter applies none of them" {
+  tab = open_tab("/")
+  tab.press_in("Apply Ridge Road", "enter")
+  tab.press("enter")
+  expect tab.is_focused(css(".proposal")) and change_rows(tab) == ["Hill feeder 0.40 → 0.55 s"]
+  tab.press("tab")
+  tab.press("tab")
+  expect tab.is_focused("Apply Hill feeder")
+}
+
 fn open_two_mains() -> BrowserTab {
   locked = breaker(4, 200, is_locked: true).kind
   open_network(Network([
@@ -294,4 +304,29 @@ test "on a phone, a double click on any of the town's rows changes just that bre
     == town().network.devices.map(it => if it.id == id { it.with_delay(delay) } else { it })
   tab.click("Undo")
   expect saved_study(tab) == town()
+}
+
+test "steps that are still being typed are stored first, and the row's new delay is applied" {
+  tab = open_device("Hill feeder")
+  tab.type("Allowed steps (s)", "0.4, 0.58, 0.7")
+  tab.click("Apply Hill feeder")
+  expect settings(tab) == ["+0.80 s", "+0.58 s", "+0.00 s", "+0.10 s"]
+}
+
+test "on a phone, a row's name, delays and button fit side by side in the panel" {
+  name = each("Main", "Northumberland_Avenue_primary_substation_incomer_number_2")
+  kind = Kind.breaker(Delay { steps: [10_125, 20_125], chosen: 20_125 })
+  tab = open_chain([Device { ..main_relay(), name, kind }, feeder_relay([3600])])
+  tab.resize(390, 800)
+  expect change_rows(tab) == ["{name} 20.125 → 10.125 s"]
+  panel = tab.bounding_box(css(".proposal"))
+  [label, delays, button] =
+    tab.bounding_boxes(css(".change > :is(b, .delays, button)")) else panic("a row has three parts")
+  expect panel.x < label.x and label.x + label.width <= delays.x
+  expect delays.x + delays.width <= button.x and button.x + button.width < panel.x + panel.width
+
+  // Only the name may take a second line.
+  expect delays.height < 30.0 and button.height < 30.0
+  expect not tab.overflows_horizontally(css("html"))
+  expect not tab.overflows_horizontally(css(".proposal"))
 }
