@@ -1,6 +1,6 @@
 // The proposed delays, which follow every edit and change nothing until they're applied.
 import ../rules/advice { Advice, Change, Hold }
-import ../rules/network { Network }
+import ../rules/network { Network, keeps_locks }
 import ../rules/units { seconds_number, seconds_text }
 import ../state/playback
 import ../state/workspace
@@ -34,6 +34,8 @@ pub view ProposalPanel() {
 }
 
 fn apply(regraded: Network) {
+  proved require keeps_locks(workspace.network, regraded)
+
   workspace.set_network(regraded)
   playback.play()
 }
