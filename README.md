@@ -93,6 +93,11 @@ Proved:
   the gap that it had.
 - The listed changes are exactly those in the proposal, once each, with the right old and new delay.
   The count of flags left is the count that the proposal has.
+- Any listed change can be applied alone. That gives its own breaker the listed delay, and changes no
+  other setting and no other device, whatever their names.
+
+What's proved of gaps and flags is about the whole proposal. One change without the others can flag a
+pair that was clear.
 
 That a breaker gets as near as it can, when some flag can't be cleared, is only tested. So are the
 changes' order, reasons and warnings, and what's said to be held or in the way.
@@ -118,8 +123,8 @@ twice, and the network is a tree with no device in it twice.
 
 **The rest is only tested.** That includes reading what's typed, the standard curves, saving, Undo,
 opening an old file, refusing a file or a typed curve, the settings sheet, and all that the page draws.
-It also includes handing each rule the right values, as when Apply stores the proposal or a drag names
-its branch.
+It also includes handing each rule the right values, as when Apply stores the proposal, a row's button
+applies the change that the row shows, or a drag names its branch.
 
 ## The owner's rules
 
@@ -178,6 +183,10 @@ its branch.
 - The backup is the next device to act if the winner fails, even if it's below the winner.
 - A current below a curve's first point is unchecked too, and isn't taken to mean "never trips".
 - A change says which devices, above or below, it wasn't fully checked against.
+- A row is applied without a question, even if alone it flags a pair that was clear. The next proposal
+  starts from the new delays. So where some flag can't be cleared, the same breaker may get another
+  row, and going row by row may end with other delays than the whole list gives.
+- When a row that has the focus goes, the panel takes the focus, so a second Enter applies nothing.
 - A delay is said to be held if it stays, but would be shortened if every breaker could be.
 - The longest step that a breaker may take is the longest that crowds no device above it. Whether
   that puts a pair in order goes by the lower device's proposed delay.
