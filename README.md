@@ -37,23 +37,24 @@ tested.
 **Times and margins** (curve.stet, relay.stet, device.stet, margins.stet). Proved:
 
 - A fuse's time is its curve's, and a breaker's is its curve's plus its delay. From an instantaneous
-  element's current up, it's the sooner of that and the element's time.
+  element's current up to the end of the curve, it's the sooner of that and the element's time.
 - Points give exactly the entered time at each of them. Between two, they give a time between theirs,
   and beyond either end they give none.
 - A relay has no time exactly when the current is at or below its pickup, is above 30 times that, or
   takes the formula past 10,000 s, whatever element it has.
-- Every two devices above a fault are checked once at each entered current, and not only neighbors.
+- Every two devices above a fault, and not only neighbors, are checked once at each entered current.
+  Each such check is a *pair*. No other current is checked, and nor is a section with no fault.
 - A pair is unchecked exactly when the current is beyond either curve. Otherwise it's below pickup
   exactly when its upper device doesn't see the fault, and is out of order if only the lower doesn't.
-  A pair with two times is flagged exactly when its gap is less than the margin for its lower device's
-  type.
+- A pair is *timed* if both of its devices have a time, and its *gap* is how much later the upper one
+  opens. It's flagged exactly when that's less than the margin for its lower device's type.
 
 A relay's formula and its rounding are only tested, since they're worked out in floating point. So is
 that the time between two points follows the log-log line, and never rises along it.
 
 **The race, and who loses power** (network.stet, race.stet, outcome.stet). Proved:
 
-- A race has every device above the fault that can be timed, once each and fastest first. The
+- A race has every device above the fault that has a time, once each and fastest first. The
   fastest open, and the backup is the fastest after the winner. If a fault's pairs are all clear, no
   device beats the nearest. A relay never opens at or below its pickup.
 - A section goes dark exactly when a device between it and the supply opens.
@@ -77,27 +78,32 @@ so is only tested, as is the rest of its wording.
 - A current beyond the curve of any device that carries it has an unchecked row, even where that
   device is in no pair.
 
-**Proposed delays** (proposal.stet, advice.stet). A pair is *timed* if both of its devices have a time.
-Proved:
+**Proposed delays** (proposal.stet, advice.stet). Proved:
 
-- A proposal changes nothing but the delays of unlocked breakers, and only to their allowed steps.
+- A proposal changes nothing but the delays of unlocked breakers, and only to their allowed steps. A
+  breaker that's in no timed pair keeps its delay.
+- It only shortens a breaker that's *fully checked* against every device below it: some entered fault
+  passes through both, and none of their pairs is unchecked.
+- If any delays within those limits would clear every timed pair, the proposal clears them all too,
+  with the shortest delays that do.
 - It never flags a pair that was clear, and never shrinks the gap of one that was flagged. A pair that
   isn't timed keeps its verdict.
-- It never slows a breaker into the margin of a device above it: a pair that's left flagged would be
-  flagged even if its lower device had kept its delay.
-- It never shortens a breaker that isn't fully checked against every device below it.
-- If any delays that this permits would clear the flag of every timed pair, the proposal does, and no
-  delay in a timed pair is longer than in those. A breaker that's in no timed pair keeps its delay.
-- A breaker is only slowed past a step if that step would leave a pair below it flagged, with a smaller
-  gap than the proposal gives it. Either the proposal has that pair in order, or the step would shrink
-  the gap that it had.
+- No pair is left flagged just because its lower breaker was slowed.
+- A breaker is slowed no more than helps. At any step from its old delay to just short of its new one,
+  some pair below it would be flagged, with a smaller gap. A pair that stays out of order only counts
+  if its gap would be smaller than before.
 - The listed changes are exactly those in the proposal, once each, with the right old and new delay.
   The count of flags left is the count that the proposal has.
 - Any listed change can be applied alone. That gives its own breaker the listed delay, and changes no
   other setting and no other device, whatever their names.
 
-What's proved of gaps and flags is about the whole proposal. One change without the others can flag a
-pair that was clear.
+What's proved of gaps and flags has two limits:
+
+- It's about the whole list. One change without the others can flag a pair that was clear, or make the
+  wrong breaker trip. Going row by row can end with more flags than the whole list would leave.
+- It only protects timed pairs. A breaker can be slowed past a device above it whose curve doesn't
+  reach the fault. It can also be shortened though its only pairs with a device below it are below
+  pickup, since those count as checked.
 
 That a breaker gets as near as it can, when some flag can't be cleared, is only tested. So are the
 changes' order, reasons and warnings, and what's said to be held or in the way.
@@ -110,12 +116,14 @@ changes' order, reasons and warnings, and what's said to be held or in the way.
 - Adding a device or removing a branch leaves every other device and its parent as they were.
 - An edit changes only its own device. It's refused exactly when that's gone, or is locked and the
   edit would change its lock, delay, steps, type or curve, which includes a relay's settings.
-- No edit that any handler makes changes those settings of a locked device, except that the lock's
+- No edit anywhere on the page changes those settings of a locked device, except that the lock's
   switch changes one lock and nothing else. That it's the lock of the device on show is only tested.
-  This rests on Stet's experimental model of a page. Undo, Redo and opening a study replace the whole
+  A locked device can still be moved or removed, and Undo, Redo and opening a study replace the whole
   study, locks and all.
-- A study that's found to have work in it is only replaced by another after a yes (app.stet). Finding
-  that is only tested.
+- If the open study is found to have work in it, New and Open only replace it after a yes (app.stet).
+  Finding that is only tested. A saved study that couldn't be read is replaced without a question.
+
+The last two rest on Stet's experimental model of a page.
 
 **Checked whenever a value is made or loaded:** a delay is one of its steps, a curve's points never
 rise, only a breaker is a relay, its element's current is above its pickup, a section has no fault
