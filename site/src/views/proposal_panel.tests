@@ -330,3 +330,11 @@ test "on a phone, a row's name, delays and button fit side by side in the panel"
   expect not tab.overflows_horizontally(css("html"))
   expect not tab.overflows_horizontally(css(".proposal"))
 }
+
+test "North feeder's row can't make the town's incomer trip first" {
+  set_time_limit(120s)
+  tab = open_town()
+  tab.press_in("Apply North feeder", "enter")
+  strike(tab, "4,200 A fault on North feeder")
+  expect tab.texts(css(".podium dd"))[..2] == ["North feeder", "737 customers cut off"]
+}
