@@ -5,7 +5,7 @@ import ./margins {
   Check, Margins, Pair, Verdict, check_all, is_checked_against, margin_of, unchecked_below,
 }
 import ./network { Network, keeps_locks }
-import ./proposal { has_no_flags, is_regrading, propose, unheld_delays }
+import ./proposal { has_no_flags, is_regrading, propose, spoils_no_pair, unheld_delays }
 import ./relay { Relay }
 import ./units { Millis, amps_text, seconds_text }
 
@@ -64,7 +64,7 @@ pub fn Change.applied_to(self, network: Network) -> Network {
 
 pub fn Advice.new(network: Network, margins: Margins) -> Advice {
   claim result.proposed == propose(network, margins) and is_regrading(network, result.proposed)
-  claim keeps_locks(network, result.proposed)
+  claim keeps_locks(network, result.proposed) and spoils_no_pair(network, result.proposed, margins)
 
   // The harm: Apply never changes a device that the list leaves out.
   claim every at, device in network.devices {

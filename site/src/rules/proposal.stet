@@ -41,6 +41,23 @@ pub spec fn has_no_flags(network: Network, margins: Margins) -> Bool {
   }
 }
 
+// The pair was clear and is flagged, or was flagged and has a smaller gap.
+pub spec fn is_spoiled(before: Network, after: Network, margins: Margins, pair: Pair) -> Bool {
+  if not (pair.upper < pair.lower < min(before.size(), after.size())) { return false }
+  (was, now) = (check(before, margins, pair), check(after, margins, pair))
+  (was.verdict == :clear and now.verdict.is_flagged)
+    or (was.verdict.is_flagged
+      and was.margin is some(gap)
+      and now.margin is some(left)
+      and left < gap)
+}
+
+pub spec fn spoils_no_pair(before: Network, after: Network, margins: Margins) -> Bool {
+  is_regrading(before, after) and every pair: Pair {
+    if is_upstream_pair(before, pair) { not is_spoiled(before, after, margins, pair) }
+  }
+}
+
 // A pair is timed if both of its devices have a time. No delay changes the verdict of any other.
 spec fn is_timed_flag(found: Check) -> Bool {
   found.margin is not none and found.verdict.is_flagged

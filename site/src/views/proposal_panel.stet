@@ -1,12 +1,15 @@
 // The proposed delays, which follow every edit and change nothing until they're applied.
 import ../rules/advice { Advice, Change, Hold }
 import ../rules/network { Network, keeps_locks }
+import ../rules/proposal { spoils_no_pair }
 import ../rules/units { seconds_number, seconds_text }
 import ../state/playback
 import ../state/workspace
 import ./verdict { VerdictIcon }
 
 pub view ProposalPanel() {
+  claim never uses workspace.replace_study except [apply]
+
   advice = workspace.advice
 
   <section class="panel proposal" aria-label="Proposed delays" tabindex="-1">
@@ -33,8 +36,10 @@ pub view ProposalPanel() {
   </section>
 }
 
+// Breakers are reset one visit at a time, so every Apply has to be safe by itself.
 fn apply(regraded: Network) {
   proved require keeps_locks(workspace.network, regraded)
+  proved require spoils_no_pair(workspace.network, regraded, workspace.study.margins)
 
   workspace.set_network(regraded)
   playback.play()
