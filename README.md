@@ -19,7 +19,7 @@ pages are experimental.
   The margins and the proposal are worked out again.
 - **Proposed delays** gives each change with its reason, and names the delays that are held and the
   pairs that are in the way. Nothing changes until you apply the whole list, or one change from its
-  own row.
+  own row. A row that isn't safe by itself waits, and says which to apply first.
 - **All margins** lists every pair and every fault at risk, and sets the margins that pairs need.
 - **New** offers a blank study, the example, and a town that's set with relays.
 - **Settings sheet** downloads every device's present settings as a CSV file.
@@ -94,13 +94,17 @@ so is only tested, as is the rest of its wording.
   if its gap would be smaller than before.
 - The listed changes are exactly those in the proposal, once each, with the right old and new delay.
   The count of flags left is the count that the proposal has.
-- Any listed change can be applied alone. That gives its own breaker the listed delay, and changes no
-  other setting and no other device, whatever their names.
+- Applying one change gives its own breaker the listed delay, and changes no other setting and no other
+  device, whatever their names.
+- A change waits exactly when, alone, it would flag a clear pair or shrink a flagged pair's gap. While
+  there are changes, at least one doesn't wait. Which devices it names is only tested.
+- No Apply, of one row or of the whole list, flags a pair that was clear or shrinks the gap of one that
+  was flagged (views/proposal_panel.stet). This rests on Stet's experimental model of a page.
 
 What's proved of gaps and flags has two limits:
 
-- It's about the whole list. One change without the others can flag a pair that was clear, or make the
-  wrong breaker trip. Going row by row can end with more flags than the whole list would leave.
+- Where some flag can't be cleared, going row by row may end with other delays, or more flags, than the
+  whole list. That it otherwise ends where the whole list does is only tested.
 - It only protects timed pairs. A breaker can be slowed past a device above it whose curve doesn't
   reach the fault. It can also be shortened though its only pairs with a device below it are below
   pickup, since those count as checked.
@@ -167,6 +171,9 @@ applies the change that the row shows, or a drag names its branch.
 - A row's Apply button gives its own breaker the delay that the row shows, even where two breakers
   share a name. It's saved like any edit, the chosen fault races again, and one Undo puts the study
   back exactly as it was. To a screen reader, it's "Apply" and the breaker's name.
+- A row that waits still shows its delays and reason, but can't be applied. It says "Apply Hill feeder
+  first.", naming the other device of each pair that it would harm, once each and in outline order.
+  Edits by hand never wait.
 - A double click applies one row. From the keyboard, the focus stays within Proposed delays. At 390
   pixels wide, a row's name, both delays and its button fit in the panel.
 - With no flag, change or hold, a study that has a pair below pickup says "Nothing is flagged, and no
@@ -191,9 +198,9 @@ applies the change that the row shows, or a drag names its branch.
 - The backup is the next device to act if the winner fails, even if it's below the winner.
 - A current below a curve's first point is unchecked too, and isn't taken to mean "never trips".
 - A change says which devices, above or below, it wasn't fully checked against.
-- A row is applied without a question, even if alone it flags a pair that was clear. The next proposal
-  starts from the new delays. So where some flag can't be cleared, the same breaker may get another
-  row, and going row by row may end with other delays than the whole list gives.
+- After a row is applied, the next proposal starts from the new delays. So where some flag can't be
+  cleared, the same breaker may get another row.
+- A waiting row's button can still take the focus. Two devices with one name are both named.
 - When a row that has the focus goes, the panel takes the focus, so a second Enter applies nothing.
 - A delay is said to be held if it stays, but would be shortened if every breaker could be.
 - The longest step that a breaker may take is the longest that crowds no device above it. Whether

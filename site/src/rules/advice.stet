@@ -2,14 +2,18 @@
 // are left.
 import ./device { Device }
 import ./margins {
-  Check, Margins, Pair, Verdict, check_all, is_checked_against, margin_of, unchecked_below,
+  Check, Margin, Margins, Pair, Verdict, check, check_all, is_checked_against, is_upstream_pair,
+  margin_of, unchecked_below,
 }
 import ./network { Network, keeps_locks }
-import ./proposal { has_no_flags, is_regrading, propose, spoils_no_pair, unheld_delays }
+import ./proposal { has_no_flags, is_regrading, is_spoiled, propose, spoils_no_pair, unheld_delays }
 import ./relay { Relay }
-import ./units { Millis, amps_text, seconds_text }
+import ./units { Amps, Millis, amps_text, seconds_text }
+
+part proofs/advice
 
 // `unchecked_with` names the devices in series with this one that the proposal couldn't allow for.
+// `waits_for` names the other device of each pair that this change would spoil if it came first.
 pub data Change {
   key id: Int,
   name: Text,
@@ -17,6 +21,7 @@ pub data Change {
   to: Millis,
   reason: Text,
   unchecked_with: List<Text>,
+  waits_for: List<Text>,
 }
 
 // A breaker that would be shortened, but isn't fully checked against the devices in `to_check`.
@@ -47,16 +52,27 @@ fn Change.fits(self, network: Network) -> Bool {
   network.device(@id) is some(device) and device.choices().has(@to)
 }
 
-// Makes this change without the others. That can flag a pair which the whole proposal leaves clear.
+// `alone` is the network with this change made, and no other.
+spec fn Change.leads_to(self, network: Network, alone: Network) -> Bool {
+  is_regrading(network, alone) and every at, device in network.devices {
+    if device.id == @id { alone.devices[at].delay() == @to } else { alone.devices[at] == device }
+  }
+}
+
+spec fn Change.waits_just_if_it_spoils(self, network: Network, margins: Margins) -> Bool {
+  every alone: Network {
+    if @leads_to(network, alone) {
+      @waits_for.is_empty() == spoils_no_pair(network, alone, margins)
+    }
+  }
+}
+
+// Makes this change without the others, which is only safe if it waits for none of them.
 pub fn Change.applied_to(self, network: Network) -> Network {
   require @fits(network)
-  claim every at, device in network.devices {
-    if device.id == @id { result.devices[at].delay() == @to }
-  }
 
   // The harm: no other device is touched, whatever its name, and nor is any other setting.
-  claim every at, device in network.devices { device.id == @id or result.devices[at] == device }
-  claim is_regrading(network, result) and keeps_locks(network, result)
+  claim @leads_to(network, result) and keeps_locks(network, result)
 
   delays = network.devices.map(device => if device.id == @id { @to } else { device.delay() })
   network.with_delays(delays)
@@ -81,8 +97,10 @@ pub fn Advice.new(network: Network, margins: Margins) -> Advice {
 
   claim result.changes.all_distinct(change => change.id)
 
-  // Each can also be applied alone.
+  // A change waits exactly when it would spoil a pair by itself, and at least one doesn't wait.
   claim every change in result.changes { change.fits(network) }
+  claim every change in result.changes { change.waits_just_if_it_spoils(network, margins) }
+  claim result.changes.is_empty() or any change in result.changes { change.waits_for.is_empty() }
 
   claim result.flags_left == check_all(result.proposed, margins).count(it => it.verdict.is_flagged)
   claim (result.flags_left == 0) == has_no_flags(result.proposed, margins)
@@ -90,7 +108,7 @@ pub fn Advice.new(network: Network, margins: Margins) -> Advice {
 
   proposed = propose(network, margins)
   checks = check_all(proposed, margins)
-  changes = changed_positions(network, proposed).map(at => change_at(network, proposed, checks, at))
+  changes = changes_to(network, proposed, margins, checks)
   flagged = checks.filter(check => check.verdict.is_flagged)
   prove if flagged.first() is some(first) {
     checks.has(first) and not has_no_flags(proposed, margins)
@@ -128,6 +146,30 @@ fn holds_of(network: Network, proposed: Network, margins: Margins) -> List<Hold>
   holds
 }
 
+fn changes_to(
+  network: Network,
+  proposed: Network,
+  margins: Margins,
+  checks: [Check],
+) -> List<Change> {
+  proved require spoils_no_pair(network, proposed, margins) and are_checks(checks, network, margins)
+  claim every at, device in network.devices {
+    proposed.devices[at] == device
+      or any change in result { describes(change, device, proposed.devices[at]) }
+  }
+
+  claim every change in result {
+    any at in 0..network.size() { describes(change, network.devices[at], proposed.devices[at]) }
+  }
+
+  claim result.all_distinct(change => change.id)
+  claim every change in result { change.waits_just_if_it_spoils(network, margins) }
+  claim result.is_empty() or any change in result { change.waits_for.is_empty() }
+
+  proof some_change_is_free(network, proposed, margins)
+  changed_positions(network, proposed).map(at => change_at(network, proposed, margins, checks, at))
+}
+
 // The deepest come first.
 fn changed_positions(network: Network, proposed: Network) -> List<Size> {
   require proposed.size() == network.size()
@@ -143,15 +185,66 @@ fn changed_positions(network: Network, proposed: Network) -> List<Size> {
     .sorted_by(at => -Int(network.depths[at]))
 }
 
-fn change_at(network: Network, proposed: Network, checks: [Check], at: Size) -> Change {
+fn change_at(
+  network: Network,
+  proposed: Network,
+  margins: Margins,
+  checks: [Check],
+  at: Size,
+) -> Change {
+  proved require is_regrading(network, proposed) and are_checks(checks, network, margins)
+  require at < network.size()
+  claim result.id == network.devices[at].id and result.name == network.devices[at].name
+  claim result.from == network.devices[at].delay() and result.to == proposed.devices[at].delay()
+  claim result.waits_for.is_empty() == is_free(network, proposed, margins, at)
+  claim result.waits_just_if_it_spoils(network, margins)
+
   device = proposed.devices[at]
-  Change {
+  change = Change {
     id: device.id,
     name: device.name,
     from: network.devices[at].delay(),
     to: device.delay(),
     reason: reason(network, proposed, checks, at),
     unchecked_with: unchecked_with(proposed, at),
+    waits_for: spoiled_with(network, proposed, checks, at)
+      .map(other => network.devices[other].name),
+  }
+
+  proof a_free_change_spoils_nothing(network, proposed, margins, at, change)
+  change
+}
+
+// Returns the other device of each pair that's spoiled if only the breaker at `at` takes its
+// proposed delay, in outline order.
+fn spoiled_with(network: Network, proposed: Network, checks: [Check], at: Size) -> List<Size> {
+  claim result.is_empty() == every found in checks {
+    not spoils_alone(network, proposed, at, found.pair, found.needed)
+  }
+
+  var others = Set<Size>()
+  for Check { pair, needed, .. } in checks {
+    if spoils_alone(network, proposed, at, pair, needed) {
+      others.add(if pair.upper == at { pair.lower } else { pair.upper })
+    }
+  }
+
+  others.keys().sorted()
+}
+
+fn spoils_alone(network: Network, proposed: Network, at: Size, pair: Pair, needed: Margin) -> Bool {
+  if pair.upper != at and pair.lower != at { return false }
+  next = time_alone(network, proposed, at, pair.upper, pair.amps) else return false
+  first = time_alone(network, proposed, at, pair.lower, pair.amps) else return false
+  next - first < needed and margin_of(network, pair) is some(gap) and next - first < gap
+}
+
+// The time of the device at `timed`, if only the one at `at` has its proposed delay.
+fn time_alone(network: Network, proposed: Network, at: Size, timed: Size, amps: Amps) -> Int? {
+  if timed == at {
+    proposed.devices[timed].trip_time(amps)
+  } else {
+    network.devices[timed].trip_time(amps)
   }
 }
 

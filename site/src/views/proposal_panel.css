@@ -26,5 +26,6 @@ ol { margin: 0; padding: 0; counter-reset: change }
 }
 
 .change p { grid-column: span 3 }
+.waits { grid-column: 2 / -1; font-size: 0.8rem; font-weight: 600 }
 .delays { color: var(--muted-foreground); font-variant-numeric: tabular-nums }
 .delays b { color: var(--foreground) }

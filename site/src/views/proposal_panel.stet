@@ -66,16 +66,28 @@ fn summary(advice: Advice, flags_now: Size) -> Text {
   }
 }
 
+// A row holds the change that was last drawn, which may not be the one that's proposed now.
+fn apply_alone(change: Change) {
+  if workspace.advice.changes.has(change) and change.waits_for.is_empty() {
+    apply(change.applied_to(workspace.network))
+  }
+}
+
 view ChangeRow(change: Change) {
+  waits = not change.waits_for.is_empty()
+
   <li class="change">
     <b>{change.name}</b>
     <span class="delays">"{seconds_number(change.from)} → "<b>{seconds_text(change.to)}</b></span>
+    // A row can stay and begin to wait, and a disabled button would then lose the focus.
     <button
       class="small"
       aria-label="Apply {change.name}"
+      aria-disabled={waits}
+      aria-describedby="waits-{change.id}"
       on.click={
         // A row can stay, with another delay, and the rest of a double click would then apply that.
-        if event.click_count <= 1 { apply(change.applied_to(workspace.network)) }
+        if event.click_count <= 1 { apply_alone(change) }
       }
     >
       "Apply"
@@ -88,6 +100,9 @@ view ChangeRow(change: Change) {
         </span>
       }
     </p>
+    if waits {
+      <div class="waits" id="waits-{change.id}">"Apply {change.waits_for.join(", ")} first."</div>
+    }
   </li>
 }
 

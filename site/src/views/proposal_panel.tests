@@ -1,11 +1,14 @@
 import json
 import test_tabs { BrowserTab, css, open_tab, wait }
+import ../rules/curve { Curve }
 import ../rules/device { Delay, Device, Kind }
 import ../rules/example { example }
 import ../rules/helpers as rule_helpers { breaker, relay_breaker }
-import ../rules/relay { Element }
+import ../rules/network { Network }
+import ../rules/relay { Element, Relay }
 import ../rules/study { Study }
 import ../rules/town { town }
+import ../rules/units { Millis }
 import ./helpers {
   feeder_relay, main_relay, open_chain, open_device, open_network, open_town, outline_row, strike,
   totals,
@@ -165,6 +168,15 @@ fn saved_study(tab: BrowserTab) -> Study {
   json.decode<Study>(tab.stored(:local, "study") else panic("no study is saved"))
 }
 
+// What each row says that it waits for. Just those rows' buttons are off.
+fn waits(tab: BrowserTab) -> List<Text> {
+  List.filled_by(tab.count(css(".change")), at => {
+    said = tab.texts(css(".change:nth-child({at + 1}) .waits")).join("")
+    expect tab.is_disabled(row_button(at + 1)) == not said.is_empty()
+    said
+  })
+}
+
 fn row_button(row: Int) -> Text { css(".change:nth-child({row}) button") }
 
 test "a row's button applies that change alone, and the rest is worked out again" {
@@ -233,12 +245,12 @@ test "a row is applied from the keyboard, and the focus stays in the panel" {
 
 test "the keyboard goes on to the rows that are left, and a second Enter applies none of them" {
   tab = open_tab("/")
-  tab.press_in("Apply Ridge Road", "enter")
+  tab.press_in("Apply Hill feeder", "enter")
   tab.press("enter")
-  expect tab.is_focused(css(".proposal")) and change_rows(tab) == ["Hill feeder 0.40 → 0.55 s"]
+  expect tab.is_focused(css(".proposal")) and change_rows(tab) == ["Ridge Road 0.00 → 0.30 s"]
   tab.press("tab")
   tab.press("tab")
-  expect tab.is_focused("Apply Hill feeder")
+  expect tab.is_focused("Apply Ridge Road")
 }
 
 fn open_two_mains() -> BrowserTab {
@@ -262,14 +274,14 @@ test "of two breakers with one name, only the row's own is changed" {
   expect totals(tab) == "1 flagged, 0 unchecked, 1 clear"
 }
 
-test "a row is applied even if, without the others, it flags a pair that was clear" {
+test "a row waits if, without the others, it would flag a pair that's clear" {
   spur = Device { ..relay_breaker(3, 150), faults: [3000] }
   tab = open_chain([main_relay(delay: 200), feeder_relay([3600]), spur])
   expect totals(tab) == "1 flagged, 0 unchecked, 3 clear"
   expect change_rows(tab) == ["Feeder 0.00 → 0.30 s", "Main 0.20 → 0.50 s"]
-  tab.click("Apply Feeder")
-  expect settings(tab) == ["+0.20 s", "+0.30 s", "+0.00 s"]
-  expect totals(tab) == "2 flagged, 0 unchecked, 2 clear"
+  expect waits(tab) == ["Apply Main first.", ""]
+  tab.press_in("Apply Feeder", "enter")
+  expect settings(tab) == ["+0.20 s", "+0.00 s", "+0.00 s"]
 }
 
 // A phone has the panel at the foot of the page, so there the rows above move down instead.
@@ -284,26 +296,44 @@ test "a double click applies one row, and not what moves into its place" {
 }
 
 test "a double click applies one delay, though its row stays and then shows another" {
-  main = main_relay(pickup: 200, element: Element { amps: 5000, time: 200 })
-  tab = open_chain([main, feeder_relay([]), Device { ..relay_breaker(3, 200), faults: [5000] }])
-  expect change_rows(tab)[0] == "Feeder 0.00 → 0.10 s"
-  tab.double_click("Apply Feeder")
-  expect settings(tab) == ["+0.00 s", "+0.10 s", "+0.00 s"]
-  expect change_rows(tab)[0] == "Feeder 0.10 → 0.20 s"
-  tab.click("Apply Feeder")
-  expect settings(tab) == ["+0.00 s", "+0.20 s", "+0.00 s"]
+  tab = open_chain([
+    Device { ..main_relay(pickup: 200, delay: 200), faults: [1000] },
+    feeder_relay([1000], pickup: 600, delay: 100, element: Element { amps: 5000, time: 300 }),
+    Device { ..relay_breaker(3, 600, 100), faults: [5000] },
+  ])
+  expect change_rows(tab).last() == "Main 0.20 → 0.60 s"
+  tab.double_click("Apply Main")
+  expect settings(tab) == ["+0.60 s", "+0.10 s", "+0.10 s"]
+  expect change_rows(tab).last() == "Main 0.60 → 0.70 s"
+  tab.click("Apply Main")
+  expect settings(tab) == ["+0.70 s", "+0.10 s", "+0.10 s"]
+}
+
+// The town's breakers, in an order in which none waits, with their ids and proposed delays.
+const town_rows: List<(Text, Int, Millis)> = [
+  ("T1 11 kV incomer", 1, 800),
+  ("North feeder", 2, 550),
+  ("Mill Lane recloser", 3, 300),
+  ("Quarry recloser", 4, 50),
+  ("South feeder", 8, 100),
+]
+
+fn town_after(rows: Size) -> Network {
+  network = town().network
+  network.with_delays(network.devices.map(device => {
+    town_rows[..rows].first_where(row => row.1 == device.id).map(row => row.2) else device.delay()
+  }))
 }
 
 test "on a phone, a double click on any of the town's rows changes just that breaker" {
   set_time_limit(120s)
-  (row, id, delay) = each((1, 4, 50), (2, 3, 300), (3, 2, 550), (4, 8, 100), (5, 1, 800))
-  tab = open_town()
+  row = each(0..5)
+  tab = open_network(town_after(row))
   tab.resize(390, 800)
-  tab.double_click(row_button(row))
-  expect saved_study(tab).network.devices
-    == town().network.devices.map(it => if it.id == id { it.with_delay(delay) } else { it })
+  tab.double_click("Apply {town_rows[row].0}")
+  expect saved_study(tab).network == town_after(row + 1)
   tab.click("Undo")
-  expect saved_study(tab) == town()
+  expect saved_study(tab).network == town_after(row)
 }
 
 test "steps that are still being typed are stored first, and the row's new delay is applied" {
@@ -337,4 +367,81 @@ test "North feeder's row can't make the town's incomer trip first" {
   tab.press_in("Apply North feeder", "enter")
   strike(tab, "4,200 A fault on North feeder")
   expect tab.texts(css(".podium dd"))[..2] == ["North feeder", "737 customers cut off"]
+}
+
+test "Ridge Road waits for Hill feeder, and does again after Undo" {
+  tab = open_tab("/")
+  expect waits(tab) == ["Apply Hill feeder first.", ""]
+  tab.point_at("Apply Ridge Road", 9.0, 9.0)
+  tab.pointer_down()
+  tab.pointer_up()
+  for key in ["enter", "space"] { tab.press_in("Apply Ridge Road", key) }
+
+  expect tab.is_disabled("Undo")
+
+  tab.click("Apply Hill feeder")
+  expect totals(tab) == "3 flagged, 2 unchecked, 30 clear" and waits(tab) == [""]
+  tab.click("Apply Ridge Road")
+  expect totals(tab) == "0 flagged, 2 unchecked, 33 clear"
+  tab.click("Undo")
+  expect waits(tab) == [""]
+  tab.click("Undo")
+  expect waits(tab) == ["Apply Hill feeder first.", ""]
+}
+
+test "the town's rows name what they wait for, fit a phone, and add up to the whole list" {
+  set_time_limit(120s)
+  tab = open_town()
+  tab.resize(390, 800)
+  expect waits(tab) == [
+    "Apply North feeder, Mill Lane recloser first.",
+    "Apply T1 11 kV incomer, North feeder first.",
+    "Apply T1 11 kV incomer first.",
+    "Apply T1 11 kV incomer first.",
+    "",
+  ]
+  expect not tab.overflows_horizontally(css("html, .proposal, .waits"))
+  tab.click("Apply 5 changes")
+  graded = saved_study(tab)
+  tab.click("Undo")
+
+  for at, flags in [12, 6, 3, 2, 0] {
+    tab.click("Apply {town_rows[at].0}")
+    expect totals(tab).starts_with("{flags} flagged")
+  }
+
+  expect saved_study(tab) == graded
+}
+
+test "a shorter delay waits for the breaker below it" {
+  tab = open_chain([main_relay(delay: 900), feeder_relay([3600], delay: 500)])
+  expect change_rows(tab) == ["Feeder 0.50 → 0.00 s", "Main 0.90 → 0.20 s"]
+  expect waits(tab) == ["", "Apply Feeder first."]
+  for name in ["Feeder", "Main"] {
+    tab.click("Apply {name}")
+    expect totals(tab) == "0 flagged, 0 unchecked, 1 clear"
+  }
+
+  expect settings(tab) == ["+0.20 s", "+0.00 s"]
+}
+
+test "a row that stays and begins to wait keeps the focus, and can't go back and forth" {
+  standard = Curve.relay(Relay { shape: :standard_inverse, pickup: 200, dial: 0.1 })
+  locked = breaker(4, 0, is_locked: true).kind
+  tab = open_chain([
+    Device { ..relay_breaker(1, 400, 700), name: "A" },
+    Device { ..relay_breaker(2, 400, 800), name: "B", faults: [1000, 2500] },
+    Device { ..breaker(3, 500), name: "C", curve: standard, faults: [300, 1000] },
+    Device { ..relay_breaker(4, 200), name: "D", kind: locked, faults: [300, 1000] },
+  ])
+  expect totals(tab).starts_with("5 flagged")
+  expect waits(tab) == ["Apply A, B first.", "Apply A first.", ""]
+  expect change_rows(tab).last() == "A 0.70 → 1.00 s"
+
+  tab.press_in("Apply A", "enter")
+  tab.press("enter")
+  expect tab.is_focused("Apply A") and waits(tab).last() == "Apply B first."
+  expect change_rows(tab).last() == "A 1.00 → 0.70 s" and change_rows(tab).has("B 0.80 → 0.40 s")
+  tab.click("Apply B")
+  expect totals(tab).starts_with("1 flagged")
 }
