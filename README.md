@@ -176,8 +176,8 @@ applies the change that the row shows, or a drag names its branch.
   Edits by hand never wait.
 - A double click applies one row. From the keyboard, the focus stays within Proposed delays. At 390
   pixels wide, a row's name, both delays and its button fit in the panel.
-- With no flag, change or hold, a study that has a pair below pickup says "Nothing is flagged, and no
-  shorter delay is proposed."
+- With no flag, change or hold, a study that has a pair says "Nothing is flagged, and no shorter delay
+  is proposed."
 - A lock comes off only by its own switch, or when Undo, Redo or opening a study replaces the whole
   study. A locked device can still be moved or removed.
 - A moved branch is rechecked with its entered currents, since the page knows no impedances. It says so.

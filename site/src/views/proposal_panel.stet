@@ -51,10 +51,8 @@ fn summary(advice: Advice, flags_now: Size) -> Text {
     "Delays are graded once a fault has two devices above it."
   } else if changes == 0 and flags_now == 0 and not advice.holds.is_empty() {
     "Nothing is flagged, and no delay can be shortened until more is checked."
-  } else if changes == 0 and flags_now == 0 and workspace.totals.below_pickup > 0 {
-    "Nothing is flagged, and no shorter delay is proposed."
   } else if changes == 0 and flags_now == 0 {
-    "Nothing is flagged, and no unlocked delay in a checked pair can be shorter."
+    "Nothing is flagged, and no shorter delay is proposed."
   } else if changes == 0 {
     "No allowed delays clear every flag."
   } else if flags_now == 0 {

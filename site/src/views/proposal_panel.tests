@@ -79,8 +79,7 @@ test "the summary tells a proposal that only saves time from one that clears no 
   tab = open_device("Lighthouse")
   tab.click("Remove 3,300 A")
   tab.click("Apply 3 changes")
-  expect tab.texts(css(".summary"))
-    == ["Nothing is flagged, and no unlocked delay in a checked pair can be shorter."]
+  expect tab.texts(css(".summary")) == ["Nothing is flagged, and no shorter delay is proposed."]
   tab.click(outline_row("Harbor feeder"))
   tab.type("Delay", "0.10 s")
   expect tab.texts(css(".summary")) == ["Nothing is flagged, but faults could be cleared sooner."]
@@ -423,6 +422,7 @@ test "a shorter delay waits for the breaker below it" {
   }
 
   expect settings(tab) == ["+0.20 s", "+0.00 s"]
+  expect tab.texts(css(".summary")) == ["Nothing is flagged, and no shorter delay is proposed."]
 }
 
 test "a row that stays and begins to wait keeps the focus, and can't go back and forth" {
