@@ -21,6 +21,10 @@ pub fn enter(tab: BrowserTab, field: Str, text: Str) {
 
 pub fn totals(tab: BrowserTab) -> Text { tab.texts(css(".totals .badge")).join(", ") }
 
+pub fn saved_study(tab: BrowserTab) -> Study {
+  json.decode<Study>(tab.stored(:local, "study") else panic("no study is saved"))
+}
+
 pub fn outline_row(name: Str) -> Text { css(".device-row .name", text: name) }
 
 pub fn outline_names(tab: BrowserTab) -> List<Text> { tab.texts(css(".device-row .name")) }

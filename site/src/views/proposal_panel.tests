@@ -1,4 +1,3 @@
-import json
 import test_tabs { BrowserTab, css, open_tab, wait }
 import ../rules/curve { Curve }
 import ../rules/device { Delay, Device, Kind }
@@ -6,11 +5,10 @@ import ../rules/example { example }
 import ../rules/helpers as rule_helpers { breaker, relay_breaker }
 import ../rules/network { Network }
 import ../rules/relay { Element, Relay }
-import ../rules/study { Study }
 import ../rules/town { town }
 import ../rules/units { Millis }
 import ./helpers {
-  feeder_relay, main_relay, open_chain, open_device, open_network, open_town, outline_row, strike,
+  feeder_relay, main_relay, open_chain, open_device, open_network, open_town, outline_row, saved_study, strike,
   totals,
 }
 
@@ -161,10 +159,6 @@ fn change_rows(tab: BrowserTab) -> List<Text> {
 // The breakers' delays, in outline order.
 fn settings(tab: BrowserTab) -> List<Text> {
   tab.texts(css(".device-row .setting")).filter(text => text.starts_with("+"))
-}
-
-fn saved_study(tab: BrowserTab) -> Study {
-  json.decode<Study>(tab.stored(:local, "study") else panic("no study is saved"))
 }
 
 // What each row says that it waits for. Just those rows' buttons are off.
