@@ -40,3 +40,98 @@ test "Ctrl+Z takes back a fault and then a customer count, in that order" {
   tab.press("ctrl+shift+z")
   expect tab.value(customers) == "900"
 }
+
+// Tab finds the controls, so this covers any that's added later.
+test "wherever the focus is, the keys do what the buttons do, but nothing in Search" {
+  set_time_limit(240s)
+  tab = open_real_tab()
+  tab.click(outline_row("Hill feeder"))
+  tab.click(each("Device", "All margins"))
+  enter(tab, "Study title", "First")
+  first = saved_study(tab)
+  enter(tab, "Study title", "Second")
+  second = saved_study(tab)
+
+  var fields = 0
+  while tab.count(css("tbody :focus, .danger:focus")) == 0 {
+    is_in_search = tab.count(css("[type=search]:focus")) == 1
+    fields += tab.count(css("input:focus"))
+    tab.press("ctrl+z")
+    expect saved_study(tab) == if is_in_search { second } else { first }
+    expect tab.value("Study title") == saved_study(tab).title
+    tab.press("ctrl+shift+z")
+    expect saved_study(tab) == second and tab.value("Study title") == "Second"
+    tab.press("tab")
+  }
+
+  expect fields >= 4
+}
+
+test "in any of the study's fields, Ctrl+Z takes back the typing, and only then the last entry" {
+  set_time_limit(240s)
+  (panel, field, entry, refused) = each(
+    ("Device", "Study title", "Mine", none),
+    ("Device", "Name", "Summit", none),
+    ("Device", "Customers in its section", "900", some("-3")),
+    ("Device", "Allowed steps (s)", "0.40,0.7", some("slow")),
+    ("Device", "Fault current in its section (A)", "4000", some("lots")),
+    ("All margins", "Margin after a breaker (s)", "0.25", some("0")),
+    ("All margins", "Margin after a fuse (s)", "0.1", some("soon")),
+  )
+  tab = open_real_tab()
+  tab.click(outline_row("Hill feeder"))
+  tab.click(panel)
+  at_first = tab.value(field)
+  enter(tab, field, entry)
+  (entered, study) = (tab.value(field), saved_study(tab))
+
+  tab.press("7")
+  typed = tab.value(field)
+  for (key, text) in [
+    ("ctrl+shift+z", typed),
+    ("ctrl+z", entered),
+    ("ctrl+shift+z", typed),
+    ("ctrl+z", entered),
+  ] {
+    tab.press(key)
+    expect tab.value(field) == text and saved_study(tab) == study and tab.is_focused(field)
+  }
+
+  // What's refused hasn't been entered either.
+  if refused is some(text) {
+    enter(tab, field, text)
+    tab.press("ctrl+z")
+    expect tab.value(field) == entered and saved_study(tab) == study
+  }
+
+  tab.press("ctrl+z")
+  expect tab.value(field) == at_first and saved_study(tab) == example()
+  tab.press("ctrl+shift+z")
+  expect tab.value(field) == entered and saved_study(tab) == study
+  tab.click("Race")
+  expect saved_study(tab) == study
+}
+
+test "in a curve's dialog, the keys only change the field that has the focus" {
+  set_time_limit(240s)
+  fields = ["Amperes and seconds", "Pickup (A)", "Time dial"]
+  tab = open_real_tab()
+  enter(tab, "Study title", "Mine")
+  study = saved_study(tab)
+  tab.click(outline_row("Ridge Road"))
+  tab.click("Edit curve")
+  opened = fields.map(field => tab.value(field))
+  for field in fields { tab.type(field, "7") }
+
+  for at, target in fields[..] + ["Cancel"] {
+    for _ in 0..3 { tab.press_in(target, "ctrl+z") }
+
+    expect fields.map(field => tab.value(field))
+      == List<Text>.filled_by(3, i => if i == at { opened[i] } else { "7" })
+    tab.press(if at == 0 { "ctrl+y" } else { "ctrl+shift+z" })
+    expect fields.all(field => tab.value(field) == "7")
+  }
+
+  tab.click("Cancel")
+  expect saved_study(tab) == study and tab.value("Study title") == "Mine"
+}
