@@ -182,6 +182,9 @@ applies the change that the row shows, or a drag names its branch.
   study. A locked device can still be moved or removed.
 - A moved branch is rechecked with its entered currents, since the page knows no impedances. It says so.
 - A breaker that's made a fuse doesn't keep its steps.
+- In a field with typing that isn't entered yet, Ctrl+Z takes back only that typing. Otherwise it does
+  just what the Undo button does, and Ctrl+Shift+Z likewise for Redo. In Search and in a curve's dialog,
+  neither changes the study.
 - A reload loses a field that's still being typed.
 - If a device is removed, or its name or curve changes, while its curve's dialog is open, the dialog
   refuses to save, says why and keeps what was typed to be copied.
@@ -201,6 +204,9 @@ applies the change that the row shows, or a drag names its branch.
 - After a row is applied, the next proposal starts from the new delays. So where some flag can't be
   cleared, the same breaker may get another row.
 - A waiting row's button can still take the focus. Two devices with one name are both named.
+- In a field of the study, one Ctrl+Z takes back all of the typing, and text that was refused counts as
+  typing. Until the field is left or the study is undone, Ctrl+Shift+Z or Ctrl+Y puts it back. Search and
+  each field of a curve's dialog have steps of their own, one for each run of typing or deleting.
 - When a row that has the focus goes, the panel takes the focus, so a second Enter applies nothing.
 - A delay is said to be held if it stays, but would be shortened if every breaker could be.
 - The longest step that a breaker may take is the longest that crowds no device above it. Whether

@@ -1,8 +1,9 @@
 import widgets/dialog
-import widgets/shortcuts { Command }
 import widgets/toasts
 import widgets/tooltips
 import ./state/files
+import ./state/typing
+import ./state/undo_keys
 import ./state/workspace
 import ./views/curve_dialog { CurveDialog }
 import ./views/delay_fields { LockSwitch }
@@ -34,17 +35,13 @@ claim before files.switch_to(_) {
   files.would_lose_work returned false or dialog.confirm returned true
 }
 
-type Shortcut = undo | redo
-
-const commands = [
-  Command { id: Shortcut.undo, label: "Undo", keys: "mod+z" },
-  Command { id: Shortcut.redo, label: "Redo", keys: "mod+shift+z" },
-]
-
 view Page() {
-  var listener = shortcuts.Listener()
-
-  <main on.keydown={if @listener.press(event, commands) is some(shortcut) { run(shortcut) }}>
+  <main
+    on.keydown={undo_keys.press(event)}
+    on.beforeinput={typing.before_edit(event.handle)}
+    on.change={typing.finish()}
+    on.focusout={typing.finish()}
+  >
     <TopBar/>
     <div class="sidebar"><Outline/><ProposalPanel/></div>
     <div class="stage"><NetworkMap/><Details/></div>
@@ -53,11 +50,4 @@ view Page() {
     <toasts.ToastList/>
     <tooltips.Tooltips/>
   </main>
-}
-
-fn run(shortcut: Shortcut) {
-  match shortcut {
-    :undo => workspace.undo_change()
-    :redo => workspace.redo_change()
-  }
 }

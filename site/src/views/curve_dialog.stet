@@ -7,6 +7,7 @@ import ../rules/device { Device }
 import ../rules/entry { RelayEntry, read_curve, read_relay, write_curve, write_relay }
 import ../rules/new_devices { usual_relay }
 import ../rules/standard_curves { Dial, Pickup, Shape, standard_curve }
+import ../state/undo_keys
 import ../state/workspace
 import ./chart { CurveChart }
 import ./relay_fields { RelayFields }
@@ -93,7 +94,7 @@ view CurveEditor(device: Device, on.close) {
     if workspace.network.device(device.id)?.curve == curve { on.close() }
   }
 
-  <dialog.AlertDialog class="curve-dialog" aria-label="Trip curve" on.close={ask_to_close()}>
+  <dialog.AlertDialog class="curve-dialog" aria-label="Trip curve" on.close={ask_to_close()} on.keydown={undo_keys.press(event, may_change_study: false)}>
     <h2>"Trip curve of {device.name}"</h2>
     if @conflict is some(conflict) {
       <p class="alert warning conflict" role="alert">

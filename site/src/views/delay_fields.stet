@@ -62,6 +62,7 @@ view StepsField(id: Int, delay: Delay) {
     "Allowed steps (s)"
     <input
       value={edit @typed}
+      data-entered={write_steps(delay.steps)}
       disabled={delay.is_locked}
       aria-invalid={@mistake is not none}
       on.input={@has_pressed_enter = false}

@@ -24,6 +24,7 @@ pub view DevicePanel(device: Device) {
         <input
           inputmode="numeric"
           value={device.customers}
+          data-entered="{device.customers}"
           on.change={set_customers(device.id, value)}
         />
       </label>
@@ -54,6 +55,7 @@ view NameAndType(device: Device) {
     <input
       id="device-name"
       value={device.name}
+      data-entered={device.name}
       on.change={if not value.is_blank() { rename(device.id, value.trim()) }}
     />
   </label>
@@ -112,6 +114,7 @@ view FaultCurrents(device: Device) {
         <input
           inputmode="numeric"
           value={edit @typed}
+          data-entered=""
           on.input={@mistake = none}
           on.change={add()}
           on.blur={report_if_refused(@typed, @mistake)}

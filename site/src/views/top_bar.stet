@@ -16,6 +16,7 @@ pub view TopBar() {
     <input
       aria-label="Study title"
       value={workspace.study.title}
+      data-entered={workspace.study.title}
       on.change={
         if not value.is_blank() {
           workspace.set_study(Study { ..workspace.study, title: value.trim() })

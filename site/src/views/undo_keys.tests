@@ -69,14 +69,14 @@ test "wherever the focus is, the keys do what the buttons do, but nothing in Sea
 
 test "in any of the study's fields, Ctrl+Z takes back the typing, and only then the last entry" {
   set_time_limit(240s)
-  (panel, field, entry, refused) = each(
-    ("Device", "Study title", "Mine", none),
-    ("Device", "Name", "Summit", none),
-    ("Device", "Customers in its section", "900", some("-3")),
-    ("Device", "Allowed steps (s)", "0.40,0.7", some("slow")),
-    ("Device", "Fault current in its section (A)", "4000", some("lots")),
-    ("All margins", "Margin after a breaker (s)", "0.25", some("0")),
-    ("All margins", "Margin after a fuse (s)", "0.1", some("soon")),
+  (panel, field, entry, stored, refused) = each(
+    ("Device", "Study title", "Mine", "Mine", none),
+    ("Device", "Name", "Summit", "Summit", none),
+    ("Device", "Customers in its section", "0900", "900", some("-3")),
+    ("Device", "Allowed steps (s)", "0.40,0.7", "0.4, 0.7", some("slow")),
+    ("Device", "Fault current in its section (A)", "4000", "", some("lots")),
+    ("All margins", "Margin after a breaker (s)", "0.25", "0.250", some("0")),
+    ("All margins", "Margin after a fuse (s)", "0.1", "0.100", some("soon")),
   )
   tab = open_real_tab()
   tab.click(outline_row("Hill feeder"))
@@ -101,13 +101,13 @@ test "in any of the study's fields, Ctrl+Z takes back the typing, and only then 
   if refused is some(text) {
     enter(tab, field, text)
     tab.press("ctrl+z")
-    expect tab.value(field) == entered and saved_study(tab) == study
+    expect tab.value(field) == stored and saved_study(tab) == study
   }
 
   tab.press("ctrl+z")
   expect tab.value(field) == at_first and saved_study(tab) == example()
   tab.press("ctrl+shift+z")
-  expect tab.value(field) == entered and saved_study(tab) == study
+  expect tab.value(field) == stored and saved_study(tab) == study
   tab.click("Race")
   expect saved_study(tab) == study
 }
@@ -128,10 +128,34 @@ test "in a curve's dialog, the keys only change the field that has the focus" {
 
     expect fields.map(field => tab.value(field))
       == List<Text>.filled_by(3, i => if i == at { opened[i] } else { "7" })
+    expect tab.is_enabled("Save curve") == (at == 0)
     tab.press(if at == 0 { "ctrl+y" } else { "ctrl+shift+z" })
     expect fields.all(field => tab.value(field) == "7")
   }
 
   tab.click("Cancel")
   expect saved_study(tab) == study and tab.value("Study title") == "Mine"
+}
+
+test "typing that's put back is entered as it's left, and Search takes back only its own" {
+  tab = open_real_tab()
+  tab.click("All margins")
+  tab.type("Search", "Orchard")
+  tab.type("Study title", "Ærø 𝄞")
+  tab.press("ctrl+z")
+  tab.press("ctrl+shift+z")
+  for _ in 0..2 { tab.press_in("Search", "ctrl+z") }
+
+  expect tab.value("Search") == "" and saved_study(tab).title == "Ærø 𝄞"
+}
+
+test "typing isn't taken back to steps that another tab has replaced" {
+  (first, second) = (open_real_tab(), open_real_tab())
+  for tab in [first, second] { tab.click(outline_row("Ridge Road")) }
+
+  first.type("Allowed steps (s)", "0, 0.7")
+  enter(second, "Allowed steps (s)", "0, 0.9")
+  first.press("ctrl+z")
+  first.click("Race")
+  expect saved_study(first).network.device(3)?.choices() == some([0, 900])
 }
