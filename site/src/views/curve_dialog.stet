@@ -94,7 +94,12 @@ view CurveEditor(device: Device, on.close) {
     if workspace.network.device(device.id)?.curve == curve { on.close() }
   }
 
-  <dialog.AlertDialog class="curve-dialog" aria-label="Trip curve" on.close={ask_to_close()} on.keydown={undo_keys.press(event, may_change_study: false)}>
+  <dialog.AlertDialog
+    class="curve-dialog"
+    aria-label="Trip curve"
+    on.close={ask_to_close()}
+    on.keydown={undo_keys.press(event, may_change_study: false)}
+  >
     <h2>"Trip curve of {device.name}"</h2>
     if @conflict is some(conflict) {
       <p class="alert warning conflict" role="alert">

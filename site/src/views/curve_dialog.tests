@@ -1,9 +1,12 @@
 import json
-import test_tabs { css }
+import test_tabs { BrowserTab, css }
 import ../rules/example { example }
 import ../rules/network { Network }
+import ../rules/relay { Element }
 import ../rules/study { Study }
-import ./helpers { open_device, open_file, strike, totals }
+import ./helpers {
+  main_relay, open_chain, open_device, open_file, outline_row, saved_study, strike, totals,
+}
 
 with test_tabs
 
@@ -147,4 +150,43 @@ test "whichever field another tab changes, the points stay, and only go to the s
     tab.store(:local, "study", study_of(ridge))
     expect tab.is_disabled("Save curve") and tab.has_text(css("dialog [role=alert]"), why)
   }
+}
+
+fn question(tab: BrowserTab) -> Text { tab.texts(css("dialog.confirm p")).join(" ") }
+
+test "Save curve asks about a rating that isn't in the points" {
+  tab = open_device("Orchard Lane")
+  tab.click("Edit curve")
+  tab.type("Rating (A)", "40")
+  tab.click("Save curve")
+  expect question(tab) == "The rating under “Start from a shape” isn't in the points."
+  tab.click("Keep editing")
+  expect tab.value("Rating (A)") == "40" and tab.is_disabled("Undo")
+
+  tab.click("Fill in points")
+  tab.click("Save curve")
+  expect tab.count(css("dialog")) == 0
+  points = saved_study(tab).network.device(4)?.curve.to_points() else panic("the fuse is there")
+  expect points[0].amps == 80 and points.last()?.amps == 2000
+}
+
+test "Save curve asks once about a relay's changed settings and its element" {
+  relay = main_relay(element: Element { amps: 3000, time: 400 })
+  tab = open_chain([relay])
+  tab.click(outline_row("Main"))
+  tab.click("Edit curve")
+  tab.type("Pickup (A)", "900")
+  tab.type("Set by", "Points")
+  tab.click("Save curve")
+  expect question(tab)
+    == "The changed relay settings would be left out. The instantaneous element, 0.40 s from 3,000 A, would be removed."
+  tab.click("Keep editing")
+  tab.type("Set by", "Relay settings")
+  expect tab.value("Pickup (A)") == "900" and saved_study(tab).network.devices == [relay]
+
+  tab.type("Set by", "Points")
+  tab.click("Save curve")
+  tab.click("Save anyway")
+  expect saved_study(tab).network.devices[0].curve == :points(relay.curve.to_points())
+  expect tab.count(css("dialog")) == 0
 }
