@@ -1,6 +1,7 @@
 import json
 import test_tabs { BrowserTab, css }
 import ../rules/example { example }
+import ../rules/helpers as rule_helpers { breaker }
 import ../rules/network { Network }
 import ../rules/relay { Element }
 import ../rules/study { Study }
@@ -189,4 +190,46 @@ test "Save curve asks once about a relay's changed settings and its element" {
   tab.click("Save anyway")
   expect saved_study(tab).network.devices[0].curve == :points(relay.curve.to_points())
   expect tab.count(css("dialog")) == 0
+}
+
+type ShapeEdit = untouched | filled | changed | changed_after_filling
+
+test "whatever is typed and on show, Save curve names just what it would leave out" {
+  set_time_limit(240s)
+  element = Element { amps: 3000, time: 400 }
+  device = each(Device { ..breaker(1, 0), name: "Main" }, main_relay(element: element))
+  shape =
+    each(ShapeEdit.untouched, ShapeEdit.filled, ShapeEdit.changed, ShapeEdit.changed_after_filling)
+  tab = open_chain([device])
+  tab.click(outline_row("Main"))
+  for (types_points, types_relay) in [(false, false), (true, false), (false, true), (true, true)] {
+    for shown in ["Points", "Relay settings"] {
+      tab.click("Edit curve")
+      tab.type("Set by", "Points")
+      if shape != :untouched { tab.type("Pickup (A)", "70") }
+      if shape is :filled | :changed_after_filling { tab.click("Fill in points") }
+      if shape == :changed_after_filling { tab.type("Pickup (A)", "100") }
+      if types_points { tab.type("Amperes and seconds", "1 2\n3 1") }
+      tab.type("Set by", "Relay settings")
+      if types_relay { tab.type("Time dial", "3") }
+      tab.type("Set by", shown)
+      tab.click("Save curve")
+
+      has_new_points = types_points or shape is :filled | :changed_after_filling
+      expected = [
+        shape is :changed | :changed_after_filling,
+        has_new_points and shown != "Points",
+        types_relay and shown == "Points",
+        device.curve is :relay(_) and shown == "Points",
+      ]
+      said = question(tab)
+      expect ["a shape", "changed points", "changed relay", "element"].map(it => said.contains(it))
+        == expected[..]
+      if expected.has(true) { tab.click("Save anyway") }
+
+      saved = saved_study(tab).network.devices[0]
+      expect tab.count(css("dialog")) == 0 and (saved.curve is :points(_)) == (shown == "Points")
+      if saved != device { tab.click("Undo") }
+    }
+  }
 }
