@@ -188,6 +188,10 @@ applies the change that the row shows, or a drag names its branch.
 - A reload loses a field that's still being typed.
 - If a device is removed, or its name or curve changes, while its curve's dialog is open, the dialog
   refuses to save, says why and keeps what was typed to be copied.
+- Save curve asks first, and says what would be left out, exactly when a field under "Start from a
+  shape" was changed and the points haven't been filled in since, the form that isn't on show was
+  changed, or saving points would remove the relay's element. "Keep editing" keeps everything typed, and
+  "Save anyway" saves the curve on show.
 - A file with an unknown field is refused, the field is named, and the open study stays. A misspelled
   `type` is reported as a missing `type`.
 - A number stays on the same line as its unit.
@@ -212,6 +216,8 @@ applies the change that the row shows, or a drag names its branch.
 - The longest step that a breaker may take is the longest that crowds no device above it. Whether
   that puts a pair in order goes by the lower device's proposed delay.
 - A curve's dialog goes on refusing even if its device comes back, since ids and names are reused.
+- For Save curve, a field is changed if its text differs, even if that can't be read. One that's changed
+  back isn't.
 - A file is also refused if it has a field twice, or a null.
 - When the diagram wouldn't fit across, each device takes a row, indented under its parent. Its width
   is estimated, so an unusually wide font can still leave a little to scroll, as can a feeder that's

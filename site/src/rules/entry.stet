@@ -2,7 +2,7 @@
 // back.
 import ./curve { Curve, Point, TripTime }
 import ./relay { Element, InstantTime, Relay, RelayShape }
-import ./standard_curves { Dial, Pickup, Thousandths }
+import ./standard_curves { Dial, Pickup, Shape, Thousandths, standard_curve }
 import ./units { Amps, Millis, Seconds }
 
 pub data Mistake { message: Text }
@@ -171,4 +171,18 @@ pub fn write_relay(relay: Relay) -> RelayEntry {
     element_amps: relay.instantaneous.map(it => "{it.amps}") else "",
     element_time: write_seconds(relay.instantaneous?.time else 50),
   }
+}
+
+// The fields that points are filled in from, where any of them may be half typed.
+pub data ShapeEntry { shape: Shape, pickup: Text = "100", dial: Text = "0.1" }
+
+pub fn read_shape(entry: ShapeEntry) -> Curve {
+  pickup = read_pickup(entry.pickup)
+    else fail Mistake { message: "Enter a current from 2 to 20,000\u{a0}A." }
+  if entry.shape == :fuse { return standard_curve(:fuse, pickup) }
+
+  // No dial has thousands, so a comma can only be a decimal mark.
+  dial = read_dial(entry.dial.replace(",", "."))
+    else fail Mistake { message: "Enter a time dial from 0.01 to 10." }
+  standard_curve(entry.shape, pickup, dial)
 }

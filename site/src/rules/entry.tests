@@ -79,3 +79,10 @@ test "a relay's settings are refused outside their limits" {
   )
   expect read_relay(entry) fails Mistake { .. }
 }
+
+test "a shape is read from its fields, and a fuse's hidden dial is left alone" {
+  entry = ShapeEntry { shape: :very_inverse, pickup: "1,200", dial: each("0.2", "0,2") }
+  expect read_shape(entry) == standard_curve(:very_inverse, 1200, 0.2)
+  expect read_shape(ShapeEntry { ..entry, dial: "11" }) fails Mistake { .. }
+  expect read_shape(ShapeEntry { shape: :fuse, dial: "11" }) == standard_curve(:fuse, 100)
+}

@@ -13,6 +13,7 @@ h2, .conflict { margin-bottom: 0.75rem }
 }
 
 .standard input { width: 6.5rem }
+.standard p { flex-basis: 100% }
 .standard button { align-self: end }
 
 .points {

@@ -4,9 +4,12 @@ import router
 import widgets/dialog
 import ../rules/curve { Curve }
 import ../rules/device { Device }
-import ../rules/entry { RelayEntry, read_curve, read_relay, write_curve, write_relay }
+import ../rules/entry {
+  RelayEntry, ShapeEntry, read_curve, read_relay, read_shape, write_curve, write_relay,
+}
 import ../rules/new_devices { usual_relay }
-import ../rules/standard_curves { Dial, Pickup, Shape, standard_curve }
+import ../rules/standard_curves { Shape }
+import ../rules/units { amps_text, seconds_text }
 import ../state/undo_keys
 import ../state/workspace
 import ./chart { CurveChart }
@@ -28,6 +31,40 @@ fn Draft.new(curve: Curve) -> Draft {
     :points(_) => Draft { form: :points, points, relay: write_relay(usual_relay) }
     :relay(relay) => Draft { form: :relay, points, relay: write_relay(relay) }
   }
+}
+
+// Has a sentence for each thing that's lost if the form on show is saved in place of `curve`.
+// `filled` is what the shape's fields had when the points were last filled in, or else at first.
+fn left_out(curve: Curve, draft: Draft, shape: ShapeEntry, filled: ShapeEntry) -> List<Text> {
+  var unused = List<Text>(), losses = List<Text>()
+  if shape.shape != filled.shape { unused.push("shape") }
+  if shape.pickup != filled.pickup {
+    unused.push(if shape.shape == :fuse { "rating" } else { "pickup" })
+  }
+
+  if shape.dial != filled.dial { unused.push("time dial") }
+  if not unused.is_empty() {
+    verb = if unused.size == 1 { "isn't" } else { "aren't" }
+    losses.push("The {unused.join(" and ")} under “Start from a shape” {verb} in the points.")
+  }
+
+  match draft.form {
+    :relay => if draft.points != Draft(curve).points {
+      losses.push("The changed points would be left out.")
+    }
+    :points => {
+      if draft.relay != Draft(curve).relay {
+        losses.push("The changed relay settings would be left out.")
+      }
+
+      if curve is :relay(relay) and relay.instantaneous is some(element) {
+        setting = "{seconds_text(element.time)} from {amps_text(element.amps)}"
+        losses.push("The instantaneous element, {setting}, would be removed.")
+      }
+    }
+  }
+
+  losses
 }
 
 // The device as it was when its dialog opened.
@@ -52,6 +89,8 @@ fn conflict_between(was: Device, now: Device?) -> Text? {
 
 view CurveEditor(device: Device, on.close) {
   var draft = Draft(device.curve)
+  var shape = ShapeEntry { shape: if device.kind is :fuse { :fuse } else { :standard_inverse } }
+  var filled = @shape
   var earlier_conflict: Text? = none
   live reading = reading_of(@draft, workspace.network.device(device.id))
   live is_edited = @draft != Draft(device.curve)
@@ -85,13 +124,28 @@ view CurveEditor(device: Device, on.close) {
     }
   }
 
-  fn save() {
+  action save() {
+    skip if running
+
+    losses = left_out(device.curve, @draft, @shape, @filled)
+    if not losses.is_empty() {
+      agrees = await dialog.confirm(
+        "Save only the {@draft.form.noun} on show?",
+        detail: losses.join(" "),
+        accept: "Save anyway",
+        decline: "Keep editing",
+        is_destructive: true,
+      )
+      if not agrees { return }
+    }
+
+    // Another tab may have changed the device while the question was open.
     :curve(curve) = @reading else return
     if @conflict is not none { return }
     workspace.change_device(device.id, it => it.curve = curve)
 
     // If another tab has locked the device, the dialog stays open and keeps what was typed.
-    if workspace.network.device(device.id)?.curve == curve { on.close() }
+    if workspace.network.device(device.id)?.curve == curve { await on.close() }
   }
 
   <dialog.AlertDialog
@@ -116,8 +170,8 @@ view CurveEditor(device: Device, on.close) {
     }
     if @draft.form == :points {
       <StandardCurveForm
-        is_fuse={device.kind is :fuse}
-        on.fill={@draft.points = write_curve(value)}
+        entry={edit @shape}
+        on.fill={(@draft.points, @filled) = (write_curve(value), @shape)}
       />
     }
     <div class="points">
@@ -180,35 +234,34 @@ fn reading_of(draft: Draft, present: Device?) -> Reading {
   }
 }
 
-view StandardCurveForm(is_fuse: Bool, on.fill: Curve) {
-  var shape: Shape = if is_fuse { :fuse } else { :standard_inverse }
-  var pickup: Pickup = 100
-  var dial: Dial = 0.1
+view StandardCurveForm(edit entry: ShapeEntry, on.fill: Curve) {
+  var mistake: Text? = none
 
   fn fill() {
-    on.fill(
-      if @shape == :fuse {
-        standard_curve(@shape, @pickup)
-      } else {
-        standard_curve(@shape, @pickup, @dial)
-      }
-    )
+    curve = read_shape(@entry) catch e {
+      @mistake = e.message
+      return
+    }
+
+    @mistake = none
+    on.fill(curve)
   }
 
-  <form class="standard" on.submit={fill()}>
+  <form class="standard" on.submit={fill()} on.input={@mistake = none}>
     <label>
       "Start from a shape"
-      <select value={edit @shape}>
+      <select value={edit @entry.shape}>
         for choice in Shape.all { <option value={choice.name}>{choice.label}</option> }
       </select>
     </label>
     <label>
-      if @shape == :fuse { "Rating (A)" } else { "Pickup (A)" }
-      <input required inputmode="numeric" value={edit @pickup}/>
+      if @entry.shape == :fuse { "Rating (A)" } else { "Pickup (A)" }
+      <input inputmode="numeric" value={edit @entry.pickup}/>
     </label>
-    if @shape != :fuse {
-      <label>"Time dial"<input required inputmode="decimal" value={edit @dial}/></label>
+    if @entry.shape != :fuse {
+      <label>"Time dial"<input inputmode="decimal" value={edit @entry.dial}/></label>
     }
     <button>"Fill in points"</button>
+    if @mistake is some(mistake) { <p class="danger" role="alert">{mistake}</p> }
   </form>
 }

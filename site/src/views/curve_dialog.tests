@@ -233,3 +233,44 @@ test "whatever is typed and on show, Save curve names just what it would leave o
     }
   }
 }
+
+test "a shape's fields are kept and asked about, even if they can't be read or aren't on show" {
+  tab = open_device("Ridge Road")
+  tab.click("Edit curve")
+  points = tab.value("Amperes and seconds")
+  tab.type("Start from a shape", "IEC very inverse")
+  tab.type("Pickup (A)", "30000")
+  tab.type("Time dial", "slow")
+  tab.click("Fill in points")
+  expect tab.texts(css("dialog [role=alert]")) == ["Enter a current from 2 to 20,000 A."]
+  tab.type("Set by", "Relay settings")
+  tab.click("Save curve")
+  expect question(tab)
+    == "The shape and pickup and time dial under “Start from a shape” aren't in the points."
+  tab.click("Keep editing")
+  tab.type("Set by", "Points")
+  expect ["Start from a shape", "Pickup (A)", "Time dial", "Amperes and seconds"].map(
+    it => tab.value(it)
+  ) == ["very_inverse", "30000", "slow", points]
+}
+
+test "a field that's changed and changed back isn't asked about" {
+  tab = open_device("Orchard Lane")
+  tab.click("Edit curve")
+  tab.type("Rating (A)", "40")
+  tab.type("Rating (A)", "100")
+  tab.click("Save curve")
+  expect tab.count(css("dialog")) == 0
+}
+
+test "Save anyway doesn't save over what another tab did while the question was open" {
+  theirs = study_of(Device { ..example().network.devices[3], name: "Summit" })
+  tab = open_device("Orchard Lane")
+  tab.click("Edit curve")
+  tab.type("Amperes and seconds", "100 9\n9000 9")
+  tab.type("Rating (A)", "40")
+  tab.click("Save curve")
+  tab.store(:local, "study", theirs)
+  tab.click("Save anyway")
+  expect tab.stored(:local, "study") == theirs and tab.value("Rating (A)") == "40"
+}
