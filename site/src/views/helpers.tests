@@ -1,5 +1,5 @@
 import json
-import test_tabs { BrowserTab, css, open_tab, wait }
+import test_tabs { BrowserTab, css, open_blank_tab, open_tab, wait }
 import ../rules/device { Device }
 import ../rules/helpers { relay_breaker }
 import ../rules/network { Network }
@@ -70,4 +70,28 @@ pub fn open_town() -> BrowserTab {
   tab.click("New")
   tab.click("Town study")
   tab
+}
+
+// Opens a study on a touch screen, scrolled to the foot of the page.
+pub fn open_on_phone(network: Network) -> BrowserTab {
+  tab = open_blank_tab()
+  tab.add_touch_screen()
+  tab.resize(390, 800)
+  tab.store(:local, "study", json.encode(Study { title: "Relays", network }))
+  tab.visit("/")
+  tab.scroll_by(css(".proposal h2"), 0.0, 9000.0)
+  wait(1s)
+  tab
+}
+
+// Taps twice on the spot of the screen where the target was at first.
+pub fn double_tap(tab: BrowserTab, target: Str, apart: Duration) {
+  box = tab.bounding_box(target)
+  for _ in 0..2 {
+    page = tab.bounding_box(css("main"))
+    tab.finger_down(css("main"), box.x + box.width / 2.0 - page.x, box.y + box.height / 2.0 - page.y)
+    wait(90ms)
+    tab.finger_up()
+    wait(apart - 90ms)
+  }
 }

@@ -8,8 +8,8 @@ import ../rules/relay { Element, Relay }
 import ../rules/town { town }
 import ../rules/units { Millis }
 import ./helpers {
-  feeder_relay, main_relay, open_chain, open_device, open_network, open_town, outline_row, saved_study, strike,
-  totals,
+  double_tap, feeder_relay, main_relay, open_chain, open_device, open_network, open_on_phone,
+  open_town, outline_row, saved_study, strike, totals,
 }
 
 with test_tabs
@@ -438,4 +438,20 @@ test "a row that stays and begins to wait keeps the focus, and can't go back and
   expect change_rows(tab).last() == "A 1.00 → 0.70 s" and change_rows(tab).has("B 0.80 → 0.40 s")
   tab.click("Apply B")
   expect totals(tab).starts_with("1 flagged")
+}
+
+test "a double tap applies one row, and not the list's button that moves under the finger" {
+  set_time_limit(120s)
+  tab = open_on_phone(town_after(3))
+
+  // A test's clock never lags, so the last of these stands for a busy phone's late second tap.
+  double_tap(tab, "Apply Quarry recloser", each(200ms, 300ms, 470ms, 570ms))
+  expect saved_study(tab).network == town_after(4)
+  expect change_rows(tab) == ["South feeder 0.00 → 0.10 s"]
+  wait(2s)
+  tab.tap("Apply 1 change")
+  expect saved_study(tab).network == town_after(5)
+  for _ in 0..2 { tab.click("Undo") }
+
+  expect saved_study(tab).network == town_after(3) and tab.is_disabled("Undo")
 }
