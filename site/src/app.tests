@@ -1,5 +1,6 @@
 import test_tabs { css, open_tab, wait }
-import ./views/helpers { outline_row }
+import ./rules/example { example }
+import ./views/helpers { double_tap, open_on_phone, outline_row, saved_study }
 
 with test_tabs
 
@@ -40,6 +41,27 @@ test "no sentence can break between a number and its unit" {
     tab.click(name)
     expect breakable_units(tab.screen()) == []
   }
+}
+
+test "a slow double tap on a button that goes away is one step for Undo" {
+  set_time_limit(240s)
+  (before, button) = each(
+    (outline_row("Orchard Lane"), "Remove 1,100 A"),
+    (outline_row("Orchard Lane"), "Remove branch"),
+    (outline_row("Ridge Road"), "Remove branch"),
+    ("Race", "Apply 2 changes"),
+    ("Race", "Apply Hill feeder"),
+    ("Apply Hill feeder", "Apply Ridge Road"),
+  )
+  tab = open_on_phone(example().network)
+  tab.click(before)
+  wait(1s)
+  study = saved_study(tab)
+  tab.hover(button)
+  double_tap(tab, button, 570ms)
+  expect saved_study(tab) != study
+  tab.click("Undo")
+  expect saved_study(tab) == study
 }
 
 test "random use doesn't break the page" {
