@@ -174,8 +174,8 @@ applies the change that the row shows, or a drag names its branch.
 - A row that waits still shows its delays and reason, but can't be applied. It says "Apply Hill feeder
   first.", naming the other device of each pair that it would harm, once each and in outline order.
   Edits by hand never wait.
-- A double click applies one row. From the keyboard, the focus stays within Proposed delays. At 390
-  pixels wide, a row's name, both delays and its button fit in the panel.
+- A double click or a double tap applies one row. From the keyboard, the focus stays within Proposed
+  delays. At 390 pixels wide, a row's name, both delays, its button and what it waits for fit the panel.
 - With no flag, change or hold, a study that has a pair says "Nothing is flagged, and no shorter delay
   is proposed."
 - A lock comes off only by its own switch, or when Undo, Redo or opening a study replaces the whole
@@ -211,6 +211,8 @@ applies the change that the row shows, or a drag names its branch.
 - In a field of the study, one Ctrl+Z takes back all of the typing, and text that was refused counts as
   typing. Until the field is left or the study is undone, Ctrl+Shift+Z or Ctrl+Y puts it back. Search and
   each field of a curve's dialog have steps of their own, one for each run of typing or deleting.
+- A tap is the second of two if it lands within 0.6 s and 40 pixels of where a finger last lifted. It
+  presses no Apply, and removes no branch or fault.
 - When a row that has the focus goes, the panel takes the focus, so a second Enter applies nothing.
 - A delay is said to be held if it stays, but would be shortened if every breaker could be.
 - The longest step that a breaker may take is the longest that crowds no device above it. Whether

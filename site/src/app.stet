@@ -2,6 +2,7 @@ import widgets/dialog
 import widgets/toasts
 import widgets/tooltips
 import ./state/files
+import ./state/presses
 import ./state/typing
 import ./state/undo_keys
 import ./state/workspace
@@ -41,6 +42,8 @@ view Page() {
     on.beforeinput={typing.before_edit(event.handle)}
     on.change={typing.finish()}
     on.focusout={typing.finish()}
+    on.pointerdown={presses.down(event)}
+    on.pointerup={presses.up(event)}
   >
     <TopBar/>
     <div class="sidebar"><Outline/><ProposalPanel/></div>

@@ -5,6 +5,7 @@ import ../rules/entry { read_amps }
 import ../rules/new_devices { usual_breaker }
 import ../rules/units { Amps, Customers, amps_text }
 import ../state/branches
+import ../state/presses
 import ../state/workspace { change_device }
 import ./chart { CurveChart }
 import ./curve_dialog
@@ -40,7 +41,7 @@ pub view DevicePanel(device: Device) {
         </button>
         <button
           class="ghost danger end"
-          on.click={if event.click_count < 2 { branches.remove(device.id) }}
+          on.click={if presses.is_first(event) { branches.remove(device.id) }}
         >
           <Icon name={icons.trash_2}/>"Remove branch"
         </button>
@@ -136,7 +137,7 @@ view FaultCurrents(device: Device) {
             class="plain"
             aria-label="Remove {amps.with_commas()} A"
             on.mousedown={event.prevent_default()}
-            on.click={remove_fault(device.id, amps)}
+            on.click={if presses.is_first(event) { remove_fault(device.id, amps) }}
           >
             <Icon name={icons.x}/>
           </button>

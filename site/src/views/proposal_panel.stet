@@ -4,6 +4,7 @@ import ../rules/network { Network, keeps_locks }
 import ../rules/proposal { spoils_no_pair }
 import ../rules/units { seconds_number, seconds_text }
 import ../state/playback
+import ../state/presses
 import ../state/workspace
 import ./verdict { VerdictIcon }
 
@@ -16,7 +17,10 @@ pub view ProposalPanel() {
     <header>
       <h2>"Proposed delays"</h2>
       if not advice.changes.is_empty() {
-        <button class="primary small" on.click={apply(workspace.advice.proposed)}>
+        <button
+          class="primary small"
+          on.click={if presses.is_first(event) { apply(workspace.advice.proposed) }}
+        >
           "Apply {advice.changes.size.with_noun("change", "changes")}"
         </button>
       }
@@ -85,7 +89,7 @@ view ChangeRow(change: Change) {
       aria-describedby="waits-{change.id}"
       on.click={
         // A row can stay, with another delay, and the rest of a double click would then apply that.
-        if event.click_count <= 1 { apply_alone(change) }
+        if presses.is_first(event) { apply_alone(change) }
       }
     >
       "Apply"
