@@ -55,7 +55,13 @@ view MarginField(label: Str, margin: Margin, on.change: Margin) {
   seconds: MarginSeconds = Seconds.units(margin)
 
   <label>
-    {label}<input inputmode="decimal" value={seconds} data-entered="{seconds}" on.change={on.change(value.units)}/>
+    {label}
+    <input
+      inputmode="decimal"
+      value={seconds}
+      data-entered="{seconds}"
+      on.change={on.change(value.units)}
+    />
   </label>
 }
 

@@ -1,4 +1,4 @@
-import test_tabs { css, open_tab, wait }
+import test_tabs { BrowserTab, css, open_tab, wait }
 import ../rules/device { Device }
 import ./helpers { enter, feeder_relay, main_relay, open_chain, open_device, totals }
 
@@ -81,4 +81,24 @@ test "each fault at risk has a row, a mark and a place in the totals" {
 test "a fault that's both out of order and at risk is counted as both" {
   tab = open_chain([main_relay(pickup: 300), feeder_relay([400, 3000], pickup: 500)])
   expect totals(tab) == "2 flagged, 0 unchecked, 0 clear, 1 at risk"
+}
+
+fn search(tab: BrowserTab, text: Str) -> List<Text> {
+  tab.type("Search", text)
+  wait(1s)
+  tab.texts(css("tbody tr"))
+}
+
+test "a time is found with or without its unit" {
+  set_time_limit(120s)
+  tab = open_tab("/")
+  tab.click("All margins")
+  for text in ["−0.114 s", "-0.114 s", "−0.114\u{a0}s", "0.114"] {
+    expect search(tab, text)
+      == ["Orchard Lane 1,100 A Orchard Lane Ridge Road −0.114 s 0.15 s Out of order"]
+  }
+
+  rows = search(tab, "0.15 s")
+  expect rows.size == 17 and rows.count(row => row.ends_with("Out of order")) == 2
+  expect search(tab, "0.30 s").size == 18 and search(tab, "1,100 A").size == 6
 }
