@@ -102,3 +102,19 @@ test "a time is found with or without its unit" {
   expect rows.size == 17 and rows.count(row => row.ends_with("Out of order")) == 2
   expect search(tab, "0.30 s").size == 18 and search(tab, "1,100 A").size == 6
 }
+
+// No name has an a or an s, which a unit could match by luck.
+test "whatever a cell shows finds every row that shows it" {
+  set_time_limit(240s)
+  top = Device { ..main_relay(pickup: 300), name: "Top" }
+  tab = open_chain([top, feeder_relay([150, 400, 600, 3600, 9500], pickup: 500)])
+  tab.click("All margins")
+  rows = tab.texts(css("tbody tr"))
+  cells = tab.texts(css("tbody :is(td, th)"))
+  for text in Set.of(cells).keys().filter(text => text != "–") {
+    found = search(tab, text)
+    for at, cell in cells {
+      if cell == text { expect found.has(rows[at / 7]) }
+    }
+  }
+}
