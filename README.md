@@ -194,6 +194,7 @@ applies the change that the row shows, or a drag names its branch.
   "Save anyway" saves the curve on show.
 - A file with an unknown field is refused, the field is named, and the open study stays. A misspelled
   `type` is reported as a missing `type`.
+- Search finds a time or a current with or without its unit.
 - A number stays on the same line as its unit.
 
 ## Choices where the brief is silent

@@ -7,7 +7,8 @@ import ./race { Race }
 import ./study { Fault }
 import ./units { Amps, Seconds }
 
-// The table searches these fields, so its times are in the unit that it shows.
+// The table searches these fields, a word at a time. So its times are in the unit that it shows,
+// and the units are here too.
 pub data Finding {
   id: Text,
   fault: Fault,
@@ -17,6 +18,8 @@ pub data Finding {
   margin: Seconds? = none,
   needed: Seconds? = none,
   verdict: Verdict,
+  current_unit: Text = "A",
+  time_unit: Text = "s",
 }
 
 pub Finding is fields.Fields

@@ -13,11 +13,11 @@ type MarginSeconds = Seconds
 pub view MarginsPanel() {
   live columns = [
     column("section", "Fault on"),
-    column("fault.amps", "Current"),
+    column("fault.amps", "Current", also_shows: ["current_unit"]),
     column("lower", "Should act first"),
     column("upper", "Should wait"),
-    column("margin", "Margin"),
-    column("needed", "Needs"),
+    column("margin", "Margin", also_shows: ["time_unit"]),
+    column("needed", "Needs", also_shows: ["time_unit"]),
     column("verdict", "Result", options: Verdict.all.map(it => data_table.FilterOption {
       value: it.name,
       label: it.label,
