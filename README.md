@@ -133,8 +133,9 @@ The last two rest on Stet's experimental model of a page.
 rise, only a breaker is a relay, its element's current is above its pickup, a section has no fault
 twice, and the network is a tree with no device in it twice.
 
-**The rest is only tested.** That includes reading what's typed, the standard curves, saving, Undo,
-opening an old file, refusing a file or a typed curve, the settings sheet, and all that the page draws.
+**The rest is only tested.** That includes reading what's typed, the standard curves, saving, Undo and
+its keys, Save curve's question, double taps, the search, opening an old file, refusing a file or a typed
+curve, the settings sheet, and all that the page draws. Keys and taps are only tried in Chromium.
 It also includes handing each rule the right values, as when Apply stores the proposal, a row's button
 applies the change that the row shows, or a drag names its branch.
 
