@@ -34,7 +34,8 @@ pub fn before_edit(handle: EventHandle) {
   @typings[at].last_edit = change.input_type
 }
 
-// This is for Enter and for leaving a field, after which the study has the typing or has refused it.
+// This is for Enter and for leaving a field, after which the study has the typing or has refused
+// it.
 pub fn finish() {
   @typings.retain(typing => typing.field.is_connected and typing.stored is none)
   for edit typing in @typings { typing.last_edit = "" }
@@ -73,7 +74,9 @@ fn focused_typing() -> (Size, Text)? {
   (field, text) = try focused_field()
   stored = field.get_attribute("data-entered")
   @typings.retain(typing => typing.stored == stored or not typing.field.is_same_node(field))
-  if @typings.find_where(typing => typing.field.is_same_node(field)) is some(at) { return (at, text) }
+  if @typings.find_where(typing => typing.field.is_same_node(field)) is some(at) {
+    return (at, text)
+  }
 
   // Text that was refused stays in its field, but hasn't been entered.
   is_refused = stored == "" or field.matches(":invalid, [aria-invalid=true]")
@@ -104,14 +107,9 @@ fn retype(at: Size, from: Str, to: Str) {
     input.set_selection_range(start, end)
     _ = document.exec_command(:insert_text, middle)
   } else if field.as<HTMLTextAreaElement>() is some(area) {
-    // That command would take many seconds over a long curve, since it goes a line at a time.
-    area.set_range_text(middle, start, end, selection_mode: :end)
-    report_input(area)
+    // That command goes a line at a time, and would take many seconds over a long curve. So this
+    // sets the text, and deletes a space after it for the handlers to hear.
+    area.set_range_text("{middle} ", start, end, selection_mode: :end)
+    _ = document.exec_command(:delete)
   }
-}
-
-action report_input(field: Element) {
-  overlap if running
-
-  _ = await field.dispatch_event(Event("input", bubbles: true))
 }

@@ -89,7 +89,11 @@ pub fn double_tap(tab: BrowserTab, target: Str, apart: Duration) {
   box = tab.bounding_box(target)
   for _ in 0..2 {
     page = tab.bounding_box(css("main"))
-    tab.finger_down(css("main"), box.x + box.width / 2.0 - page.x, box.y + box.height / 2.0 - page.y)
+    tab.finger_down(
+      css("main"),
+      box.x + box.width / 2.0 - page.x,
+      box.y + box.height / 2.0 - page.y,
+    )
     wait(90ms)
     tab.finger_up()
     wait(apart - 90ms)
