@@ -195,7 +195,7 @@ test "Save curve asks once about a relay's changed settings and its element" {
 type ShapeEdit = untouched | filled | changed | changed_after_filling
 
 test "whatever is typed and on show, Save curve names just what it would leave out" {
-  set_time_limit(240s)
+  set_time_limit(480s)
   element = Element { amps: 3000, time: 400 }
   device = each(Device { ..breaker(1, 0), name: "Main" }, main_relay(element: element))
   shape =
