@@ -3,10 +3,11 @@ import test_tabs { BrowserTab, css }
 import ../rules/example { example }
 import ../rules/helpers as rule_helpers { breaker }
 import ../rules/network { Network }
-import ../rules/relay { Element }
+import ../rules/relay { Element, Relay }
 import ../rules/study { Study }
 import ./helpers {
-  main_relay, open_chain, open_device, open_file, outline_row, saved_study, strike, totals,
+  feeder_relay, main_relay, open_chain, open_device, open_file, outline_row, saved_study, strike,
+  totals,
 }
 
 with test_tabs
@@ -53,6 +54,24 @@ test "typed points aren't lost to Escape or a reload without a question" {
   }
 }
 
+test "Escape only asks about a shape once it has filled in the points, and Cancel never asks" {
+  tab = open_device("Orchard Lane")
+  tab.click("Edit curve")
+  tab.type("Rating (A)", "40")
+  tab.press("escape")
+  expect tab.count(css("dialog")) == 0 and tab.is_disabled("Undo")
+
+  tab.click("Edit curve")
+  expect tab.value("Rating (A)") == "100"
+  tab.type("Rating (A)", "40")
+  tab.click("Fill in points")
+  tab.press("escape")
+  expect tab.is_visible("Discard these points?")
+  tab.click("Keep editing")
+  tab.click("Cancel")
+  expect tab.count(css("dialog")) == 0 and tab.is_disabled("Undo")
+}
+
 test "a standard shape fills in the points" {
   tab = open_device("Ridge Road")
   tab.click("Edit curve")
@@ -69,6 +88,37 @@ test "a fuse's shape is filled in from its rating" {
   tab.type("Rating (A)", "200")
   tab.click("Fill in points")
   expect tab.value("Amperes and seconds").lines().has("600     5")
+}
+
+test "a shape's fields and a relay's word their mistakes apart, and only a shape's dial takes a comma" {
+  tab = open_device("Ridge Road")
+  tab.click("Edit curve")
+  tab.type("Start from a shape", "IEC very inverse")
+  tab.type("Pickup (A)", "1")
+  tab.click("Fill in points")
+  expect tab.texts(css("dialog [role=alert]")) == ["Enter a current from 2 to 20,000 A."]
+  tab.type("Pickup (A)", "200")
+  tab.type("Time dial", "0,2")
+  tab.click("Fill in points")
+  expect tab.value("Amperes and seconds").starts_with("300     5.4\n")
+
+  tab.type("Set by", "Relay settings")
+  tab.type("Time dial", "0,2")
+  expect tab.texts(css("dialog .alert")) == ["Enter a time dial from 0.01 to 10."]
+  expect tab.is_disabled("Save curve")
+  tab.type("Time dial", "0.2")
+  tab.type("Pickup (A)", "1")
+  expect tab.texts(css("dialog .alert")) == ["Enter a pickup from 2 to 20,000 A."]
+}
+
+test "a relay's points can be a millisecond from its race, at exactly half of one" {
+  curve = Curve.relay(Relay { shape: :very_inverse, pickup: 75, dial: 0.185 })
+  tab = open_chain([Device { ..feeder_relay([112]), curve }])
+  expect tab.texts(css(".lane .time")) == ["5.063 s"]
+  tab.click(outline_row("Feeder"))
+  tab.click("Edit curve")
+  tab.type("Set by", "Points")
+  expect tab.value("Amperes and seconds").starts_with("112     5.062\n")
 }
 
 test "a locked device's curve can't be edited" {

@@ -32,6 +32,18 @@ test "the proposal keeps to the steps that are entered, and bad steps change not
   expect tab.value("Allowed steps (s)") == "0 to 0.6 by 0.05"
 }
 
+test "new steps move the delay to the nearest without a notice, and to the shorter of two" {
+  tab = open_device("Hill feeder")
+  steps = tab.value("Allowed steps (s)")
+  enter(tab, "Allowed steps (s)", "0, 1, 2")
+  expect tab.value("Delay") == "0" and tab.count(css(".toast")) == 0
+  expect totals(tab) == "8 flagged, 2 unchecked, 25 clear"
+  tab.click("Undo")
+  expect tab.value("Delay") == "400" and tab.value("Allowed steps (s)") == steps
+  enter(tab, "Allowed steps (s)", "0.3, 0.5")
+  expect tab.value("Delay") == "300"
+}
+
 test "the lock stays under the pointer as bad or corrected steps are left" {
   tab = open_device("Ridge Road")
   if each(false, true) { enter(tab, "Allowed steps (s)", "slow") }

@@ -8,7 +8,7 @@ import ../rules/relay { Element, Relay }
 import ../rules/town { town }
 import ../rules/units { Millis }
 import ./helpers {
-  double_tap, feeder_relay, main_relay, open_chain, open_device, open_network, open_on_phone,
+  double_tap, enter, feeder_relay, main_relay, open_chain, open_device, open_network, open_on_phone,
   open_town, outline_row, saved_study, strike, totals,
 }
 
@@ -454,4 +454,50 @@ test "a double tap applies one row, and not the list's button that moves under t
   for _ in 0..2 { tab.click("Undo") }
 
   expect saved_study(tab).network == town_after(3) and tab.is_disabled("Undo")
+}
+
+test "under a locked feeder, a breaker gets as near as it can, and the rest is still in the way" {
+  in_the_way =
+    "Ridge Road can't wait longer for Orchard Lane, since that would crowd a device above it."
+  tab = open_device("Hill feeder")
+  tab.click("Lock these settings")
+  expect change_rows(tab) == ["Ridge Road 0.00 → 0.15 s"] and waits(tab) == [""]
+  expect tab.texts(css(".change p"))
+    == ["As near as it can get to waiting for Orchard Lane at 1,100 A."]
+  expect tab.texts(css(".summary")) == ["These take the flagged pairs from 3 to 2."]
+  expect tab.is_visible(in_the_way)
+  tab.click("Apply Ridge Road")
+  expect totals(tab) == "2 flagged, 2 unchecked, 31 clear" and tab.is_visible(in_the_way)
+}
+
+test "with a smaller margin, the row that was waited for goes, and the other no longer waits" {
+  tab = open_tab("/")
+  tab.click("All margins")
+  enter(tab, "Margin after a breaker (s)", "0.15")
+  expect change_rows(tab) == ["Ridge Road 0.00 → 0.30 s"] and waits(tab) == [""]
+  expect tab.texts(css(".summary")) == ["These take the flagged pairs from 3 to 0."]
+}
+
+fn standard_inverse(pickup: Int) -> Curve {
+  :relay(Relay { shape: :standard_inverse, pickup, dial: 0.1 })
+}
+
+test "where a flag can't be cleared, going row by row can leave more flags than the whole list" {
+  short_steps = Kind.breaker(Delay { steps: [0, 100, 200, 300, 400, 500], chosen: 300 })
+  tab = open_chain([
+    Device { id: 1, name: "A", kind: short_steps, curve: standard_inverse(800) },
+    Device { ..breaker(2, 500), name: "B", curve: standard_inverse(400), faults: [2500, 4000] },
+    Device {
+      ..breaker(3, 300, is_locked: true),
+      name: "C",
+      curve: standard_inverse(250),
+      faults: [4000],
+    },
+  ])
+  expect tab.texts(css(".summary")) == ["These take the flagged pairs from 5 to 3."]
+  expect change_rows(tab) == ["B 0.50 → 0.60 s", "A 0.30 → 0.50 s"]
+  expect waits(tab) == ["Apply A first.", ""]
+  tab.click("Apply A")
+  expect change_rows(tab).is_empty() and totals(tab).starts_with("4 flagged")
+  expect tab.texts(css(".summary")) == ["No allowed delays clear every flag."]
 }

@@ -137,6 +137,17 @@ test "in a curve's dialog, the keys only change the field that has the focus" {
   expect saved_study(tab) == study and tab.value("Study title") == "Mine"
 }
 
+test "Ctrl+Z leaves the study alone while How it works is open" {
+  tab = open_real_tab()
+  tab.click("Apply Hill feeder")
+  tab.click("How it works")
+  tab.press("ctrl+z")
+  tab.click("Close")
+  expect tab.texts(css(".change > b")) == ["Ridge Road"]
+  tab.press("ctrl+z")
+  expect tab.texts(css(".change > b")) == ["Ridge Road", "Hill feeder"]
+}
+
 test "typing that's put back is entered as it's left, and Search takes back only its own" {
   tab = open_real_tab()
   tab.click("All margins")
