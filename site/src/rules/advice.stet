@@ -2,13 +2,13 @@
 // are left.
 import ./device { Device }
 import ./margins {
-  Check, Margin, Margins, Pair, Verdict, check, check_all, is_checked_against, is_upstream_pair,
-  margin_of, unchecked_below,
+  Check, Margin, Margins, Pair, check_all, is_checked_against, is_upstream_pair, margin_of,
+  unchecked_below,
 }
 import ./network { Network, keeps_locks }
 import ./proposal { has_no_flags, is_regrading, is_spoiled, propose, spoils_no_pair, unheld_delays }
-import ./relay { Relay }
-import ./units { Amps, Millis, amps_text, seconds_text }
+import ./obstacles { Obstacle, obstacles_of }
+import ./units { Amps, Millis, amps_text }
 
 part proofs/advice
 
@@ -26,9 +26,6 @@ pub data Change {
 
 // A breaker that would be shortened, but isn't fully checked against the devices in `to_check`.
 pub data Hold { key id: Int, name: Text, delay: Millis, to_check: List<Text> }
-
-// What's in the way of some flags, with the worst of their verdicts.
-pub data Obstacle { key text: Text, verdict: Verdict }
 
 // The changes are in the order that they were worked out, from the ends inward.
 pub data Advice {
@@ -117,20 +114,6 @@ pub fn Advice.new(network: Network, margins: Margins) -> Advice {
   obstacles = obstacles_of(proposed, checks, flagged)
   holds = holds_of(network, proposed, margins)
   Advice { proposed, changes, holds, flags_left: flagged.size, obstacles }
-}
-
-fn obstacles_of(proposed: Network, checks: [Check], flagged: [Check]) -> List<Obstacle> {
-  claim result.is_empty() == flagged.is_empty()
-
-  // These are the only pairs in which a longer delay can run into an element above it.
-  under_elements = checks.filter(it => upper_instant(proposed, it.pair) is not none)
-  var worst = Map<Text, Verdict>()
-  for check in flagged {
-    text = obstacle(proposed, check, under_elements)
-    if worst.get(text) != Verdict.out_of_order { worst[text] = check.verdict }
-  }
-
-  worst.map((text, verdict) => Obstacle { text, verdict })
 }
 
 fn holds_of(network: Network, proposed: Network, margins: Margins) -> List<Hold> {
@@ -282,54 +265,4 @@ fn unchecked_with(network: Network, at: Size) -> List<Text> {
   above =
     network.path(at).filter(upper => upper != at and not is_checked_against(network, upper, at))
   (above + unchecked_below(network, at)).map(other => network.devices[other].name)
-}
-
-fn obstacle(proposed: Network, flagged: Check, under_elements: [Check]) -> Text {
-  (upper, lower) = (proposed.devices[flagged.pair.upper], proposed.devices[flagged.pair.lower])
-  margin = flagged.margin
-    else return "{lower.name}'s pickup is in the way at {amps_text(flagged.pair.amps)}. It doesn't see that fault and {upper.name} does, which no delay can change."
-
-  first = lower.trip_time(flagged.pair.amps) else panic("a pair with a gap has two times")
-  if upper_instant(proposed, flagged.pair) is some(instant) and instant - first < flagged.needed {
-    return "{upper.name} can't wait long enough for {lower.name}, since its instantaneous element opens it within {seconds_text(instant)}."
-  }
-
-  can_be_in_order = upper.choices().any(step => margin + step - upper.delay() > 0)
-  why = match upper.kind {
-    :fuse => "a fuse has no delay to set"
-    :breaker(delay) if delay.is_locked => "it's locked"
-    :breaker(delay) if delay.steps.max() == delay.chosen => "it has no longer step"
-    _ if not can_be_in_order => "even its longest step would leave them out of order"
-    else => "that would crowd {crowded(proposed, flagged.pair.upper, margin, under_elements)}"
-  }
-
-  // A breaker that's left out of order may have longer steps that wouldn't help.
-  has_spare_steps = margin <= 0 and upper.choices().max() != upper.delay()
-  how_long = if has_spare_steps { "long enough" } else { "longer" }
-  "{upper.name} can't wait {how_long} for {lower.name}, since {why}."
-}
-
-// Says what the breaker at `at` would crowd, at the first longer step that leaves `gap` in order.
-fn crowded(proposed: Network, at: Size, gap: Int, under_elements: [Check]) -> Text {
-  device = proposed.devices[at]
-  next = device.choices().filter(step => step - device.delay() > max(-gap, 0)).min()
-    else panic("a breaker that's only stopped by crowding has such a step")
-  for above in under_elements {
-    if above.pair.lower == at
-        and above.margin is some(room)
-        and upper_instant(proposed, above.pair) is some(instant)
-        and device.time_with(next, above.pair.amps) is some(time)
-        and instant - time < min(room, Int(above.needed)) {
-      return "the instantaneous element of {proposed.devices[above.pair.upper].name}"
-    }
-  }
-
-  "a device above it"
-}
-
-// The time of the upper device's instantaneous element, if the pair's current reaches that.
-fn upper_instant(network: Network, pair: Pair) -> Int? {
-  device = network.devices[pair.upper]
-  if device.curve is not :relay(Relay { instantaneous: some(_), .. }) { return none }
-  Int(try device.curve.timing_at(pair.amps)?.instant)
 }

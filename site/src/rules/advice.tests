@@ -1,13 +1,9 @@
 import ./device { Delay }
 import ./helpers {
-  RelaySprout, Sprout, breaker, flat, fuse, grown, grown_with_relays, relay_breaker, village,
+  RelaySprout, Sprout, advice_above, breaker, flat, fuse, grown, grown_with_relays, relay_breaker,
+  village,
 }
 import ./relay { Element }
-
-fn advice_above(upper: [Device], fuse_time: Int) -> Advice {
-  chain = upper + [Device { ..fuse(9, fuse_time), faults: [500] }]
-  Advice(Network(List.filled_by(chain.size, at => (at, chain[at]))), Margins {})
-}
 
 test "changes run from the ends inward, each with the pair that decided it" {
   expect changes_of(Advice(village(), Margins {})) == [
@@ -15,25 +11,6 @@ test "changes run from the ends inward, each with the pair that decided it" {
     "B4 0 200 Shortest step that waits for F5 at 700\u{a0}A.",
     "B0 600 800 Shortest step that waits for B1 at 5,000\u{a0}A.",
   ]
-}
-
-test "each flag that's left has its reason" {
-  expect advice_above([fuse(0, 100)], 90).obstacles.map(it => it.text)
-    == ["F0 can't wait longer for F9, since a fuse has no delay to set."]
-  expect advice_above([breaker(0, 0)], 1000).obstacles.map(it => it.text)
-    == ["B0 can't wait longer for F9, since it has no longer step."]
-  expect advice_above([breaker(0, 0)], 2000).obstacles.map(it => it.text) == [
-    "B0 can't wait long enough for F9, since even its longest step would leave them out of order.",
-  ]
-  expect advice_above([breaker(0, 500, is_locked: true), breaker(1, 0)], 200).obstacles
-      .map(it => it.text)
-    == ["B1 can't wait longer for F9, since that would crowd a device above it."]
-  expect advice_above([breaker(0, 500, is_locked: true), breaker(1, 0)], 600).obstacles
-      .map(it => it.text)
-    == [
-      "B0 can't wait longer for F9, since it's locked.",
-      "B1 can't wait long enough for F9, since that would crowd a device above it.",
-    ]
 }
 
 fn changes_of(advice: Advice) -> List<Text> {
@@ -177,16 +154,6 @@ test "on any network, changes run inward, and one that's said to wait does" (spr
   expect depths == depths.sorted().reversed()
 }
 
-test "an obstacle has the worst verdict of its pairs" {
-  lower = Device { ..relay_breaker(1, 200), faults: each([500, 5000], [5000, 500]) }
-  expect Advice(Network([(0, fuse(0, 200)), (1, lower)]), Margins {}).obstacles == [
-    Obstacle {
-      text: "F0 can't wait longer for B1, since a fuse has no delay to set.",
-      verdict: :out_of_order,
-    },
-  ]
-}
-
 test "a pair that the element times isn't given as the reason for a longer delay" {
   network = Network([
     (0, relay_breaker(0, 600, 0, Element { amps: 4000, time: 250 })),
@@ -194,18 +161,6 @@ test "a pair that the element times isn't given as the reason for a longer delay
   ])
   expect changes_of(Advice(network, Margins {}))
     == ["B0 0 200 Shortest step that waits for B1 at 3,600\u{a0}A."]
-}
-
-test "an element is named if it stops the breaker below it from waiting, and not otherwise" {
-  (time, crowded) = each((400, "the instantaneous element of B0"), (900, "a device above it"))
-  main = relay_breaker(0, 600, 0, Element { amps: 4000, time })
-  network = Network([
-    (0, Device { ..main, kind: breaker(0, 300, is_locked: true).kind }),
-    (1, Device { ..relay_breaker(1, 200), faults: [5000] }),
-    (2, Device { ..fuse(2, 1050), faults: [500] }),
-  ])
-  expect Advice(network, Margins {}).obstacles.map(it => it.text)
-    == ["B1 can't wait long enough for F2, since that would crowd {crowded}."]
 }
 
 test "on any network of relays, a longer delay names a pair that a shorter step would flag" (

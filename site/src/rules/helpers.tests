@@ -1,6 +1,8 @@
 // Small networks for the tests of the rules.
+import ./advice { Advice }
 import ./curve { Curve, TripTime }
 import ./device { Delay, Device }
+import ./margins { Margins }
 import ./network { Network }
 import ./relay { Element, Relay }
 import ./standard_curves { Pickup }
@@ -40,6 +42,12 @@ pub fn village() -> Network {
     (1, Device { ..breaker(4, 0), customers: 10_000 }),
     (2, Device { ..fuse(5, 100), customers: 100_000, faults: [700] }),
   ])
+}
+
+// Each device feeds the next, and the last feeds the fuse F9, which has a fault of 500 A.
+pub fn advice_above(upper: [Device], fuse_time: Int) -> Advice {
+  chain = upper + [Device { ..fuse(9, fuse_time), faults: [500] }]
+  Advice(Network(List.filled_by(chain.size, at => (at, chain[at]))), Margins {})
 }
 
 pub type Tenths = Int where 0 <= it <= 10
