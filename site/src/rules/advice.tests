@@ -1,20 +1,22 @@
-import ./device { Delay }
+import ./device { Delay, Device }
 import ./helpers {
   RelaySprout, Sprout, advice_above, breaker, flat, fuse, grown, grown_with_relays, relay_breaker,
   village,
 }
+import ./margins { Check, margin_of }
 import ./relay { Element }
+import ./units { amps_text }
+
+fn change_lines(advice: Advice) -> List<Text> {
+  advice.changes.map(it => "{it.name} {it.from} {it.to} {it.reason}")
+}
 
 test "changes run from the ends inward, each with the pair that decided it" {
-  expect changes_of(Advice(village(), Margins {})) == [
+  expect change_lines(Advice(village(), Margins {})) == [
     "B1 200 500 Shortest step that waits for F3 at 900\u{a0}A.",
     "B4 0 200 Shortest step that waits for F5 at 700\u{a0}A.",
     "B0 600 800 Shortest step that waits for B1 at 5,000\u{a0}A.",
   ]
-}
-
-fn changes_of(advice: Advice) -> List<Text> {
-  advice.changes.map(it => "{it.name} {it.from} {it.to} {it.reason}")
 }
 
 fn locked_main_over(below_feeder: [(Size, Device)]) -> Advice {
@@ -33,9 +35,9 @@ test "a feeder is held above a spur with no fault, though that leaves a flag" {
 
 test "a feeder is shortened once its spur has a fault, or if it feeds nothing" {
   advice = locked_main_over([(2, Device { ..fuse(2, 100), faults: [1000] })])
-  expect changes_of(advice) == ["B1 500 200 Shortest step that waits for F2 at 1,000\u{a0}A."]
+  expect change_lines(advice) == ["B1 500 200 Shortest step that waits for F2 at 1,000\u{a0}A."]
   expect advice.holds.is_empty() and advice.flags_left == 0
-  expect changes_of(locked_main_over([])) == ["B1 500 0 No checked fault makes it wait."]
+  expect change_lines(locked_main_over([])) == ["B1 500 0 No checked fault makes it wait."]
 }
 
 test "a breaker is lengthened above a device that has no fault entered, and owns up to it" {
@@ -64,7 +66,7 @@ test "breakers are graded for the fuse that they can wait for, and not for one t
     (2, Device { ..fuse(3, 100), faults: [1000] }),
   ])
   advice = Advice(network, Margins {})
-  expect changes_of(advice) == [
+  expect change_lines(advice) == [
     "B1 0 200 Shortest step that waits for F3 at 1,000\u{a0}A.",
     "B0 300 500 Shortest step that waits for B1 at 5,000\u{a0}A.",
   ]
@@ -83,7 +85,7 @@ fn feeder_over(spur_time: Int) -> Advice {
 
 test "a breaker takes its longest step to put a pair in order, but not to tie" {
   in_order = feeder_over(1000)
-  expect changes_of(in_order)
+  expect change_lines(in_order)
     == ["B0 0 1000 As near as it can get to waiting for F1 at 1,000\u{a0}A."]
   expect check_all(in_order.proposed, Margins {})
     is [Check { margin: some(100), verdict: :too_close, .. }]
@@ -92,7 +94,7 @@ test "a breaker takes its longest step to put a pair in order, but not to tie" {
 
 test "a breaker that's out of order is slowed only as much as the one below it" {
   advice = advice_above([breaker(0, 100), Device { ..breaker(1, 0), curve: flat(2000) }], 2000)
-  expect changes_of(advice) == [
+  expect change_lines(advice) == [
     "B1 0 200 Shortest step that waits for F9 at 500\u{a0}A.",
     "B0 100 300 Shortest step that leaves it no further ahead of B1 at 500\u{a0}A.",
   ]
@@ -159,7 +161,7 @@ test "a pair that the element times isn't given as the reason for a longer delay
     (0, relay_breaker(0, 600, 0, Element { amps: 4000, time: 250 })),
     (1, Device { ..relay_breaker(1, 200), faults: [3600, 5000] }),
   ])
-  expect changes_of(Advice(network, Margins {}))
+  expect change_lines(Advice(network, Margins {}))
     == ["B0 0 200 Shortest step that waits for B1 at 3,600\u{a0}A."]
 }
 
@@ -179,70 +181,4 @@ test "on any network of relays, a longer delay names a pair that a shorter step 
   }
 
   expect advice.holds.all(hold => not hold.to_check.is_empty())
-}
-
-test "a change that's applied alone goes to its own breaker, though all have one name" {
-  rows = village().devices.map(device => Device { ..device, name: "Main" })
-  network = Network(List.filled_by(rows.size, at => (village().depths[at], rows[at])))
-  delays = Advice(network, Margins {}).changes
-    .map(change => change.applied_to(network).devices.map(device => device.delay()))
-  expect delays == [[600, 500, 0, 0, 0, 0], [600, 200, 0, 0, 200, 0], [800, 200, 0, 0, 0, 0]]
-}
-
-test "on any network, the listed changes add up to the proposal" (sprouts: [RelaySprout; 7]) {
-  var network = grown_with_relays(sprouts)
-  advice = Advice(network, Margins {})
-  for change in advice.changes { network = change.applied_to(network) }
-
-  expect network == advice.proposed
-}
-
-test "on any network, a change names just the devices whose pairs it would spoil alone" (
-  sprouts: [RelaySprout; 7],
-) {
-  network = if each(true, false) {
-    grown_with_relays(sprouts)
-  } else {
-    grown(sprouts.map(it => it.sprout))
-  }
-
-  before = check_all(network, Margins {})
-  for change in Advice(network, Margins {}).changes {
-    after = check_all(change.applied_to(network), Margins {})
-    var ids = List<Int>()
-    for i, was in before {
-      is_worse = if was.verdict.is_flagged {
-        was.margin is some(gap) and after[i].margin is some(left) and left < gap
-      } else {
-        after[i].verdict.is_flagged
-      }
-
-      if is_worse {
-        ids.extend([was.pair.upper, was.pair.lower].map(at => network.devices[at].id))
-      }
-    }
-
-    others = network.devices.filter(device => device.id != change.id and ids.has(device.id))
-    expect change.waits_for == others.map(device => device.name)
-  }
-}
-
-test "two devices with one name are both waited for" {
-  advice = advice_above([0, 1, 2].map(id => Device { ..breaker(id, 0), name: "Main" }), 100)
-  expect advice.changes.map(it => it.waits_for.join(", ")) == ["Main, Main", "Main", ""]
-}
-
-test "where every flag can be cleared, going row by row ends where the whole list does" (
-  sprouts: [RelaySprout; 5],
-) {
-  var network = grown_with_relays(sprouts)
-  advice = Advice(network, Margins {})
-  if advice.flags_left > 0 { return }
-  for _ in advice.changes {
-    next = Advice(network, Margins {}).changes.first_where(it => it.waits_for.is_empty())
-      else panic("a row is left, and doesn't wait")
-    network = next.applied_to(network)
-  }
-
-  expect network == advice.proposed
 }

@@ -27,7 +27,9 @@ pub fn obstacles_of(proposed: Network, checks: [Check], flagged: [Check]) -> Lis
   under_elements =
     checks.filter(it => element_time(proposed.devices[it.pair.upper], it.pair.amps) is not none)
   var worst = Map<Text, Verdict>()
-  for check in flagged {
+  for done, check in flagged {
+    invariant worst.is_empty() == (done == 0)
+
     text = sentence(proposed, check, cause_of(proposed, check, under_elements))
     if worst.get(text) != Verdict.out_of_order { worst[text] = check.verdict }
   }

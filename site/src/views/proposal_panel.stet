@@ -1,5 +1,7 @@
 // The proposed delays, which follow every edit and change nothing until they're applied.
-import ../rules/advice { Advice, Change, Hold }
+import ../rules/advice { Advice }
+import ../rules/changes { Change }
+import ../rules/holds { Hold }
 import ../rules/network { Network, keeps_locks }
 import ../rules/proposal { spoils_no_pair }
 import ../rules/units { seconds_number, seconds_text }
