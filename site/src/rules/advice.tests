@@ -3,7 +3,7 @@ import ./helpers {
   RelaySprout, Sprout, advice_above, breaker, flat, fuse, grown, grown_with_relays, relay_breaker,
   village,
 }
-import ./margins { Check, margin_of }
+import ./margins { Check, gap_of }
 import ./relay { Element }
 import ./units { amps_text }
 
@@ -88,7 +88,7 @@ test "a breaker takes its longest step to put a pair in order, but not to tie" {
   expect change_lines(in_order)
     == ["B0 0 1000 As near as it can get to waiting for F1 at 1,000\u{a0}A."]
   expect check_all(in_order.proposed, Margins {})
-    is [Check { margin: some(100), verdict: :too_close, .. }]
+    is [Check { gap: some(100), verdict: :too_close, .. }]
   expect feeder_over(1100).changes.is_empty() and feeder_over(1100).flags_left == 1
 }
 
@@ -175,7 +175,7 @@ test "on any network of relays, a longer delay names a pair that a shorter step 
     delays[at] -= 100
     expect check_all(advice.proposed.with_delays(delays), Margins {}).any(it => {
       lower = "{advice.proposed.devices[it.pair.lower].name} at {amps_text(it.pair.amps)}."
-      is_helped = it.margin != margin_of(advice.proposed, it.pair)
+      is_helped = it.gap != gap_of(advice.proposed, it.pair)
       it.pair.upper == at and it.verdict.is_flagged and is_helped and change.reason.ends_with(lower)
     })
   }

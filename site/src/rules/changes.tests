@@ -33,7 +33,7 @@ test "on any network, a change names just the devices whose pairs it would spoil
     var ids = List<Int>()
     for i, was in before {
       is_worse = if was.verdict.is_flagged {
-        was.margin is some(gap) and after[i].margin is some(left) and left < gap
+        was.gap is some(old_gap) and after[i].gap is some(new_gap) and new_gap < old_gap
       } else {
         after[i].verdict.is_flagged
       }

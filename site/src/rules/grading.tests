@@ -1,13 +1,13 @@
 const tenths: List<Millis> = [0, 100, 200, 300, 400, 500, 600, 700, 800, 900]
 
 // Each pair needs a margin of 500 ms.
-fn chain(upper_gap: Int, lower_gap: Int) -> List<Need> {
-  [need_for(1, upper_gap), need_for(2, lower_gap)]
+fn chain(upper_extra: Int, lower_extra: Int) -> List<Need> {
+  [need_for(1, upper_extra), need_for(2, lower_extra)]
 }
 
-// The device above `lower` needs a delay that's `gap` longer.
-fn need_for(lower: Size, gap: Int) -> Need {
-  lower_timing = Timing { on_curve: 500 + gap }
+// The device above `lower` needs a delay that's `extra` longer.
+fn need_for(lower: Size, extra: Int) -> Need {
+  lower_timing = Timing { on_curve: 500 + extra }
   Need {
     lower,
     upper: lower - 1,

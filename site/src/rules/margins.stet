@@ -1,4 +1,6 @@
 // Checks that each device acts far enough ahead of every device above it, at each entered fault.
+// A pair's *gap* is how much later its upper device does act, and its *margin* is the least gap
+// that it needs.
 import json { Json }
 import ./device { Device }
 import ./network { Network }
@@ -100,25 +102,25 @@ pub table Verdict | label: Str                  | is_flagged: Bool | is_risk: Bo
   clear           | "Clear"                     | false            | false         | false
 }
 
-// `margin` is how long after the lower device the upper one would act, if both have a time.
-pub data Check { pair: Pair, margin: Int?, needed: Margin, verdict: Verdict }
+// There's only a gap if both devices have a time.
+pub data Check { pair: Pair, gap: Int?, needed: Margin, verdict: Verdict }
 
 pub fn check(network: Network, margins: Margins, pair: Pair) -> Check {
   require pair.upper < pair.lower < network.size()
   claim result.pair == pair and result.needed == margins.after(network.devices[pair.lower])
 
   needed = margins.after(network.devices[pair.lower])
-  margin = margin_of(network, pair)
-  verdict: Verdict = match margin {
+  gap = gap_of(network, pair)
+  verdict: Verdict = match gap {
     none if is_unchecked(network, pair) => :unchecked
     none if network.devices[pair.upper].curve.is_below_pickup(pair.amps) => :below_pickup
     none => :out_of_order
-    some(gap) if gap <= 0 => :out_of_order
-    some(gap) if gap < needed => :too_close
+    some(millis) if millis <= 0 => :out_of_order
+    some(millis) if millis < needed => :too_close
     else => :clear
   }
 
-  Check { pair, margin, needed, verdict }
+  Check { pair, gap, needed, verdict }
 }
 
 fn is_unchecked(network: Network, pair: Pair) -> Bool {
@@ -126,7 +128,7 @@ fn is_unchecked(network: Network, pair: Pair) -> Bool {
     or network.devices[pair.lower].curve.is_beyond(pair.amps)
 }
 
-pub fn margin_of(network: Network, pair: Pair) -> Int? {
+pub fn gap_of(network: Network, pair: Pair) -> Int? {
   upper_time = try network.devices[pair.upper].trip_time(pair.amps)
   lower_time = try network.devices[pair.lower].trip_time(pair.amps)
   upper_time - lower_time
@@ -162,10 +164,10 @@ pub proof fn verdicts_are_right(network: Network, margins: Margins, pair: Pair) 
     verdict == :out_of_order
   }
 
-  claim (check(network, margins, pair).margin is none)
+  claim (check(network, margins, pair).gap is none)
     == (lower.trip_time(pair.amps) is none or upper.trip_time(pair.amps) is none)
   claim if lower.trip_time(pair.amps) is some(first) and upper.trip_time(pair.amps) is some(next) {
-    check(network, margins, pair).margin == some(next - first)
+    check(network, margins, pair).gap == some(next - first)
       and verdict.is_flagged == (next - first < margins.after(lower))
       and (verdict == :clear) == (next - first >= margins.after(lower))
       and (verdict == :out_of_order) == (next <= first)

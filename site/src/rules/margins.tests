@@ -7,9 +7,7 @@ fn verdict_of(upper: Device, lower: Device, amps: Amps = 500) -> Verdict {
 
 test "each fault is checked against every pair above it" {
   found = check_all(village(), Margins {})
-  expect found.map(
-    it => "{it.pair.amps}: {it.pair.lower} under {it.pair.upper}, {it.margin else 0}"
-  )
+  expect found.map(it => "{it.pair.amps}: {it.pair.lower} under {it.pair.upper}, {it.gap else 0}")
     == [
       "5000: 1 under 0, 400",
       "800: 1 under 0, 400",
@@ -52,7 +50,7 @@ test "a pair is below pickup if its upper relay doesn't see the fault, whatever 
 
 test "a pair is out of order, with no gap, if only its lower relay doesn't see the fault" {
   network = Network([(0, breaker(0, 900)), (1, Device { ..relay_breaker(1, 500), faults: [500] })])
-  expect check_all(network, Margins {}) is [Check { margin: none, verdict: :out_of_order, .. }]
+  expect check_all(network, Margins {}) is [Check { gap: none, verdict: :out_of_order, .. }]
 }
 
 test "beyond either curve, a pair is unchecked though the other is below pickup" {

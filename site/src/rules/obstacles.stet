@@ -40,7 +40,7 @@ pub fn obstacles_of(proposed: Network, checks: [Check], flagged: [Check]) -> Lis
 // Where several causes apply, the first of these is given.
 fn cause_of(proposed: Network, flagged: Check, under_elements: [Check]) -> Cause {
   upper = proposed.devices[flagged.pair.upper]
-  match flagged.margin {
+  match flagged.gap {
     none => :lower_pickup
     _ if too_soon_element(proposed, flagged) is some(time) => :upper_element(time)
     _ if upper.kind is :fuse => :fuse
@@ -68,10 +68,10 @@ fn crowding(proposed: Network, at: Size, gap: Int, under_elements: [Check]) -> C
     else panic("a breaker that's only stopped by crowding has such a step")
   for above in under_elements {
     if above.pair.lower == at
-        and above.margin is some(room)
+        and above.gap is some(gap_above)
         and element_time(proposed.devices[above.pair.upper], above.pair.amps) is some(instant)
         and device.time_with(next, above.pair.amps) is some(time)
-        and instant - time < min(room, Int(above.needed)) {
+        and instant - time < min(gap_above, Int(above.needed)) {
       return :crowds_element_of(above.pair.upper)
     }
   }

@@ -134,7 +134,7 @@ pub fn describe(network: Network, found: Check) -> Text {
   require found.verdict.is_flagged
 
   (lower, upper) = (network.devices[found.pair.lower].name, network.devices[found.pair.upper].name)
-  gap = found.margin
+  gap = found.gap
     else return "{upper} sees this fault, but it's below the pickup of {lower}, which should act first."
 
   timing = match gap {

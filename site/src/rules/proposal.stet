@@ -47,9 +47,9 @@ pub spec fn is_spoiled(before: Network, after: Network, margins: Margins, pair: 
   (was, now) = (check(before, margins, pair), check(after, margins, pair))
   (was.verdict == :clear and now.verdict.is_flagged)
     or (was.verdict.is_flagged
-      and was.margin is some(gap)
-      and now.margin is some(left)
-      and left < gap)
+      and was.gap is some(old_gap)
+      and now.gap is some(new_gap)
+      and new_gap < old_gap)
 }
 
 pub spec fn spoils_no_pair(before: Network, after: Network, margins: Margins) -> Bool {
@@ -59,9 +59,7 @@ pub spec fn spoils_no_pair(before: Network, after: Network, margins: Margins) ->
 }
 
 // A pair is timed if both of its devices have a time. No delay changes the verdict of any other.
-spec fn is_timed_flag(found: Check) -> Bool {
-  found.margin is not none and found.verdict.is_flagged
-}
+spec fn is_timed_flag(found: Check) -> Bool { found.gap is not none and found.verdict.is_flagged }
 
 spec fn has_no_timed_flags(network: Network, margins: Margins) -> Bool {
   every pair: Pair {
@@ -73,7 +71,7 @@ spec fn is_in_a_timed_pair(network: Network, margins: Margins, at: Int) -> Bool 
   any pair: Pair {
     is_upstream_pair(network, pair)
       and (pair.lower == at or pair.upper == at)
-      and check(network, margins, pair).margin is not none
+      and check(network, margins, pair).gap is not none
   }
 }
 
@@ -90,13 +88,13 @@ spec fn needs_its_delay(
   any pair: Pair {
     is_upstream_pair(before, pair)
       and pair.upper == at
-      and check(before, margins, pair).margin is some(was)
-      and check(after, margins, pair).margin is some(gap)
+      and check(before, margins, pair).gap is some(old_gap)
+      and check(after, margins, pair).gap is some(new_gap)
       and before.devices[at].time_with(step, pair.amps) is some(next)
       and after.devices[pair.lower].trip_time(pair.amps) is some(first)
-      and next - first < gap
+      and next - first < new_gap
       and next - first < margins.after(before.devices[pair.lower])
-      and (gap > 0 or next - first < was)
+      and (new_gap > 0 or next - first < old_gap)
   }
 }
 
@@ -107,16 +105,16 @@ pub fn propose(network: Network, margins: Margins) -> Network {
   // checked.
   claim shortens_only_checked(network, result, margins)
 
-  // The harm: no margin that was enough becomes too small, and none that was too small shrinks.
+  // The harm: no gap that was enough becomes too small, and none that was too small shrinks.
   claim every pair: Pair {
-    if is_upstream_pair(network, pair) and check(network, margins, pair).margin is some(before) {
-      check(result, margins, pair).margin is some(after)
-        and (after >= before or after >= margins.after(network.devices[pair.lower]))
+    if is_upstream_pair(network, pair) and check(network, margins, pair).gap is some(old_gap) {
+      check(result, margins, pair).gap is some(new_gap)
+        and (new_gap >= old_gap or new_gap >= margins.after(network.devices[pair.lower]))
     }
   }
 
   claim every pair: Pair {
-    if is_upstream_pair(network, pair) and check(network, margins, pair).margin is none {
+    if is_upstream_pair(network, pair) and check(network, margins, pair).gap is none {
       check(result, margins, pair) == check(network, margins, pair)
     }
   }
@@ -124,8 +122,8 @@ pub fn propose(network: Network, margins: Margins) -> Network {
   // The harm: a breaker is never slowed into the margin of a device above it. So a pair that's left
   // flagged would be flagged even if its lower device had kept its old delay.
   claim every pair: Pair {
-    if is_upstream_pair(network, pair) and check(result, margins, pair).margin is some(after) {
-      after >= margins.after(network.devices[pair.lower])
+    if is_upstream_pair(network, pair) and check(result, margins, pair).gap is some(new_gap) {
+      new_gap >= margins.after(network.devices[pair.lower])
         or (result.devices[pair.upper].trip_time(pair.amps) is some(next)
           and network.devices[pair.lower].trip_time(pair.amps) is some(first)
           and next - first < margins.after(network.devices[pair.lower]))

@@ -71,8 +71,8 @@ test "on any network, a breaker takes any harmless longer step that leaves a fla
     above = checks.filter(it => it.pair.lower == flagged.pair.upper)
     for step in upper.choices().filter(it => it > upper.delay()) {
       extra = Int(step) - upper.delay()
-      is_in_order = flagged.margin is some(gap) and gap + extra > 0
-      crowds = above.any(it => it.margin is some(room) and room - extra < it.needed)
+      is_in_order = flagged.gap is some(gap) and gap + extra > 0
+      crowds = above.any(it => it.gap is some(gap_above) and gap_above - extra < it.needed)
       expect crowds or not is_in_order
     }
   }
@@ -124,8 +124,8 @@ test "on any network of relays, a breaker takes any harmless longer step that he
       delays[at] = step
       slowed = proposed.with_delays(delays)
       for was in checks {
-        before = was.margin else continue
-        after = check(slowed, Margins {}, was.pair).margin else panic("it's still timed")
+        before = was.gap else continue
+        after = check(slowed, Margins {}, was.pair).gap else panic("it's still timed")
         if was.verdict.is_flagged and after > max(before, 0) { helps = true }
         if after < min(before, Int(was.needed)) { crowds = true }
       }

@@ -1,5 +1,5 @@
 // Says why a breaker gets its proposed delay, and what that couldn't allow for.
-import ./margins { Check, is_checked_against, margin_of, unchecked_below }
+import ./margins { Check, is_checked_against, gap_of, unchecked_below }
 import ./regrading { Regrading }
 import ./units { Millis, amps_text }
 
@@ -30,7 +30,7 @@ fn slack_of(regrading: Regrading, check: Check, shorter: Millis?) -> Int? {
   gap = time - (try devices[check.pair.lower].trip_time(amps))
 
   // A pair that stays out of order only has to keep the gap that it had.
-  if check.verdict == :out_of_order { return gap - (try margin_of(regrading.present, check.pair)) }
+  if check.verdict == :out_of_order { return gap - (try gap_of(regrading.present, check.pair)) }
   gap - check.needed
 }
 

@@ -15,7 +15,7 @@ pub data Finding {
   section: Text,
   lower: Text,
   upper: Text? = none,
-  margin: Seconds? = none,
+  gap: Seconds? = none,
   needed: Seconds? = none,
   verdict: Verdict,
   current_unit: Text = "A",
@@ -32,7 +32,7 @@ spec fn shows(row: Finding, network: Network, found: Check) -> Bool {
     and row.section == network.devices[found.pair.section].name
     and row.lower == network.devices[found.pair.lower].name
     and row.upper == network.devices[found.pair.upper].name
-    and row.margin?.units == found.margin
+    and row.gap?.units == found.gap
     and row.needed?.units == Int(found.needed)
     and row.verdict == found.verdict
 }
@@ -72,7 +72,7 @@ fn finding_of(network: Network, found: Check) -> Finding {
     section: section.name,
     lower: network.devices[pair.lower].name,
     upper: network.devices[pair.upper].name,
-    margin: found.margin.map(gap => Seconds.units(gap)),
+    gap: found.gap.map(gap => Seconds.units(gap)),
     needed: Seconds.units(found.needed),
     verdict: found.verdict,
   }

@@ -1,5 +1,5 @@
-// Currents are whole amperes and times are whole milliseconds, so that a margin is compared
-// exactly. The limits are far outside any real network.
+// Currents are whole amperes and times are whole milliseconds, so that a gap is compared with its
+// margin exactly. The limits are far outside any real network.
 
 pub type Amps = Int where 1 <= it <= 1_000_000, "Enter a current from 1 to 1,000,000\u{a0}A."
 pub type Millis = Int where 0 <= it <= 10_000_000, "Enter a time from 0 to 10,000\u{a0}s."

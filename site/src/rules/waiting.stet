@@ -1,6 +1,6 @@
 // Finds what a change has to wait for. The whole proposal spoils no pair, but one change can, if
 // it's made without the others.
-import ./margins { Check, Margin, Pair, is_upstream_pair, margin_of }
+import ./margins { Check, Margin, Pair, is_upstream_pair, gap_of }
 import ./network { Network }
 import ./proposal { is_regrading, is_spoiled, spoils_no_pair }
 import ./regrading { Regrading }
@@ -28,7 +28,7 @@ fn spoils_alone(regrading: Regrading, at: Size, pair: Pair, needed: Margin) -> B
   if pair.upper != at and pair.lower != at { return false }
   next = time_alone(regrading, at, pair.upper, pair.amps) else return false
   first = time_alone(regrading, at, pair.lower, pair.amps) else return false
-  next - first < needed and margin_of(regrading.present, pair) is some(gap) and next - first < gap
+  next - first < needed and gap_of(regrading.present, pair) is some(gap) and next - first < gap
 }
 
 // The time of the device at `timed`, if only the one at `at` has its proposed delay.

@@ -16,7 +16,7 @@ pub view MarginsPanel() {
     column("fault.amps", "Current", also_shows: ["current_unit"]),
     column("lower", "Should act first"),
     column("upper", "Should wait"),
-    column("margin", "Margin", also_shows: ["time_unit"]),
+    column("gap", "Margin", also_shows: ["time_unit"]),
     column("needed", "Needs", also_shows: ["time_unit"]),
     column("verdict", "Result", options: Verdict.all.map(it => data_table.FilterOption {
       value: it.name,
@@ -73,7 +73,7 @@ view Cell(row: Finding, field: Text) {
     "fault.amps" => "{amps_text(row.fault.amps)}"
     "lower" => "{row.lower}"
     "upper" => "{row.upper else "–"}"
-    "margin" => "{row.margin.map(it => seconds_text(it.units)) else "–"}"
+    "gap" => "{row.gap.map(it => seconds_text(it.units)) else "–"}"
     "needed" => "{row.needed.map(it => seconds_text(it.units)) else "–"}"
     else => <span class="labeled-icon">
       <VerdictIcon verdict={row.verdict}/>{row.verdict.label}
