@@ -103,24 +103,24 @@ pub table Verdict | label: Str                  | is_flagged: Bool | is_risk: Bo
 }
 
 // There's only a gap if both devices have a time.
-pub data Check { pair: Pair, gap: Int?, needed: Margin, verdict: Verdict }
+pub data Check { pair: Pair, gap: Int?, margin: Margin, verdict: Verdict }
 
 pub fn check(network: Network, margins: Margins, pair: Pair) -> Check {
   require pair.upper < pair.lower < network.size()
-  claim result.pair == pair and result.needed == margins.after(network.devices[pair.lower])
+  claim result.pair == pair and result.margin == margins.after(network.devices[pair.lower])
 
-  needed = margins.after(network.devices[pair.lower])
+  margin = margins.after(network.devices[pair.lower])
   gap = gap_of(network, pair)
   verdict: Verdict = match gap {
     none if is_unchecked(network, pair) => :unchecked
     none if network.devices[pair.upper].curve.is_below_pickup(pair.amps) => :below_pickup
     none => :out_of_order
     some(millis) if millis <= 0 => :out_of_order
-    some(millis) if millis < needed => :too_close
+    some(millis) if millis < margin => :too_close
     else => :clear
   }
 
-  Check { pair, gap, needed, verdict }
+  Check { pair, gap, margin, verdict }
 }
 
 fn is_unchecked(network: Network, pair: Pair) -> Bool {

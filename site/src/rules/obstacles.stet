@@ -58,7 +58,7 @@ fn too_soon_element(proposed: Network, timed: Check) -> Int? {
   time = try element_time(proposed.devices[timed.pair.upper], timed.pair.amps)
   first = proposed.devices[timed.pair.lower].trip_time(timed.pair.amps)
     else panic("a pair with a gap has two times")
-  if time - first < timed.needed { time } else { none }
+  if time - first < timed.margin { time } else { none }
 }
 
 // Finds what the breaker at `at` would crowd, at the first longer step that leaves `gap` in order.
@@ -71,7 +71,7 @@ fn crowding(proposed: Network, at: Size, gap: Int, under_elements: [Check]) -> C
         and above.gap is some(gap_above)
         and element_time(proposed.devices[above.pair.upper], above.pair.amps) is some(instant)
         and device.time_with(next, above.pair.amps) is some(time)
-        and instant - time < min(gap_above, Int(above.needed)) {
+        and instant - time < min(gap_above, Int(above.margin)) {
       return :crowds_element_of(above.pair.upper)
     }
   }

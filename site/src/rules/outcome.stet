@@ -143,7 +143,7 @@ pub fn describe(network: Network, found: Check) -> Text {
     else => "{seconds_text(gap)} after"
   }
 
-  "{upper} acts {timing} {lower}. It should be at least {seconds_text(found.needed)} after."
+  "{upper} acts {timing} {lower}. It should be at least {seconds_text(found.margin)} after."
 }
 
 // Some device above the nearest is known to open as soon as it does, or sooner, or when it doesn't

@@ -72,7 +72,7 @@ test "on any network, a breaker takes any harmless longer step that leaves a fla
     for step in upper.choices().filter(it => it > upper.delay()) {
       extra = Int(step) - upper.delay()
       is_in_order = flagged.gap is some(gap) and gap + extra > 0
-      crowds = above.any(it => it.gap is some(gap_above) and gap_above - extra < it.needed)
+      crowds = above.any(it => it.gap is some(gap_above) and gap_above - extra < it.margin)
       expect crowds or not is_in_order
     }
   }
@@ -127,7 +127,7 @@ test "on any network of relays, a breaker takes any harmless longer step that he
         before = was.gap else continue
         after = check(slowed, Margins {}, was.pair).gap else panic("it's still timed")
         if was.verdict.is_flagged and after > max(before, 0) { helps = true }
-        if after < min(before, Int(was.needed)) { crowds = true }
+        if after < min(before, Int(was.margin)) { crowds = true }
       }
 
       expect crowds or not helps

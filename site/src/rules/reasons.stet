@@ -31,7 +31,7 @@ fn slack_of(regrading: Regrading, check: Check, shorter: Millis?) -> Int? {
 
   // A pair that stays out of order only has to keep the gap that it had.
   if check.verdict == :out_of_order { return gap - (try gap_of(regrading.present, check.pair)) }
-  gap - check.needed
+  gap - check.margin
 }
 
 // Returns the devices in series with this one that it isn't fully checked against. That goes by

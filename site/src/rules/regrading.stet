@@ -17,7 +17,7 @@ pub type Regrading {
 pub spec fn are_checks(checks: [Check], network: Network, margins: Margins) -> Bool {
   (every found in checks {
     is_upstream_pair(network, found.pair)
-      and found.needed == margins.after(network.devices[found.pair.lower])
+      and found.margin == margins.after(network.devices[found.pair.lower])
   })
     and every pair: Pair {
       if is_upstream_pair(network, pair) {

@@ -16,7 +16,7 @@ pub data Finding {
   lower: Text,
   upper: Text? = none,
   gap: Seconds? = none,
-  needed: Seconds? = none,
+  margin: Seconds? = none,
   verdict: Verdict,
   current_unit: Text = "A",
   time_unit: Text = "s",
@@ -33,7 +33,7 @@ spec fn shows(row: Finding, network: Network, found: Check) -> Bool {
     and row.lower == network.devices[found.pair.lower].name
     and row.upper == network.devices[found.pair.upper].name
     and row.gap?.units == found.gap
-    and row.needed?.units == Int(found.needed)
+    and row.margin?.units == Int(found.margin)
     and row.verdict == found.verdict
 }
 
@@ -73,7 +73,7 @@ fn finding_of(network: Network, found: Check) -> Finding {
     lower: network.devices[pair.lower].name,
     upper: network.devices[pair.upper].name,
     gap: found.gap.map(gap => Seconds.units(gap)),
-    needed: Seconds.units(found.needed),
+    margin: Seconds.units(found.margin),
     verdict: found.verdict,
   }
 }

@@ -38,14 +38,14 @@ fn model_verdicts(path: [Device], amps: Amps) -> List<Verdict> {
   sights = path.map(device => sight_of(device, amps))
   var verdicts = List<Verdict>()
   for lower in 0..path.size {
-    needed = if path[lower].kind is :fuse { 150 } else { 300 }
+    margin = if path[lower].kind is :fuse { 150 } else { 300 }
     for upper in 0..lower {
       verdicts.push(match (sights[upper], sights[lower]) {
         (:beyond, _) | (_, :beyond) => :unchecked
         (:blind, _) => :below_pickup
         (_, :blind) => :out_of_order
         (:opens(next), :opens(first)) if next <= first => :out_of_order
-        (:opens(next), :opens(first)) => if next - first < needed { :too_close } else { :clear }
+        (:opens(next), :opens(first)) => if next - first < margin { :too_close } else { :clear }
       })
     }
   }

@@ -12,11 +12,11 @@ part proofs/waiting
 // proposed delay, in outline order.
 pub fn waits_for(regrading: Regrading, at: Size) -> List<Size> {
   claim result.is_empty()
-    == every found in regrading.checks { not spoils_alone(regrading, at, found.pair, found.needed) }
+    == every found in regrading.checks { not spoils_alone(regrading, at, found.pair, found.margin) }
 
   var others = Set<Size>()
-  for Check { pair, needed, .. } in regrading.checks {
-    if spoils_alone(regrading, at, pair, needed) {
+  for Check { pair, margin, .. } in regrading.checks {
+    if spoils_alone(regrading, at, pair, margin) {
       others.add(if pair.upper == at { pair.lower } else { pair.upper })
     }
   }
@@ -24,11 +24,11 @@ pub fn waits_for(regrading: Regrading, at: Size) -> List<Size> {
   others.keys().sorted()
 }
 
-fn spoils_alone(regrading: Regrading, at: Size, pair: Pair, needed: Margin) -> Bool {
+fn spoils_alone(regrading: Regrading, at: Size, pair: Pair, margin: Margin) -> Bool {
   if pair.upper != at and pair.lower != at { return false }
   next = time_alone(regrading, at, pair.upper, pair.amps) else return false
   first = time_alone(regrading, at, pair.lower, pair.amps) else return false
-  next - first < needed and gap_of(regrading.present, pair) is some(gap) and next - first < gap
+  next - first < margin and gap_of(regrading.present, pair) is some(gap) and next - first < gap
 }
 
 // The time of the device at `timed`, if only the one at `at` has its proposed delay.

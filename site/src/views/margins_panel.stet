@@ -16,8 +16,9 @@ pub view MarginsPanel() {
     column("fault.amps", "Current", also_shows: ["current_unit"]),
     column("lower", "Should act first"),
     column("upper", "Should wait"),
+    // The page heads a pair's gap "Margin", and its margin "Needs".
     column("gap", "Margin", also_shows: ["time_unit"]),
-    column("needed", "Needs", also_shows: ["time_unit"]),
+    column("margin", "Needs", also_shows: ["time_unit"]),
     column("verdict", "Result", options: Verdict.all.map(it => data_table.FilterOption {
       value: it.name,
       label: it.label,
@@ -74,7 +75,7 @@ view Cell(row: Finding, field: Text) {
     "lower" => "{row.lower}"
     "upper" => "{row.upper else "–"}"
     "gap" => "{row.gap.map(it => seconds_text(it.units)) else "–"}"
-    "needed" => "{row.needed.map(it => seconds_text(it.units)) else "–"}"
+    "margin" => "{row.margin.map(it => seconds_text(it.units)) else "–"}"
     else => <span class="labeled-icon">
       <VerdictIcon verdict={row.verdict}/>{row.verdict.label}
     </span>
