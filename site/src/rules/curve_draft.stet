@@ -4,7 +4,6 @@ import ./device { Device }
 import ./entry { RelayEntry, ShapeEntry, read_curve, read_relay, write_curve, write_relay }
 import ./new_devices { usual_relay }
 import ./relay { Element }
-import ./units { amps_text, seconds_text }
 
 pub table Form | label: Str       | noun: Str {
   relay        | "Relay settings" | "settings"
@@ -78,8 +77,7 @@ pub fn Draft.left_out(self) -> List<Text> {
     :points => {
       if changed.relay { losses.push("The changed relay settings would be left out.") }
       if @element is some(element) {
-        setting = "{seconds_text(element.time)} from {amps_text(element.amps)}"
-        losses.push("The instantaneous element, {setting}, would be removed.")
+        losses.push("The instantaneous element, {element.setting_text()}, would be removed.")
       }
     }
   }

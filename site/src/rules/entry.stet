@@ -1,9 +1,10 @@
 // Reads the currents, steps, curves and relay settings that people type or paste, and writes them
 // back.
+import json { Json }
 import ./curve { Curve, Point, TripTime }
 import ./relay { Element, InstantTime, Relay, RelayShape }
 import ./standard_curves { Dial, Pickup, Shape, Thousandths, standard_curve }
-import ./units { Amps, Millis, Seconds }
+import ./units { Amps, Millis }
 
 pub data Mistake { message: Text }
 
@@ -20,13 +21,18 @@ pub fn read_amps(text: Str) -> Amps? {
   Amps.of(amps)
 }
 
-fn read_seconds(text: Str) -> Millis? {
+// Times and dials are both typed with up to three decimals.
+fn read_thousandths(text: Str) -> Thousandths? {
   trimmed = text.trim()
   number: Text = if trimmed.starts_with(".") { "0{trimmed}" } else { trimmed }
-  Millis.of((try Seconds.read(number)).units)
+  Thousandths.read(number)
 }
 
-pub fn write_seconds(millis: Int) -> Text { "{F64(millis) / 1000.0}" }
+fn write_thousandths(count: Int) -> Text { "{F64(count) / 1000.0}" }
+
+fn read_seconds(text: Str) -> Millis? { Millis.of((try read_thousandths(text)).units) }
+
+pub fn write_seconds(millis: Int) -> Text { write_thousandths(millis) }
 
 // Reads a list such as "0, 0.1, 0.25", in which an item may be a run such as "0 to 1 by 0.05".
 pub fn read_steps(text: Str) -> List<Millis> {
@@ -122,6 +128,30 @@ pub fn write_curve(curve: Curve) -> Text {
   curve.to_points().map(point => "{point.amps}".pad_end(8) + write_seconds(point.time)).join("\n")
 }
 
+// Returns the message that's written on a type that refuses 0. Only a reader can get at that.
+fn message_on<T: Json + Owned>() -> Text {
+  _ = json.decode<T>("0") catch e { return "{e.reason}" }
+  panic("the type takes 0")
+}
+
+const pickup_message = message_on<Pickup>()
+const dial_message = message_on<Dial>()
+
+// `noun` is what a mistake calls the field, where the type's own message says "current".
+fn read_pickup(text: Str, noun: Str = "current") -> Pickup {
+  if read_amps(text) is some(amps) and Pickup.of(amps) is some(pickup) { return pickup }
+  fail Mistake { message: pickup_message.replace("current", noun) }
+}
+
+// No dial has thousands, so a comma could only be a decimal mark.
+fn read_dial(text: Str, takes_decimal_comma: Bool = false) -> Dial {
+  pointed: Text = if takes_decimal_comma { text.replace(",", ".") } else { text }
+  if read_thousandths(pointed) is some(number) and Dial.of(number) is some(dial) { return dial }
+  fail Mistake { message: dial_message }
+}
+
+pub fn write_dial(dial: Dial) -> Text { write_thousandths(dial.units) }
+
 // A relay's settings as they stand in their fields, where any of them may be half typed.
 pub data RelayEntry {
   shape: RelayShape,
@@ -133,9 +163,8 @@ pub data RelayEntry {
 }
 
 pub fn read_relay(entry: RelayEntry) -> Relay {
-  pickup = read_pickup(entry.pickup)
-    else fail Mistake { message: "Enter a pickup from 2 to 20,000\u{a0}A." }
-  dial = read_dial(entry.dial) else fail Mistake { message: "Enter a time dial from 0.01 to 10." }
+  pickup = read_pickup(entry.pickup, noun: "pickup")
+  dial = read_dial(entry.dial, takes_decimal_comma: false)
   if not entry.has_element { return Relay { shape: entry.shape, pickup, dial } }
 
   amps = read_amps(entry.element_amps) else fail Mistake {
@@ -153,14 +182,7 @@ pub fn read_relay(entry: RelayEntry) -> Relay {
   Relay { shape: entry.shape, pickup, dial, instantaneous: Element { amps, time } }
 }
 
-fn read_pickup(text: Str) -> Pickup? { Pickup.of(try read_amps(text)) }
-
-// A dial is in thousandths, as a time is.
-fn read_dial(text: Str) -> Dial? { Dial.of(Thousandths.units(try read_seconds(text))) }
-
 fn read_instant_time(text: Str) -> InstantTime? { InstantTime.of(try read_seconds(text)) }
-
-pub fn write_dial(dial: Dial) -> Text { write_seconds(dial.units) }
 
 pub fn write_relay(relay: Relay) -> RelayEntry {
   RelayEntry {
@@ -178,11 +200,6 @@ pub data ShapeEntry { shape: Shape, pickup: Text = "100", dial: Text = "0.1" }
 
 pub fn read_shape(entry: ShapeEntry) -> Curve {
   pickup = read_pickup(entry.pickup)
-    else fail Mistake { message: "Enter a current from 2 to 20,000\u{a0}A." }
   if entry.shape == :fuse { return standard_curve(:fuse, pickup) }
-
-  // No dial has thousands, so a comma can only be a decimal mark.
-  dial = read_dial(entry.dial.replace(",", "."))
-    else fail Mistake { message: "Enter a time dial from 0.01 to 10." }
-  standard_curve(entry.shape, pickup, dial)
+  standard_curve(entry.shape, pickup, read_dial(entry.dial, takes_decimal_comma: true))
 }

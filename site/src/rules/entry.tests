@@ -73,6 +73,7 @@ test "a relay's settings are refused outside their limits" {
     RelayEntry { ..typed_relay, pickup: "2001" },
     RelayEntry { ..typed_relay, dial: "0.009" },
     RelayEntry { ..typed_relay, dial: "10.001" },
+    RelayEntry { ..typed_relay, dial: "0,2" },
     RelayEntry { ..typed_relay, element_amps: "" },
     RelayEntry { ..typed_relay, element_time: "0" },
     RelayEntry { ..typed_relay, element_time: "1.001" },
@@ -85,4 +86,24 @@ test "a shape is read from its fields, and a fuse's hidden dial is left alone" {
   expect read_shape(entry) == standard_curve(:very_inverse, 1200, 0.2)
   expect read_shape(ShapeEntry { ..entry, dial: "11" }) fails Mistake { .. }
   expect read_shape(ShapeEntry { shape: :fuse, dial: "11" }) == standard_curve(:fuse, 100)
+}
+
+test "a pickup or a dial that can't be used is told its range" {
+  bad = each("", "0", "20001", "slow")
+  (relay, shape) = (typed_relay, ShapeEntry { shape: :very_inverse })
+  expect read_relay(RelayEntry { ..relay, pickup: bad }) fails Mistake {
+    message: "Enter a pickup from 2 to 20,000\u{a0}A.",
+  }
+
+  expect read_shape(ShapeEntry { ..shape, pickup: bad }) fails Mistake {
+    message: "Enter a current from 2 to 20,000\u{a0}A.",
+  }
+
+  expect read_relay(RelayEntry { ..relay, dial: bad }) fails Mistake {
+    message: "Enter a time dial from 0.01 to 10.",
+  }
+
+  expect read_shape(ShapeEntry { ..shape, dial: bad }) fails Mistake {
+    message: "Enter a time dial from 0.01 to 10.",
+  }
 }

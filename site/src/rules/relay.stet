@@ -2,13 +2,15 @@
 import json { Json }
 import ./curve { TripTime }
 import ./standard_curves { Dial, Pickup, Shape }
-import ./units { Amps }
+import ./units { Amps, amps_text, seconds_text }
 
 pub type RelayShape = Shape where it != :fuse, "must be one of the three IEC shapes"
 pub type InstantTime = Int where 1 <= it <= 1000, "must be from 1 to 1000 milliseconds"
 
 // An instantaneous element opens the breaker in `time`, at `amps` or more, whatever its delay.
 pub data Element is Json { amps: Amps, time: InstantTime }
+
+pub fn Element.setting_text(self) -> Text { "{seconds_text(@time)} from {amps_text(@amps)}" }
 
 pub data Relay is Json {
   shape: RelayShape,
@@ -23,7 +25,7 @@ pub fn Relay.most_amps(self) -> Amps { 30 * @pickup }
 
 // This is dial × k / ((I / pickup)^power − 1), in milliseconds. It's rearranged to divide only
 // once, so that a time of exactly half a millisecond isn't nudged to the wrong side before it's
-// rounded.
+// rounded. Filled-in points can round that half down: see `point_formula` in standard_curves.stet.
 pub fn Relay.formula(self, amps: Amps) -> F64 {
   (base, current) = (F64(@pickup).pow(@shape.power), F64(amps).pow(@shape.power))
   F64(@dial.units) * @shape.k * base / (current - base)

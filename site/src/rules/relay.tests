@@ -1,4 +1,5 @@
 import json
+import ./standard_curves { standard_points }
 
 const feeder = Relay { shape: :very_inverse, pickup: 200, dial: 0.1 }
 
@@ -17,6 +18,11 @@ test "a formula's time is kept up to 10,000 s, and no further" {
   expect Relay { ..feeder, shape: :extremely_inverse, dial: 10 }.time_at(201) is none
   slow = Relay { ..feeder, pickup: 2000, dial: 10 }
   expect slow.time_at(2027) == 10_000_000 and slow.time_at(2026) is none
+}
+
+test "a relay rounds 5,062.5 ms up, though the point that its shape fills in has that rounded down" {
+  expect Relay { ..feeder, pickup: 75, dial: 0.185 }.time_at(112) == 5063
+  expect standard_points(:very_inverse, 75, 0.185)[0] == curve.Point { amps: 112, time: 5062 }
 }
 
 // Two of the shapes can be worked out exactly, as a fraction of whole numbers.

@@ -29,11 +29,18 @@ pub fn standard_points(shape: Shape, pickup: Pickup, dial: Dial) -> Points {
   multiples = if shape == :fuse { fuse_tenths } else { relay_tenths }
   multiples.map(tenths => {
     amps = pickup * tenths / 10
-
-    // The dial's units are thousandths, so this comes out in milliseconds.
-    time = F64(dial.units) * shape.k / ((F64(amps) / F64(pickup)).pow(shape.power) - 1.0)
+    time = point_formula(shape, pickup, dial, amps)
     Point { amps, time: time.round().to_int_clamped(1, 10_000_000) }
   })
+}
+
+// The dial's units are thousandths, so this comes out in milliseconds.
+//
+// On paper it's Relay.formula. But this divides twice, so an exact half millisecond can come out a
+// hair short and round down, where the relay's rounds up. Using either for both would change some
+// points or some races by a millisecond.
+fn point_formula(shape: Shape, pickup: Pickup, dial: Dial, amps: Int) -> F64 {
+  F64(dial.units) * shape.k / ((F64(amps) / F64(pickup)).pow(shape.power) - 1.0)
 }
 
 test "at ten times pickup and a dial of 1, the shapes give their published times" {

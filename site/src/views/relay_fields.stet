@@ -2,7 +2,7 @@
 import ../rules/entry { RelayEntry, write_dial }
 import ../rules/relay { Relay }
 import ../rules/standard_curves { Shape }
-import ../rules/units { amps_text, seconds_text }
+import ../rules/units { amps_text }
 
 pub view RelaySummary(relay: Relay) {
   <dl class="relay-summary both-columns">
@@ -12,7 +12,7 @@ pub view RelaySummary(relay: Relay) {
     if relay.instantaneous is some(element) {
       <div>
         <dt>"Instantaneous"</dt>
-        <dd>"{seconds_text(element.time)} from {amps_text(element.amps)}"</dd>
+        <dd>{element.setting_text()}</dd>
       </div>
     }
   </dl>
