@@ -1,20 +1,28 @@
 // Takes back typing, in one field at a time. A browser has one history for all of a page's fields,
 // so its own undo can change a field that nobody is in, or go back past what was entered.
 //
-// A field that edits the study gives its stored value as `data-entered`, and Ctrl+Z takes it back
-// to that in one step. Other fields, such as Search, hold nothing but typing.
+// In a field that edits the study, Ctrl+Z goes back to the stored value in one step. Other fields,
+// such as Search, hold nothing but typing, and have a step for each run of it.
 import browser
 import extra/undo
 
-// `entered` is `stored` as the field spells it, such as "0.25" for "0.250". Edits of one kind in a
-// row, such as "insertText", are one step.
+// Use this for every text field that edits the study. `stored` is what the study has for it.
+pub view StudyInput(stored: Str, ...input) {<input data-stored={stored} .../>}
+
+// A StudyInput's value. `shown` is how the field spells it, such as "0.25" for a stored "0.250".
+data StudyValue { stored: Text, shown: Text }
+
+// `value` is none unless the field is a StudyInput. Edits of one kind in a row, such as
+// "insertText", are one step.
 data Typing {
   field: Element,
-  stored: Text?,
-  entered: Text?,
+  value: StudyValue?,
   history: undo.History<Text>,
   last_edit: Text = "",
 }
+
+// Whether a field with this text has just what the study has, with no typing on top.
+fn Typing.matches_study(self, text: Str) -> Bool { @value is some(value) and value.shown == text }
 
 var typings = List<Typing>()
 
@@ -25,7 +33,7 @@ pub fn before_edit(handle: EventHandle) {
   // These come from the browser's menus, and from keys in a dialog that has no handler for them.
   if change.input_type is "historyUndo" | "historyRedo" {
     change.prevent_default()
-    _ = if change.input_type == "historyUndo" { take_back() } else { put_back() }
+    _ = if change.input_type == "historyUndo" { offer_undo() } else { offer_redo() }
     return
   }
 
@@ -37,52 +45,72 @@ pub fn before_edit(handle: EventHandle) {
 // This is for Enter and for leaving a field, after which the study has the typing or has refused
 // it.
 pub fn finish() {
-  @typings.retain(typing => typing.field.is_connected and typing.stored is none)
+  @typings.retain(typing => typing.field.is_connected and typing.value is none)
   for edit typing in @typings { typing.last_edit = "" }
 }
 
-// Returns false if the key is the study's, since the focus is in no field or in one that's entered.
-pub fn take_back() -> Bool {
-  (at, text) = focused_typing() else return false
-  if @typings[at].entered is some(entered) {
-    if text == entered {
-      finish()
-      return false
-    }
+// Whose an undo or a redo is. A field keeps one even if it has no step to take, so that a press too
+// many in Search doesn't change the study.
+pub type Owner = field | study
 
-    @typings[at].history.clear()
-    @typings[at].history.record(entered)
+// Takes back the focused field's typing, if the undo is the field's.
+pub fn offer_undo() -> Owner {
+  (at, text) = focused_typing() else return :study
+  if @typings[at].matches_study(text) {
+    // Once the study is undone, the next redo is the study's too.
+    finish()
+    return :study
   }
 
-  var earlier = copy text
-  if @typings[at].history.undo(edit earlier) { retype(at, text, earlier) }
-  true
+  take_back(at, text)
+  :field
 }
 
-// Returns false as take_back does, unless there's typing to put back.
-pub fn put_back() -> Bool {
-  (at, text) = focused_typing() else return false
-  var later = copy text
-  if not @typings[at].history.redo(edit later) { return @typings[at].entered != text }
-  retype(at, text, later)
-  true
+// Puts back the typing that was taken back, if the redo is the field's.
+pub fn offer_redo() -> Owner {
+  (at, text) = focused_typing() else return :study
+  if @typings[at].matches_study(text) and not @typings[at].history.can_redo() { return :study }
+  put_back(at, text)
+  :field
+}
+
+fn take_back(at: Size, text: Str) {
+  if @typings[at].value is some(value) {
+    @typings[at].history.clear()
+    @typings[at].history.record(value.shown)
+  }
+
+  var earlier: Text = text
+  if @typings[at].history.undo(edit earlier) { retype(at, text, earlier) }
+}
+
+fn put_back(at: Size, text: Str) {
+  var later: Text = text
+  if @typings[at].history.redo(edit later) { retype(at, text, later) }
 }
 
 // Returns the focused field's place in `typings`, and its text. It starts afresh if the stored
 // value has changed.
 fn focused_typing() -> (Size, Text)? {
   (field, text) = try focused_field()
-  stored = field.get_attribute("data-entered")
-  @typings.retain(typing => typing.stored == stored or not typing.field.is_same_node(field))
+  stored = field.get_attribute("data-stored")
+  @typings.retain(typing => typing.value?.stored == stored or not typing.field.is_same_node(field))
   if @typings.find_where(typing => typing.field.is_same_node(field)) is some(at) {
     return (at, text)
   }
 
-  // Text that was refused stays in its field, but hasn't been entered.
-  is_refused = stored == "" or field.matches(":invalid, [aria-invalid=true]")
-  entered: Text? = if stored is none or is_refused { stored } else { text }
-  @typings.push(Typing { field, stored, entered, history: undo.History<Text>.new() })
+  value = stored.map(it => study_value(field, text, it))
+  @typings.push(Typing { field, value, history: undo.History<Text>.new() })
   (@typings.size - 1, text)
+}
+
+// A field's `text` before any typing is its spelling of the stored value, unless it was refused and
+// has stayed there. Most fields mark that as invalid. The field that adds a fault doesn't, but it
+// stores nothing of its own, so any text in it is left over.
+fn study_value(field: Element, text: Str, stored: Str) -> StudyValue {
+  is_marked_invalid = field.matches(":invalid, [aria-invalid=true]")
+  should_be_empty = stored.is_empty()
+  StudyValue { stored, shown: if is_marked_invalid or should_be_empty { stored } else { text } }
 }
 
 fn focused_field() -> (Element, Text)? {

@@ -18,8 +18,8 @@ pub fn press(key: KeyEvent, may_change_study: Bool = true) {
   heard = if key.in_text_field { commands[..] } else { commands[..2] }
   shortcut = @listener.press(KeyEvent { ..key, in_text_field: false }, heard) else return
   match shortcut {
-    :undo => if not typing.take_back() and may_change_study { workspace.undo_change() }
-    :redo => if not typing.put_back() and may_change_study { workspace.redo_change() }
-    :redo_typing => _ = typing.put_back()
+    :undo => if typing.offer_undo() == :study and may_change_study { workspace.undo_change() }
+    :redo => if typing.offer_redo() == :study and may_change_study { workspace.redo_change() }
+    :redo_typing => _ = typing.offer_redo()
   }
 }

@@ -2,6 +2,7 @@
 import ../rules/device { Delay }
 import ../rules/entry { read_steps, write_steps }
 import ../rules/units { seconds_number }
+import ../state/typing { StudyInput }
 import ../state/workspace
 import ./refusal { report_if_refused }
 
@@ -60,9 +61,9 @@ view StepsField(id: Int, delay: Delay) {
 
   <label>
     "Allowed steps (s)"
-    <input
+    <StudyInput
       value={edit @typed}
-      data-entered={write_steps(delay.steps)}
+      stored={write_steps(delay.steps)}
       disabled={delay.is_locked}
       aria-invalid={@mistake is not none}
       on.input={@has_pressed_enter = false}

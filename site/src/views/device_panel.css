@@ -7,7 +7,7 @@
 
 .device-fields :global(:is(select, input:not([type]))) { width: 100%; min-width: 0 }
 .device-fields :global(.both-columns) { grid-column: 1 / -1 }
-#device-name { scroll-margin: 6rem }
+.name-field { scroll-margin: 6rem }
 
 .fault-currents { display: grid; gap: 0.4rem }
 .adder { display: grid; grid-template-columns: 1fr auto; align-items: end; gap: 0.5rem }

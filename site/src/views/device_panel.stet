@@ -6,6 +6,7 @@ import ../rules/new_devices { usual_breaker }
 import ../rules/units { Amps, Customers, amps_text }
 import ../state/branches
 import ../state/presses
+import ../state/typing { StudyInput }
 import ../state/workspace { change_device }
 import ./chart { CurveChart }
 import ./curve_dialog
@@ -22,10 +23,10 @@ pub view DevicePanel(device: Device) {
       <FedFrom id={device.id} at={at}/>
       <label>
         "Customers in its section"
-        <input
+        <StudyInput
           inputmode="numeric"
           value={device.customers}
-          data-entered="{device.customers}"
+          stored="{device.customers}"
           on.change={set_customers(device.id, value)}
         />
       </label>
@@ -53,10 +54,11 @@ pub view DevicePanel(device: Device) {
 view NameAndType(device: Device) {
   <label>
     "Name"
-    <input
+    <StudyInput
       id="device-name"
+      class="name-field"
       value={device.name}
-      data-entered={device.name}
+      stored={device.name}
       on.change={if not value.is_blank() { rename(device.id, value.trim()) }}
     />
   </label>
@@ -112,10 +114,10 @@ view FaultCurrents(device: Device) {
     <div class="adder">
       <label>
         "Fault current in its section (A)"
-        <input
+        <StudyInput
           inputmode="numeric"
           value={edit @typed}
-          data-entered=""
+          stored=""
           on.input={@mistake = none}
           on.change={add()}
           on.blur={report_if_refused(@typed, @mistake)}

@@ -4,6 +4,7 @@ import ../rules/margins { Margin, Margins, Verdict }
 import ../rules/report { Finding }
 import ../rules/units { Seconds, amps_text, seconds_text }
 import ../state/selection
+import ../state/typing { StudyInput }
 import ../state/workspace
 import ./verdict { VerdictIcon }
 
@@ -57,10 +58,10 @@ view MarginField(label: Str, margin: Margin, on.change: Margin) {
 
   <label>
     {label}
-    <input
+    <StudyInput
       inputmode="decimal"
       value={seconds}
-      data-entered="{seconds}"
+      stored="{seconds}"
       on.change={on.change(value.units)}
     />
   </label>

@@ -7,7 +7,7 @@ h1 { display: flex; align-items: center; gap: 0.55rem; font-size: 1.3rem }
 
 @media print { .tools { display: none } }
 
-input { flex: 1 1 8rem; max-width: 22rem; min-width: 0; background: none; box-shadow: none }
-input:not(:hover, :focus) { border-color: transparent; color: var(--muted-foreground) }
+.title { flex: 1 1 8rem; max-width: 22rem; min-width: 0; background: none; box-shadow: none }
+.title:not(:hover, :focus) { border-color: transparent; color: var(--muted-foreground) }
 
 .alert { flex-basis: 100% }

@@ -5,6 +5,7 @@ import ../rules/example { example }
 import ../rules/study { Study }
 import ../rules/town { town }
 import ../state/files
+import ../state/typing { StudyInput }
 import ../state/workspace
 import ./help { Help }
 
@@ -13,10 +14,11 @@ pub view TopBar() {
 
   <header>
     <h1><span class="logo"><Icon name={icons.zap}/></span>"Which Breaker Trips First"</h1>
-    <input
+    <StudyInput
+      class="title"
       aria-label="Study title"
       value={workspace.study.title}
-      data-entered={workspace.study.title}
+      stored={workspace.study.title}
       on.change={
         if not value.is_blank() {
           workspace.set_study(Study { ..workspace.study, title: value.trim() })

@@ -1,6 +1,6 @@
 import test_tabs { BrowserTab, css, open_tab }
 import ../rules/example { example }
-import ./helpers { enter, outline_names, outline_row, saved_study }
+import ./helpers { enter, open_device, outline_names, outline_row, saved_study }
 
 with test_tabs
 
@@ -65,6 +65,14 @@ test "wherever the focus is, the keys do what the buttons do, but nothing in Sea
   }
 
   expect fields >= 4
+}
+
+test "every text field outside a dialog, except Search, is a StudyInput" {
+  tab = open_device("Hill feeder")
+  (panel, fields) = each(("Device", 5), ("All margins", 3))
+  tab.click(panel)
+  expect tab.count(css("input[data-stored]")) == fields
+  expect tab.count(css(":is(input:not([type]), [type=text], textarea):not([data-stored])")) == 0
 }
 
 test "in any of the study's fields, Ctrl+Z takes back the typing, and only then the last entry" {
