@@ -1,10 +1,11 @@
 import ./advice { Advice }
-import ./helpers { RelaySprout, advice_above, breaker, grown, grown_with_relays, village }
+import ./helpers {
+  RelaySprout, advice_above, breaker, grown, grown_with_relays, village, with_devices,
+}
 import ./margins { check_all }
 
 test "a change that's applied alone goes to its own breaker, though all have one name" {
-  rows = village().devices.map(device => Device { ..device, name: "Main" })
-  network = Network(List.filled_by(rows.size, at => (village().depths[at], rows[at])))
+  network = with_devices(village(), (_, device) => Device { ..device, name: "Main" })
   delays = Advice(network, Margins {}).changes
     .map(change => change.applied_to(network).devices.map(device => device.delay()))
   expect delays == [[600, 500, 0, 0, 0, 0], [600, 200, 0, 0, 200, 0], [800, 200, 0, 0, 0, 0]]

@@ -32,6 +32,23 @@ pub fn relay_breaker(
   Device { ..breaker(id, chosen), curve: :relay(relay) }
 }
 
+pub fn locked(device: Device) -> Device {
+  :breaker(delay) = device.kind else panic("only a breaker has a lock")
+  Device { ..device, kind: :breaker(Delay { ..delay, is_locked: true }) }
+}
+
+// Each device feeds the next.
+pub fn chain(devices: [Device]) -> Network {
+  Network(List.filled_by(devices.size, at => (at, devices[at])))
+}
+
+// Keeps the outline, and puts what `changed` makes of each position and device in its place.
+pub fn with_devices(network: Network, changed: fn(Size, Device) -> Device) -> Network {
+  Network(
+    List.filled_by(network.size(), at => (network.depths[at], changed(at, network.devices[at])))
+  )
+}
+
 // Each device's id is its position, and its section has ten times the customers of the one before.
 pub fn village() -> Network {
   Network([
@@ -46,8 +63,7 @@ pub fn village() -> Network {
 
 // Each device feeds the next, and the last feeds the fuse F9, which has a fault of 500 A.
 pub fn advice_above(upper: [Device], fuse_time: Int) -> Advice {
-  chain = upper + [Device { ..fuse(9, fuse_time), faults: [500] }]
-  Advice(Network(List.filled_by(chain.size, at => (at, chain[at]))), Margins {})
+  Advice(chain(upper + [Device { ..fuse(9, fuse_time), faults: [500] }]), Margins {})
 }
 
 pub type Tenths = Int where 0 <= it <= 10
@@ -90,9 +106,8 @@ pub fn grown(sprouts: [Sprout]) -> Network {
 pub data RelaySprout { sprout: Sprout, pickup: Tenths, element: Tenths }
 
 pub fn grown_with_relays(sprouts: [RelaySprout]) -> Network {
-  network = grown(sprouts.map(it => it.sprout))
-  var rows = List<(Size, Device)>()
-  for at, device in network.devices {
+  with_devices(grown(sprouts.map(it => it.sprout)), (at, device) => {
+    if device.kind is :fuse { return device }
     RelaySprout { pickup: pickup_choice, element: element_choice, .. } = sprouts[at]
     pickup: Pickup = [200, 200, 250, 250, 300, 200, 250, 100, 500, 600, 5000][pickup_choice]
     amps = if element_choice % 3 == 0 { pickup + 1 } else { max(pickup + 1, 5000) }
@@ -102,11 +117,6 @@ pub fn grown_with_relays(sprouts: [RelaySprout]) -> Network {
       Element { amps, time: (element_choice - 2) * 100 }
     }
 
-    curve = relay_breaker(0, pickup, element: element).curve
-    rows.push(
-      (network.depths[at], if device.kind is :fuse { device } else { Device { ..device, curve } })
-    )
-  }
-
-  Network(rows)
+    Device { ..device, curve: relay_breaker(0, pickup, element: element).curve }
+  })
 }

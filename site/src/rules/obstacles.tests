@@ -1,5 +1,5 @@
 import ./advice { Advice }
-import ./helpers { advice_above, breaker, fuse, relay_breaker }
+import ./helpers { advice_above, breaker, chain, fuse, locked, relay_breaker }
 import ./margins { Margins }
 import ./relay { Element }
 
@@ -24,7 +24,7 @@ test "each flag that's left has its reason" {
 
 test "an obstacle has the worst verdict of its pairs" {
   lower = Device { ..relay_breaker(1, 200), faults: each([500, 5000], [5000, 500]) }
-  expect Advice(Network([(0, fuse(0, 200)), (1, lower)]), Margins {}).obstacles == [
+  expect Advice(chain([fuse(0, 200), lower]), Margins {}).obstacles == [
     Obstacle {
       text: "F0 can't wait longer for B1, since a fuse has no delay to set.",
       verdict: :out_of_order,
@@ -34,11 +34,10 @@ test "an obstacle has the worst verdict of its pairs" {
 
 test "an element is named if it stops the breaker below it from waiting, and not otherwise" {
   (time, crowded) = each((400, "the instantaneous element of B0"), (900, "a device above it"))
-  main = relay_breaker(0, 600, 0, Element { amps: 4000, time })
-  network = Network([
-    (0, Device { ..main, kind: breaker(0, 300, is_locked: true).kind }),
-    (1, Device { ..relay_breaker(1, 200), faults: [5000] }),
-    (2, Device { ..fuse(2, 1050), faults: [500] }),
+  network = chain([
+    locked(relay_breaker(0, 600, 300, Element { amps: 4000, time })),
+    Device { ..relay_breaker(1, 200), faults: [5000] },
+    Device { ..fuse(2, 1050), faults: [500] },
   ])
   expect Advice(network, Margins {}).obstacles.map(it => it.text)
     == ["B1 can't wait long enough for F2, since that would crowd {crowded}."]

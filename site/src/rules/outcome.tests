@@ -1,6 +1,6 @@
 import ./curve { Curve }
 import ./device { Device }
-import ./helpers { breaker, fuse, relay_breaker, village }
+import ./helpers { breaker, chain, fuse, relay_breaker, village }
 import ./margins { Margins, check_all, checks_of }
 
 fn outcome_of(network: Network, section: Size) -> Outcome {
@@ -55,11 +55,9 @@ test "an upset's count isn't given as certain while a device above it is uncheck
 // Each relay feeds the next. At 500 A, a pickup of 10 is beyond its curve and one of 600 isn't
 // reached.
 fn outcome_under(pickups: [Int]) -> Outcome {
-  rows: List<(Size, Device)> = List.filled_by(
-    pickups.size,
-    at => (at, Device { ..relay_breaker(at, pickups[at]), faults: [500] }),
-  )
-  outcome_of(Network(rows), pickups.size - 1)
+  relays =
+    List.filled_by(pickups.size, at => Device { ..relay_breaker(at, pickups[at]), faults: [500] })
+  outcome_of(chain(relays), pickups.size - 1)
 }
 
 test "a fault is only at risk if no device above it is unchecked" {

@@ -1,5 +1,6 @@
 import ./helpers {
-  RelaySprout, Sprout, breaker, fuse, grown, grown_with_relays, relay_breaker, village,
+  RelaySprout, Sprout, breaker, chain, flat, fuse, grown, grown_with_relays, locked, relay_breaker,
+  village, with_devices,
 }
 import ./margins { check_all }
 import ./relay { Element }
@@ -40,23 +41,15 @@ test "a feeder isn't slowed until it ties with an incomer whose steps have run o
 
 expect propose(Network([]), Margins {}) == Network([])
 
-type Tenths = Int where 0 <= it <= 10
-type Link { tenths: Tenths, is_fuse: Bool, is_locked: Bool, climb: Tenths }
+// Every section has a fault, the outline tends to run deep, and a fuse's time is between two steps.
+test "applying a proposal leaves nothing more to propose" (sprouts: [Sprout; 6]) {
+  deep = grown(sprouts.map(it => Sprout { ..it, climb: it.climb / 5 }))
+  network = with_devices(deep, (at, device) => {
+    time = if device.kind is :fuse { sprouts[at].tenths * 90 + 1 } else { 100 }
+    Device { ..device, curve: flat(time), faults: [500] }
+  })
 
-test "applying a proposal leaves nothing more to propose" (links: [Link; 6]) {
-  var rows = List<(Size, Device)>(), depth: Size = 0
-  for id, link in links {
-    device = if link.is_fuse {
-      fuse(id, link.tenths * 90 + 1)
-    } else {
-      breaker(id, link.tenths * 100, link.is_locked)
-    }
-
-    rows.push((depth, Device { ..device, faults: [500] }))
-    depth = max(depth + 1 - link.climb / 5, 0)
-  }
-
-  proposed = propose(Network(rows), Margins {})
+  proposed = propose(network, Margins {})
   expect delays_of(propose(proposed, Margins {})) == delays_of(proposed)
 }
 
@@ -81,7 +74,7 @@ test "on any network, a breaker takes any harmless longer step that leaves a fla
 }
 
 fn proposed_for(main: Device, feeder: Device, faults: [Amps]) -> List<Millis> {
-  delays_of(propose(Network([(0, main), (1, Device { ..feeder, faults })]), Margins {}))
+  delays_of(propose(chain([main, Device { ..feeder, faults }]), Margins {}))
 }
 
 test "pairs below pickup don't hold a delay, and a breaker in no timed pair keeps its own" {
@@ -91,8 +84,7 @@ test "pairs below pickup don't hold a delay, and a breaker in no timed pair keep
 }
 
 test "a breaker waits for a lower element only from that element's current up" {
-  var feeder = relay_breaker(1, 200, 200, Element { amps: 5000, time: 50 })
-  feeder.kind = breaker(1, 200, is_locked: true).kind
+  feeder = locked(relay_breaker(1, 200, 200, Element { amps: 5000, time: 50 }))
   expect proposed_for(relay_breaker(0, 600), feeder, [1500, 5000]) == [200, 200]
   expect proposed_for(relay_breaker(0, 600), feeder, [1500, 4999, 5000]) == [400, 200]
 }
@@ -104,10 +96,10 @@ test "a breaker isn't slowed past the step at which its element takes over" {
 
 test "a breaker may be slowed under a locked one, if its element keeps it ahead" {
   (element, delay) = each((some(Element { amps: 4000, time: 50 }), 300), (none, 0))
-  network = Network([
-    (0, Device { ..relay_breaker(0, 600), kind: breaker(0, 200, is_locked: true).kind }),
-    (1, Device { ..relay_breaker(1, 200, 0, element), faults: [5000] }),
-    (2, Device { ..fuse(2, 1050), faults: [500] }),
+  network = chain([
+    locked(relay_breaker(0, 600, 200)),
+    Device { ..relay_breaker(1, 200, 0, element), faults: [5000] },
+    Device { ..fuse(2, 1050), faults: [500] },
   ])
   expect delays_of(propose(network, Margins {})) == [200, delay, 0]
 }

@@ -23,7 +23,7 @@ test "no two rows have the same id" (sprouts: [Sprout; 8]) {
 
 type Sight = blind | beyond | opens(Int)
 
-// This and the model below are written from the ticket's words, and share only the curve's time.
+// This and the model below follow README.md's rules, and share only the curve's time with the code.
 fn sight_of(device: Device, amps: Amps) -> Sight {
   if device.curve is :relay(relay) and amps <= relay.pickup { return :blind }
   time = Int(device.curve.time_at(amps) else return :beyond) + device.delay()
