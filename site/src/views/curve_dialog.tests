@@ -1,13 +1,11 @@
 import json
 import test_tabs { BrowserTab, css }
 import ../rules/example { example }
-import ../rules/helpers as rule_helpers { breaker }
-import ../rules/network { Network }
+import ../rules/helpers as rule_helpers { breaker, chain }
 import ../rules/relay { Element, Relay }
-import ../rules/study { Study }
 import ./helpers {
-  feeder_relay, main_relay, open_chain, open_device, open_file, outline_row, saved_study, strike,
-  totals,
+  feeder_relay, main_relay, open_chain, open_device, open_file, outline_row, saved_study,
+  store_network, strike, study_text, totals,
 }
 
 with test_tabs
@@ -166,10 +164,6 @@ test "points aren't saved to another study's device, or lost with their own" {
   expect first.stored(:local, "study") is some(saved) and not saved.contains(`"time":9000`)
 }
 
-fn study_of(device: Device) -> Text {
-  json.encode(Study { title: "Theirs", network: Network([(0, device)]) })
-}
-
 test "whichever field another tab changes, the points stay, and only go to the same device" {
   set_time_limit(120s)
   ridge = example().network.devices[2]
@@ -186,19 +180,19 @@ test "whichever field another tab changes, the points stay, and only go to the s
   tab = open_device("Ridge Road")
   tab.click("Edit curve")
   tab.type("Amperes and seconds", "100 9\n9000 9")
-  tab.store(:local, "study", study_of(changed))
+  store_network(tab, chain([changed]))
   expect tab.value("Amperes and seconds") == "100 9\n9000 9"
 
   if why.is_empty() {
     tab.click("Save curve")
     curve = Curve.through([(100, 9000), (9000, 9000)])
-    expect tab.stored(:local, "study") == study_of(Device { ..changed, curve })
+    expect tab.stored(:local, "study") == study_text(chain([Device { ..changed, curve }]))
     expect tab.count(css("dialog")) == 0
   } else {
     expect tab.is_disabled("Save curve")
 
     // Ids and names are reused, so one that looks the same afterward may be another device.
-    tab.store(:local, "study", study_of(ridge))
+    store_network(tab, chain([ridge]))
     expect tab.is_disabled("Save curve") and tab.has_text(css("dialog [role=alert]"), why)
   }
 }
@@ -314,13 +308,13 @@ test "a field that's changed and changed back isn't asked about" {
 }
 
 test "Save anyway doesn't save over what another tab did while the question was open" {
-  theirs = study_of(Device { ..example().network.devices[3], name: "Summit" })
+  theirs = chain([Device { ..example().network.devices[3], name: "Summit" }])
   tab = open_device("Orchard Lane")
   tab.click("Edit curve")
   tab.type("Amperes and seconds", "100 9\n9000 9")
   tab.type("Rating (A)", "40")
   tab.click("Save curve")
-  tab.store(:local, "study", theirs)
+  store_network(tab, theirs)
   tab.click("Save anyway")
-  expect tab.stored(:local, "study") == theirs and tab.value("Rating (A)") == "40"
+  expect tab.stored(:local, "study") == study_text(theirs) and tab.value("Rating (A)") == "40"
 }

@@ -1,7 +1,9 @@
 import json
 import test_tabs { BrowserTab, css }
 import ../rules/study { Study }
-import ./helpers { enter, open_device, outline_names, outline_row, strike, totals }
+import ./helpers {
+  change_rows, enter, open_device, outline_names, outline_row, strike, totals, use_real_browser,
+}
 
 with test_tabs
 
@@ -13,9 +15,9 @@ test "a delay that's set by hand is rechecked at once" {
 
 test "a locked device leaves the proposal, and its settings can't be edited" {
   tab = open_device("Ridge Road")
-  expect tab.texts(css(".change > b")).has("Ridge Road")
+  expect change_rows(tab).any(row => row.starts_with("Ridge Road"))
   tab.click("Lock these settings")
-  expect not tab.texts(css(".change > b")).has("Ridge Road")
+  expect not change_rows(tab).any(row => row.starts_with("Ridge Road"))
   expect tab.is_visible("Ridge Road can't wait longer for Orchard Lane, since it's locked.")
   expect ["Delay", "Allowed steps (s)", "Type"].all(field => tab.is_disabled(field))
 }
@@ -26,7 +28,7 @@ test "the proposal keeps to the steps that are entered, and bad steps change not
   expect tab.has_text(css(".device-fields [role=alert]"), "Write seconds")
     and tab.is_disabled("Undo")
   enter(tab, "Allowed steps (s)", "0.02, 0.26, 0.33")
-  expect tab.texts(css(".delays"))[0] == "0.02 → 0.33 s"
+  expect change_rows(tab)[0] == "Ridge Road 0.02 → 0.33 s"
   expect tab.is_focused("Allowed steps (s)") and tab.value("Delay") == "20"
   tab.click("Undo")
   expect tab.value("Allowed steps (s)") == "0 to 0.6 by 0.05"
@@ -48,7 +50,7 @@ test "the lock stays under the pointer as bad or corrected steps are left" {
   tab = open_device("Ridge Road")
   if each(false, true) { enter(tab, "Allowed steps (s)", "slow") }
   tab.type("Allowed steps (s)", each("0, 0.7", "0 0.7"))
-  _ = tab.bounding_box("Lock these settings")  // This moves the test to a browser with layout.
+  use_real_browser(tab)
   tab.click("Lock these settings")
   expect tab.is_checked("Lock these settings")
 }
@@ -121,7 +123,7 @@ test "the button adds a fault as one step, with no complaint" {
 test "a fault can be removed while its replacement is still in the field" {
   tab = open_device("Orchard Lane")
   tab.type("Fault current in its section (A)", "1000")
-  _ = tab.bounding_box("Remove 1,900 A")  // This moves the test to a browser with layout.
+  use_real_browser(tab)
   tab.click("Remove 1,900 A")
   tab.click("Name")
   expect tab.texts(css(".fault-currents li")) == ["1,000 A", "1,100 A"]

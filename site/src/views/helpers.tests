@@ -1,7 +1,7 @@
 import json
 import test_tabs { BrowserTab, css, open_blank_tab, open_tab, wait }
 import ../rules/device { Device }
-import ../rules/helpers { relay_breaker }
+import ../rules/helpers { chain, relay_breaker }
 import ../rules/network { Network }
 import ../rules/relay { Element }
 import ../rules/standard_curves { Pickup }
@@ -25,9 +25,42 @@ pub fn saved_study(tab: BrowserTab) -> Study {
   json.decode<Study>(tab.stored(:local, "study") else panic("no study is saved"))
 }
 
+// What's saved for a study of this network.
+pub fn study_text(network: Network) -> Text { json.encode(Study { title: "Stored", network }) }
+
+// The page hears of this as it would of another tab's edit.
+pub fn store_network(tab: BrowserTab, network: Network) {
+  tab.store(:local, "study", study_text(network))
+}
+
+// The simulated browser has no layout, and no undo of its own. Asking it for a layout is what moves
+// a test to Chromium.
+pub fn use_real_browser(tab: BrowserTab) { _ = tab.bounding_box(css("main")) }
+
 pub fn outline_row(name: Str) -> Text { css(".device-row .name", text: name) }
 
 pub fn outline_names(tab: BrowserTab) -> List<Text> { tab.texts(css(".device-row .name")) }
+
+// The breakers' delays, in outline order.
+pub fn outline_delays(tab: BrowserTab) -> List<Text> {
+  tab.texts(css(".device-row .setting")).filter(text => text.starts_with("+"))
+}
+
+// Each row of Proposed delays, as in "Main 0.00 → 0.20 s".
+pub fn change_rows(tab: BrowserTab) -> List<Text> {
+  tab.texts(css(".change > b, .delays")).chunks(2).map(cells => cells.join(" "))
+}
+
+pub fn row_button(row: Int) -> Text { css(".change:nth-child({row}) button") }
+
+// What each row says that it waits for. Just those rows' buttons are off.
+pub fn waits(tab: BrowserTab) -> List<Text> {
+  List.filled_by(tab.count(css(".change")), at => {
+    said = tab.texts(css(".change:nth-child({at + 1}) .waits")).join("")
+    expect tab.is_disabled(row_button(at + 1)) == not said.is_empty()
+    said
+  })
+}
 
 pub fn open_device(name: Str) -> BrowserTab {
   tab = open_tab("/")
@@ -40,14 +73,11 @@ pub fn open_file(tab: BrowserTab, bytes: [u8]) {
   tab.type(css("input[type=file]"), "study.json")
 }
 
-// Opens a study in which each device feeds the next.
-pub fn open_chain(devices: [Device]) -> BrowserTab {
-  open_network(Network(List.filled_by(devices.size, at => (at, devices[at]))))
-}
+pub fn open_chain(devices: [Device]) -> BrowserTab { open_network(chain(devices)) }
 
 pub fn open_network(network: Network) -> BrowserTab {
   tab = open_tab("/")
-  tab.store(:local, "study", json.encode(Study { title: "Relays", network }))
+  store_network(tab, network)
   tab
 }
 
@@ -77,7 +107,7 @@ pub fn open_on_phone(network: Network) -> BrowserTab {
   tab = open_blank_tab()
   tab.add_touch_screen()
   tab.resize(390, 800)
-  tab.store(:local, "study", json.encode(Study { title: "Relays", network }))
+  store_network(tab, network)
   tab.visit("/")
   tab.scroll_by(css(".proposal h2"), 0.0, 9000.0)
   wait(1s)

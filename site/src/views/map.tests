@@ -1,9 +1,7 @@
-import json
 import test_tabs { BrowserTab, css, open_tab }
-import ../rules/network { Network }
+import ../rules/helpers as rule_helpers { chain }
 import ../rules/new_devices { new_breaker }
-import ../rules/study { Study }
-import ./helpers { open_town, strike }
+import ./helpers { open_town, store_network, strike }
 
 with test_tabs
 
@@ -45,10 +43,9 @@ test "each lead comes from its parent's row, and is live as far as the open devi
 }
 
 fn open_feeder(depth: Size, like: Device, window_width: Int) -> BrowserTab {
-  network = Network(List.filled_by(depth, at => (at, Device { ..like, id: at })))
   tab = open_tab("/")
   tab.resize(window_width, 768)
-  tab.store(:local, "study", json.encode(Study { title: "Deep", network }))
+  store_network(tab, chain(List.filled_by(depth, id => Device { ..like, id })))
   tab
 }
 

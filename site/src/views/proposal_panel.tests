@@ -2,22 +2,23 @@ import test_tabs { BrowserTab, css, open_tab, wait }
 import ../rules/curve { Curve }
 import ../rules/device { Delay, Device, Kind }
 import ../rules/example { example }
-import ../rules/helpers as rule_helpers { breaker, relay_breaker }
+import ../rules/helpers as rule_helpers { breaker, locked, relay_breaker }
 import ../rules/network { Network }
 import ../rules/relay { Element, Relay }
 import ../rules/town { town }
 import ../rules/units { Millis }
 import ./helpers {
-  double_tap, enter, feeder_relay, main_relay, open_chain, open_device, open_network, open_on_phone,
-  open_town, outline_row, saved_study, strike, totals,
+  change_rows, double_tap, enter, feeder_relay, main_relay, open_chain, open_device, open_network,
+  open_on_phone, open_town, outline_delays, outline_row, row_button, saved_study, strike, totals,
+  waits,
 }
 
 with test_tabs
 
 test "the proposal changes nothing until it's applied, and then clears the flags" {
   tab = open_tab("/")
-  expect tab.texts(css(".change > b")) == ["Ridge Road", "Hill feeder"]
-  expect tab.texts(css(".delays")) == ["0.00 → 0.30 s", "0.40 → 0.55 s"]
+  expect change_rows(tab) == ["Ridge Road 0.00 → 0.30 s", "Hill feeder 0.40 → 0.55 s"]
+  expect tab.texts(css(".delays b")) == ["0.30 s", "0.55 s"]
   expect tab.texts(css(".change p")) == [
     "Shortest step that waits for Orchard Lane at 1,100 A.",
     "Shortest step that waits for Ridge Road at 2,800 A.",
@@ -44,7 +45,7 @@ test "graded delays are held once the faults that they wait for are removed" {
   tab.click("Remove 1,900 A")
   tab.click(outline_row("Hilltop Farms"))
   tab.click("Remove 1,400 A")
-  expect tab.texts(css(".delays")).is_empty()
+  expect change_rows(tab).is_empty()
   expect tab.texts(css(".hold")) == [
     "Hill feeder is held at 0.55 s, since it isn't fully checked against Orchard Lane, Hilltop Farms.",
     "Ridge Road is held at 0.30 s, since it isn't fully checked against Orchard Lane, Hilltop Farms.",
@@ -63,8 +64,7 @@ test "a drag brings a new proposal, which says what it cannot mend" {
   tab = open_tab("/")
   tab.click("Apply 2 changes")
   tab.drag(outline_row("Harbor feeder"), outline_row("Ridge Road"))
-  expect tab.texts(css(".change > b")) == ["Ridge Road", "Hill feeder"]
-  expect tab.texts(css(".delays")) == ["0.30 → 0.35 s", "0.55 → 0.60 s"]
+  expect change_rows(tab) == ["Ridge Road 0.30 → 0.35 s", "Hill feeder 0.55 → 0.60 s"]
   expect tab.texts(css(".proposal .findings li")) == [
     "Harbor feeder is held at 0.10 s, since it isn't fully checked against Lighthouse.",
     "Ridge Road can't wait longer for Harbor feeder, since that would crowd a device above it.",
@@ -96,7 +96,7 @@ test "delays that are set before any fault is entered aren't offered for zeroing
   }
 
   expect tab.texts(css(".summary")) == ["Delays are graded once a fault has two devices above it."]
-  expect tab.texts(css(".delays")).is_empty()
+  expect change_rows(tab).is_empty()
 }
 
 fn obstacles(tab: BrowserTab, mark: Str) -> List<Text> {
@@ -105,7 +105,7 @@ fn obstacles(tab: BrowserTab, mark: Str) -> List<Text> {
 
 test "a relay is shortened past pairs below pickup, but not if those are all that it has" {
   tab = open_chain([main_relay(delay: 500), feeder_relay([150, 500, 3600])])
-  expect tab.texts(css(".change > b, .delays")) == ["Main", "0.50 → 0.20 s"]
+  expect change_rows(tab) == ["Main 0.50 → 0.20 s"]
   tab.click(outline_row("Feeder"))
   tab.click("Remove 150 A")
   tab.click("Remove 3,600 A")
@@ -115,7 +115,7 @@ test "a relay is shortened past pairs below pickup, but not if those are all tha
 
 test "a pickup that's in the way is named, with the mark for out of order" {
   tab = open_chain([main_relay(pickup: 300), feeder_relay([400, 3000], pickup: 500)])
-  expect tab.texts(css(".change > b, .delays")) == ["Main", "0.00 → 0.50 s"]
+  expect change_rows(tab) == ["Main 0.00 → 0.50 s"]
   expect obstacles(tab, "Out of order") == [
     "Feeder's pickup is in the way at 400 A. It doesn't see that fault and Main does, which no delay can change.",
   ]
@@ -128,7 +128,7 @@ test "an element that beats the device below it is named, and the other pair is 
   tab = open_chain([main, feeder_relay([3600, 5000])])
   strike(tab, "5,000 A fault on Feeder")
   expect tab.texts(css(".lane .time")) == ["0.05 s", "0.056 s"]
-  expect tab.texts(css(".change > b, .delays")) == ["Main", "0.00 → 0.20 s"]
+  expect change_rows(tab) == ["Main 0.00 → 0.20 s"]
   expect tab.texts(css(".change p")) == ["Shortest step that waits for Feeder at 3,600 A."]
   expect obstacles(tab, "Out of order") == [
     "Main can't wait long enough for Feeder, since its instantaneous element opens it within 0.05 s.",
@@ -141,7 +141,7 @@ test "a relay is slowed as far as its element, and no further" {
   tab = open_chain([main_relay(element: Element { amps: 4000, time: 250 }), feeder_relay([5000])])
   expect tab.texts(css(".lane .time")) == ["0.184 s", "0.056 s"]
   expect tab.has_text(css(".race .findings"), "Main acts 0.128")
-  expect tab.texts(css(".change > b, .delays")) == ["Main", "0.00 → 0.10 s"]
+  expect change_rows(tab) == ["Main 0.00 → 0.10 s"]
   expect obstacles(tab, "Too close") == [
     "Main can't wait long enough for Feeder, since its instantaneous element opens it within 0.25 s.",
   ]
@@ -152,31 +152,11 @@ test "a relay is slowed as far as its element, and no further" {
   expect tab.count(css(".change")) == 0
 }
 
-fn change_rows(tab: BrowserTab) -> List<Text> {
-  tab.texts(css(".change > b, .delays")).chunks(2).map(cells => cells.join(" "))
-}
-
-// The breakers' delays, in outline order.
-fn settings(tab: BrowserTab) -> List<Text> {
-  tab.texts(css(".device-row .setting")).filter(text => text.starts_with("+"))
-}
-
-// What each row says that it waits for. Just those rows' buttons are off.
-fn waits(tab: BrowserTab) -> List<Text> {
-  List.filled_by(tab.count(css(".change")), at => {
-    said = tab.texts(css(".change:nth-child({at + 1}) .waits")).join("")
-    expect tab.is_disabled(row_button(at + 1)) == not said.is_empty()
-    said
-  })
-}
-
-fn row_button(row: Int) -> Text { css(".change:nth-child({row}) button") }
-
 test "a row's button applies that change alone, and the rest is worked out again" {
   tab = open_tab("/")
   expect tab.texts(css(".change button")) == ["Apply", "Apply"]
   tab.click("Apply Hill feeder")
-  expect settings(tab) == ["+0.80 s", "+0.55 s", "+0.00 s", "+0.10 s"]
+  expect outline_delays(tab) == ["+0.80 s", "+0.55 s", "+0.00 s", "+0.10 s"]
   expect totals(tab) == "3 flagged, 2 unchecked, 30 clear"
   expect change_rows(tab) == ["Ridge Road 0.00 → 0.30 s"] and tab.is_visible("Apply 1 change")
 
@@ -195,13 +175,13 @@ test "each row that's applied is saved, and is one step for Undo" {
   after_one = saved_study(tab)
   tab.click("Apply Ridge Road")
   tab.click("Undo")
-  expect settings(tab) == ["+0.80 s", "+0.55 s", "+0.00 s", "+0.10 s"]
+  expect outline_delays(tab) == ["+0.80 s", "+0.55 s", "+0.00 s", "+0.10 s"]
   expect saved_study(tab) == after_one
   tab.click("Undo")
   expect saved_study(tab) == example() and tab.is_disabled("Undo")
   tab.click("Redo")
   tab.reload()
-  expect settings(tab) == ["+0.80 s", "+0.55 s", "+0.00 s", "+0.10 s"]
+  expect outline_delays(tab) == ["+0.80 s", "+0.55 s", "+0.00 s", "+0.10 s"]
 }
 
 test "in the town, two rows and then the rest give the same study as the whole list" {
@@ -247,12 +227,11 @@ test "the keyboard goes on to the rows that are left, and a second Enter applies
 }
 
 fn open_two_mains() -> BrowserTab {
-  locked = breaker(4, 200, is_locked: true).kind
   open_network(Network([
     (0, main_relay()),
     (1, feeder_relay([3600])),
     (0, Device { ..main_relay(), id: 3 }),
-    (1, Device { ..feeder_relay([5000]), id: 4, kind: locked }),
+    (1, locked(Device { ..feeder_relay([5000], delay: 200), id: 4 })),
   ]))
 }
 
@@ -262,7 +241,7 @@ test "of two breakers with one name, only the row's own is changed" {
   expect change_rows(tab) == ["Main 0.00 → 0.20 s", "Main 0.00 → 0.40 s"]
   expect tab.name_of(row_button(2)) == "Apply Main"
   tab.click(row_button(2))
-  expect settings(tab) == ["+0.00 s", "+0.00 s", "+0.40 s", "+0.20 s"]
+  expect outline_delays(tab) == ["+0.00 s", "+0.00 s", "+0.40 s", "+0.20 s"]
   expect change_rows(tab) == ["Main 0.00 → 0.20 s"]
   expect totals(tab) == "1 flagged, 0 unchecked, 1 clear"
 }
@@ -274,7 +253,7 @@ test "a row waits if, without the others, it would flag a pair that's clear" {
   expect change_rows(tab) == ["Feeder 0.00 → 0.30 s", "Main 0.20 → 0.50 s"]
   expect waits(tab) == ["Apply Main first.", ""]
   tab.press_in("Apply Feeder", "enter")
-  expect settings(tab) == ["+0.20 s", "+0.00 s", "+0.00 s"]
+  expect outline_delays(tab) == ["+0.20 s", "+0.00 s", "+0.00 s"]
 }
 
 // A phone has the panel at the foot of the page, so there the rows above move down instead.
@@ -282,10 +261,11 @@ test "a double click applies one row, and not what moves into its place" {
   tab = open_two_mains()
   tab.resize(each(1366, 390), 800)
   tab.double_click(row_button(1))
-  expect settings(tab) == ["+0.20 s", "+0.00 s", "+0.00 s", "+0.20 s"]
+  expect outline_delays(tab) == ["+0.20 s", "+0.00 s", "+0.00 s", "+0.20 s"]
   expect change_rows(tab) == ["Main 0.00 → 0.40 s"]
   tab.click("Undo")
-  expect settings(tab) == ["+0.00 s", "+0.00 s", "+0.00 s", "+0.20 s"] and tab.is_disabled("Undo")
+  expect outline_delays(tab) == ["+0.00 s", "+0.00 s", "+0.00 s", "+0.20 s"]
+    and tab.is_disabled("Undo")
 }
 
 test "a double click applies one delay, though its row stays and then shows another" {
@@ -296,10 +276,10 @@ test "a double click applies one delay, though its row stays and then shows anot
   ])
   expect change_rows(tab).last() == "Main 0.20 → 0.60 s"
   tab.double_click("Apply Main")
-  expect settings(tab) == ["+0.60 s", "+0.10 s", "+0.10 s"]
+  expect outline_delays(tab) == ["+0.60 s", "+0.10 s", "+0.10 s"]
   expect change_rows(tab).last() == "Main 0.60 → 0.70 s"
   tab.click("Apply Main")
-  expect settings(tab) == ["+0.70 s", "+0.10 s", "+0.10 s"]
+  expect outline_delays(tab) == ["+0.70 s", "+0.10 s", "+0.10 s"]
 }
 
 // The town's breakers, in an order in which none waits, with their ids and proposed delays.
@@ -333,7 +313,7 @@ test "steps that are still being typed are stored first, and the row's new delay
   tab = open_device("Hill feeder")
   tab.type("Allowed steps (s)", "0.4, 0.58, 0.7")
   tab.click("Apply Hill feeder")
-  expect settings(tab) == ["+0.80 s", "+0.58 s", "+0.00 s", "+0.10 s"]
+  expect outline_delays(tab) == ["+0.80 s", "+0.58 s", "+0.00 s", "+0.10 s"]
 }
 
 test "on a phone, a row's name, delays and button fit side by side in the panel" {
@@ -415,18 +395,16 @@ test "a shorter delay waits for the breaker below it" {
     expect totals(tab) == "0 flagged, 0 unchecked, 1 clear"
   }
 
-  expect settings(tab) == ["+0.20 s", "+0.00 s"]
+  expect outline_delays(tab) == ["+0.20 s", "+0.00 s"]
   expect tab.texts(css(".summary")) == ["Nothing is flagged, and no shorter delay is proposed."]
 }
 
 test "a row that stays and begins to wait keeps the focus, and can't go back and forth" {
-  standard = Curve.relay(Relay { shape: :standard_inverse, pickup: 200, dial: 0.1 })
-  locked = breaker(4, 0, is_locked: true).kind
   tab = open_chain([
     Device { ..relay_breaker(1, 400, 700), name: "A" },
     Device { ..relay_breaker(2, 400, 800), name: "B", faults: [1000, 2500] },
-    Device { ..breaker(3, 500), name: "C", curve: standard, faults: [300, 1000] },
-    Device { ..relay_breaker(4, 200), name: "D", kind: locked, faults: [300, 1000] },
+    Device { ..breaker(3, 500), name: "C", curve: standard_inverse(200), faults: [300, 1000] },
+    Device { ..locked(relay_breaker(4, 200)), name: "D", faults: [300, 1000] },
   ])
   expect totals(tab).starts_with("5 flagged")
   expect waits(tab) == ["Apply A, B first.", "Apply A first.", ""]

@@ -1,13 +1,14 @@
-import json
 import test_tabs { BrowserTab, css }
-import ../rules/network { Network }
+import ../rules/helpers as rule_helpers { chain }
 import ../rules/relay { Element }
-import ../rules/study { Study }
-import ./helpers { feeder_relay, main_relay, open_chain, open_device, outline_row, strike }
+import ./helpers {
+  change_rows, feeder_relay, main_relay, open_chain, open_device, outline_row, store_network,
+  strike,
+}
 
 with test_tabs
 
-fn settings(tab: BrowserTab) -> List<Text> { tab.texts(css(".relay-summary dd")) }
+fn relay_summary(tab: BrowserTab) -> List<Text> { tab.texts(css(".relay-summary dd")) }
 
 fn edit_feeder(tab: BrowserTab) {
   tab.click(outline_row("Feeder"))
@@ -21,11 +22,11 @@ fn times_at(tab: BrowserTab, amps: Str) -> List<Text> {
 
 test "a new breaker is a very inverse relay, which keeps its shape as points if it's made a fuse" {
   tab = open_device("Incomer")
-  expect settings(tab).is_empty()
+  expect relay_summary(tab).is_empty()
   tab.click("Add breaker")
-  expect settings(tab) == ["IEC very inverse", "250 A", "0.1"]
+  expect relay_summary(tab) == ["IEC very inverse", "250 A", "0.1"]
   tab.type("Type", "Fuse")
-  expect settings(tab).is_empty()
+  expect relay_summary(tab).is_empty()
   tab.click("Edit curve")
   expect tab.value("Amperes and seconds").lines().has("2500    0.15")
     and not tab.is_visible("Set by")
@@ -49,7 +50,7 @@ test "a relay is edited from its present values, as one step for Undo" {
   expect times_at(tab, "2,000") == ["8.081 s"] and times_at(tab, "201") == ["Unchecked"]
   tab.click("Undo")
   tab.click(outline_row("Feeder"))
-  expect settings(tab) == ["IEC standard inverse", "200 A", "0.1"]
+  expect relay_summary(tab) == ["IEC standard inverse", "200 A", "0.1"]
 }
 
 test "an element has to be above the pickup, whichever of the two is changed" {
@@ -63,7 +64,7 @@ test "an element has to be above the pickup, whichever of the two is changed" {
     == ["The instantaneous current has to be above the pickup, which is 200 A."]
   tab.type("Instantaneous current (A)", "5000")
   tab.click("Save curve")
-  expect settings(tab) == ["IEC very inverse", "200 A", "0.1", "0.05 s from 5,000 A"]
+  expect relay_summary(tab) == ["IEC very inverse", "200 A", "0.1", "0.05 s from 5,000 A"]
   expect times_at(tab, "6,000") == ["0.047 s"] and times_at(tab, "6,001") == ["Unchecked"]
 
   edit_feeder(tab)
@@ -71,7 +72,7 @@ test "an element has to be above the pickup, whichever of the two is changed" {
   expect tab.is_disabled("Save curve")
   tab.click("Instantaneous element")
   tab.click("Save curve")
-  expect settings(tab) == ["IEC very inverse", "5,000 A", "0.1"]
+  expect relay_summary(tab) == ["IEC very inverse", "5,000 A", "0.1"]
   expect tab.texts(css(".fault-currents li")) == ["6,000 A", "6,001 A"]
 }
 
@@ -82,7 +83,7 @@ test "a locked relay gets an element only while it's unlocked, and the proposal 
   tab.click("Lock these settings")
   expect tab.is_disabled("Edit curve")
   expect times_at(tab, "5,000") == ["0.184 s", "0.256 s"]
-  expect tab.texts(css(".change > b, .delays")) == ["Main", "0.00 → 0.40 s"]
+  expect change_rows(tab) == ["Main 0.00 → 0.40 s"]
 
   tab.click(outline_row("Feeder"))
   tab.click("Lock these settings")
@@ -94,13 +95,13 @@ test "a locked relay gets an element only while it's unlocked, and the proposal 
   expect times_at(tab, "1,500") == ["0.90 s", "0.408 s"]
   expect times_at(tab, "5,000") == ["0.184 s", "0.05 s"]
   expect tab.has_text(css(".race .findings"), "by its instantaneous element")
-  expect tab.texts(css(".change > b, .delays")) == ["Main", "0.00 → 0.20 s"]
+  expect change_rows(tab) == ["Main 0.00 → 0.20 s"]
   expect tab.has_text(css(".summary"), "from 1 to 0.")
 
   tab.click(outline_row("Feeder"))
   tab.type("Fault current in its section (A)", "4999")
   tab.click("Add fault")
-  expect tab.texts(css(".change > b, .delays")) == ["Main", "0.00 → 0.40 s"]
+  expect change_rows(tab) == ["Main 0.00 → 0.40 s"]
 }
 
 test "a breaker's points can give way to a relay, and that to points" {
@@ -109,12 +110,12 @@ test "a breaker's points can give way to a relay, and that to points" {
   tab.type("Set by", "Relay settings")
   tab.type("Pickup (A)", "2800")
   tab.click("Save curve")
-  expect settings(tab) == ["IEC very inverse", "2,800 A", "0.1"]
+  expect relay_summary(tab) == ["IEC very inverse", "2,800 A", "0.1"]
   expect tab.texts(css(".fault-currents li")) == ["2,800 A, below pickup"]
   tab.click("Edit curve")
   tab.type("Set by", "Points")
   tab.click("Save curve")
-  expect settings(tab).is_empty()
+  expect relay_summary(tab).is_empty()
   expect tab.texts(css(".fault-currents li")) == ["2,800 A, beyond its curve"]
 }
 
@@ -132,11 +133,7 @@ test "settings aren't saved over another tab's, and stay to be copied" {
   tab = open_chain([feeder_relay([])])
   edit_feeder(tab)
   tab.type("Time dial", "0.3")
-  tab.store(:local, "study", json.encode(Study {
-    title: "Theirs",
-    network: Network([(0, changed)]),
-  }))
-
+  store_network(tab, chain([changed]))
   expect tab.is_disabled("Save curve") and tab.value("Time dial") == "0.3"
   expect tab.has_text(
     css("dialog [role=alert]"),
@@ -150,7 +147,7 @@ test "settings aren't saved to a breaker that another tab has locked or made a f
   first.type("Set by", "Relay settings")
   second.click("Lock these settings")
   first.click("Save curve")
-  expect first.has_text(css(".toast"), "Ridge Road is locked") and settings(second).is_empty()
+  expect first.has_text(css(".toast"), "Ridge Road is locked") and relay_summary(second).is_empty()
   second.click("Lock these settings")
   second.type("Type", "Fuse")
   expect first.is_disabled("Save curve") and first.has_text(css("dialog .alert"), "now a fuse")

@@ -1,7 +1,9 @@
 import csv
 import json
 import test_tabs { css, open_tab }
-import ./helpers { enter, open_file, open_town, outline_names, outline_row, strike, totals }
+import ./helpers {
+  change_rows, enter, open_file, open_town, outline_names, outline_row, strike, totals,
+}
 
 with test_tabs
 
@@ -116,12 +118,12 @@ test "New offers the town study, whose proposal clears its flags" {
   expect not tab.screen().contains("certain")
   expect tab.texts(css(".lane .time"))
     == ["Below pickup", "14.34 s", "1.342 s", "0.552 s", "0.366 s"]
-  expect tab.texts(css(".change > b, .delays b")).chunks(2).map(cells => cells.join(" ")) == [
-    "Quarry recloser 0.05 s",
-    "Mill Lane recloser 0.30 s",
-    "North feeder 0.55 s",
-    "South feeder 0.10 s",
-    "T1 11 kV incomer 0.80 s",
+  expect change_rows(tab) == [
+    "Quarry recloser 0.00 → 0.05 s",
+    "Mill Lane recloser 0.00 → 0.30 s",
+    "North feeder 0.00 → 0.55 s",
+    "South feeder 0.00 → 0.10 s",
+    "T1 11 kV incomer 0.00 → 0.80 s",
   ]
   tab.click("Apply 5 changes")
   expect totals(tab) == "0 flagged, 2 unchecked, 66 clear, 28 below pickup"

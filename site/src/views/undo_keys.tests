@@ -1,13 +1,14 @@
 import test_tabs { BrowserTab, css, open_tab }
 import ../rules/example { example }
-import ./helpers { enter, open_device, outline_names, outline_row, saved_study }
+import ./helpers {
+  change_rows, enter, open_device, outline_names, outline_row, saved_study, use_real_browser,
+}
 
 with test_tabs
 
-// Only a real browser has an undo of its own, and asking for a layout moves a test to one.
 fn open_real_tab() -> BrowserTab {
   tab = open_tab("/")
-  _ = tab.bounding_box("Undo")
+  use_real_browser(tab)
   tab
 }
 
@@ -151,9 +152,9 @@ test "Ctrl+Z leaves the study alone while How it works is open" {
   tab.click("How it works")
   tab.press("ctrl+z")
   tab.click("Close")
-  expect tab.texts(css(".change > b")) == ["Ridge Road"]
+  expect change_rows(tab) == ["Ridge Road 0.00 → 0.30 s"]
   tab.press("ctrl+z")
-  expect tab.texts(css(".change > b")) == ["Ridge Road", "Hill feeder"]
+  expect change_rows(tab) == ["Ridge Road 0.00 → 0.30 s", "Hill feeder 0.40 → 0.55 s"]
 }
 
 test "typing that's put back is entered as it's left, and Search takes back only its own" {
