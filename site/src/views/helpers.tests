@@ -1,11 +1,12 @@
 import json
 import test_tabs { BrowserTab, css, open_blank_tab, open_tab, wait }
 import ../rules/device { Device }
-import ../rules/helpers { chain, relay_breaker }
+import ../rules/helpers { chain, locked, relay_breaker }
 import ../rules/network { Network }
 import ../rules/relay { Element }
 import ../rules/standard_curves { Pickup }
 import ../rules/study { Study }
+import ../rules/town { town }
 import ../rules/units { Amps, Millis }
 
 // Picks a fault on the diagram, and watches its race to the end.
@@ -95,11 +96,38 @@ pub fn feeder_relay(
   Device { ..relay_breaker(2, pickup, delay, element), name: "Feeder", customers: 100, faults }
 }
 
+// Two feeders with the same names, the second of which has its lower breaker locked.
+pub fn open_two_mains() -> BrowserTab {
+  open_network(Network([
+    (0, main_relay()),
+    (1, feeder_relay([3600])),
+    (0, Device { ..main_relay(), id: 3 }),
+    (1, locked(Device { ..feeder_relay([5000], delay: 200), id: 4 })),
+  ]))
+}
+
 pub fn open_town() -> BrowserTab {
   tab = open_tab("/")
   tab.click("New")
   tab.click("Town study")
   tab
+}
+
+// The town's breakers, in an order in which none waits, with their ids and proposed delays.
+pub const town_rows: List<(Text, Int, Millis)> = [
+  ("T1 11 kV incomer", 1, 800),
+  ("North feeder", 2, 550),
+  ("Mill Lane recloser", 3, 300),
+  ("Quarry recloser", 4, 50),
+  ("South feeder", 8, 100),
+]
+
+// The town, with that many of those rows applied.
+pub fn town_after(rows: Size) -> Network {
+  network = town().network
+  network.with_delays(network.devices.map(device => {
+    town_rows[..rows].first_where(row => row.1 == device.id).map(row => row.2) else device.delay()
+  }))
 }
 
 // Opens a study on a touch screen, scrolled to the foot of the page.
