@@ -1,8 +1,27 @@
 import test_tabs { css, open_tab, wait }
 import ./rules/example { example }
-import ./views/helpers { double_tap, open_on_phone, outline_row, saved_study }
+import ./views/helpers {
+  change_rows, double_tap, open_on_phone, outline_row, saved_study, strike, totals,
+}
 
 with test_tabs
+
+test "README.md's example runs as shown" {
+  tab = open_tab("/")
+  expect totals(tab) == "3 flagged, 2 unchecked, 30 clear"
+  strike(tab, "1,100 A fault on Orchard Lane")
+  expect tab.is_visible("Ridge Road trips before Orchard Lane")
+  expect tab.texts(css(".lane .time"))[2..] == ["0.099 s", "0.213 s"]
+  expect tab.texts(css(".podium dd"))[..2] == ["Ridge Road", "313 customers cut off"]
+
+  expect change_rows(tab) == ["Ridge Road 0.00 → 0.30 s", "Hill feeder 0.40 → 0.55 s"]
+  tab.click("Apply 2 changes")
+  wait(2s)
+  expect tab.is_visible("Orchard Lane trips first, as it should")
+  expect tab.texts(css(".lane .time"))[2..] == ["0.399 s", "0.213 s"]
+  expect tab.texts(css(".podium dd"))[..2] == ["Orchard Lane", "35 customers cut off"]
+  expect totals(tab) == "0 flagged, 2 unchecked, 33 clear"
+}
 
 test "every tab fits a phone, and picking a device brings its form into view" {
   tab = open_tab("/")
